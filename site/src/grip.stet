@@ -1,0 +1,63 @@
+// How hard a foot can hold on, and which foot is having the worst of it. Forces are whole numbers,
+// in thousandths of the toy's weight.
+
+pub const toy_weight = 1000
+const grip_when_clean = 6000
+
+pub type Load = Int where 0 <= it <= 1_000_000
+pub type Grip = Int where 1 <= it <= grip_when_clean
+pub type Percent = Int where 0 <= it <= 100
+
+// How much of a foot has peeled off the glass, in thousandths.
+pub const fully_peeled = 1000
+pub type Peel = Int where 0 <= it <= fully_peeled
+
+// Each speck on a foot costs it a hundredth of its stickiness.
+pub fn stickiness(specks: Int) -> Percent {
+  require specks >= 0
+  claim result == if specks < 100 { 100 - specks } else { 0 }
+
+  100 - min(specks, 100)
+}
+
+// What's left of a foot's grip. It never quite reaches nothing, so any two feet can be compared.
+pub fn remaining_grip(specks: Int, peeled: Peel) -> Grip {
+  require specks >= 0
+
+  max(1, grip_when_clean / 100 * stickiness(specks) * (fully_peeled - peeled) / fully_peeled)
+}
+
+pub proof fn dirt_never_helps(fewer: Int, more: Int, peeled: Peel) {
+  require 0 <= fewer < more
+  claim remaining_grip(more, peeled) <= remaining_grip(fewer, peeled)
+
+  // On a foot that has just landed, every one of the first hundred specks tells.
+  claim if fewer < 100 { remaining_grip(more, 0) < remaining_grip(fewer, 0) }
+}
+
+pub data Strain { load: Load, grip: Grip }
+
+pub fn Strain.is_overloaded(self) -> Bool { @load > @grip }
+
+// This compares load divided by grip, and multiplies out so that nothing is rounded.
+pub fn Strain.is_worse_than(self, other: Strain) -> Bool { @load * other.grip > other.load * @grip }
+
+// The position of the strain that has the most load for its grip. A foot that isn't holding on has
+// no strain, and a tie goes to the first.
+pub fn worst(strains: [Strain?]) -> Int? {
+  claim (result is none) == every strain in strains { strain is none }
+  claim if result is some(at) {
+    0 <= at < strains.size and strains[at] is some(chosen) and every strain in strains {
+      if strain is some(other) { other.load * chosen.grip <= chosen.load * other.grip }
+    }
+  }
+
+  var found: (Int, Strain)? = none
+  for at, strain in strains {
+    candidate = strain else continue
+    if found is some((_, so_far)) and not candidate.is_worse_than(so_far) { continue }
+    found = (at, candidate)
+  }
+
+  found.map(((at, _)) => at)
+}
