@@ -1,0 +1,108 @@
+// The toy's five feet on a tower. The physics says where they touch and what they carry, and this
+// file decides what follows: what they pick up, whether they hold, and which one lets go.
+import ./dirt { Dirt, Foot, Pad, Speck, foot_count }
+import ./grip { Grip, Load, Peel, Strain }
+import ./tower { Spot, Tower }
+
+pub data Hold { spot: Spot, peeled: Peel = 0 }
+
+pub type Washer {
+  pub readonly tower: Tower,
+  pub readonly dirt: Dirt,
+  pub readonly holds: [Hold?; foot_count],
+}
+  // Frames, walls and sky offer no hold.
+  claim every foot: Foot {
+    if @holds[foot] is some(hold) { @tower.has_glass_at(hold.spot) }
+  }
+
+pub fn Washer.new(take tower: Tower, take specks: List<Speck>) -> Washer {
+  Washer { tower, dirt: Dirt(specks), holds: [none; foot_count] }
+}
+
+pub fn Washer.hold_count(self) -> Int { @holds.count(hold => hold is not none) }
+
+pub fn Washer.grip_of(self, foot: Foot) -> Grip {
+  grip.remaining_grip(@dirt.on_feet[foot], @holds[foot]?.peeled else 0)
+}
+
+// A foot picks up the dirt that it touches, and is rinsed if it touches running water.
+pub fn Washer.touch(edit self, foot: Foot, pad: Pad) {
+  spec picked_up = old @dirt.on_glass.count(speck => pad.covers(speck.spot))
+  claim @dirt.on_glass == old @dirt.on_glass.filter(speck => not pad.covers(speck.spot))
+  claim @dirt.on_feet[foot]
+    == if @tower.has_water_at(pad.center) { 0 } else { old @dirt.on_feet[foot] + picked_up }
+  claim every other: Foot {
+    other == foot or @dirt.on_feet[other] == old @dirt.on_feet[other]
+  }
+
+  claim @holds == old @holds and @tower == old @tower and @dirt.total == old @dirt.total
+
+  @dirt.pick_up(foot, pad)
+  if @tower.has_water_at(pad.center) { @dirt.rinse(foot) }
+}
+
+// A free foot takes hold of glass, and of nothing else. Returns whether it did.
+pub fn Washer.take_hold(edit self, foot: Foot, spot: Spot) -> Bool {
+  claim result == (old @holds[foot] is none and @tower.has_glass_at(spot))
+  claim @holds[foot] == if result { some(Hold { spot }) } else { old @holds[foot] }
+  claim every other: Foot { other == foot or @holds[other] == old @holds[other] }
+  claim @dirt == old @dirt and @tower == old @tower
+
+  if @holds[foot] is not none or not @tower.has_glass_at(spot) { return false }
+  @holds[foot] = Hold { spot }
+  true
+}
+
+fn Washer.strain_on(self, foot: Foot, loads: [Load; foot_count]) -> Strain? {
+  if @holds[foot] is none { return none }
+  Strain { load: loads[foot], grip: @grip_of(foot) }
+}
+
+// Puts a moment's load on each foot. The one that has the most for its grip lets go if it's
+// overloaded, and is returned. Otherwise it peels by `peel`. Nothing else ever loosens a hold.
+pub fn Washer.bear(edit self, loads: [Load; foot_count], peel: Peel) -> Foot? {
+  spec before = old self
+
+  // A foot lets go exactly when some foot has more load than grip.
+  claim (result is not none) == any foot: Foot {
+    before.holds[foot] is not none and loads[foot] > before.grip_of(foot)
+  }
+
+  // The one that does was holding on and overloaded, and no foot had more load for its grip.
+  claim if result is some(loser) {
+    before.holds[loser] is not none
+      and @holds[loser] is none
+      and loads[loser] > before.grip_of(loser)
+      and every foot: Foot {
+        before.holds[foot] is none
+          or loads[foot] * before.grip_of(loser) <= loads[loser] * before.grip_of(foot)
+      }
+  }
+
+  // Every other foot stays just where it was, and no dirt is shaken off.
+  claim every foot: Foot {
+    result == foot or @holds[foot]?.spot == before.holds[foot]?.spot
+  }
+
+  claim @dirt == before.dirt and @tower == before.tower
+
+  strains = List.filled_by(foot_count, foot => @strain_on(foot, loads))
+  foot = try grip.worst(strains)
+  if strains[foot] is some(strain) and strain.is_overloaded() {
+    @holds[foot] = none
+    return foot
+  }
+
+  if edit @holds[foot] is some(hold) { hold.peeled = min(hold.peeled + peel, grip.fully_peeled) }
+  none
+}
+
+// A dunk in the bucket rinses every foot.
+pub fn Washer.dunk(edit self) {
+  claim every foot: Foot { @dirt.on_feet[foot] == 0 }
+  claim @dirt.on_glass == old @dirt.on_glass and @dirt.total == old @dirt.total
+  claim @holds == old @holds and @tower == old @tower
+
+  for foot in 0..foot_count { @dirt.rinse(foot) }
+}
