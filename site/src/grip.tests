@@ -1,6 +1,6 @@
-expect remaining_grip(0, 0) == 6000
-expect remaining_grip(25, 0) == 4500
-expect remaining_grip(50, 500) == 1500
+expect remaining_grip(0, 0) == 5000
+expect remaining_grip(25, 0) == 3750
+expect remaining_grip(50, 500) == 1250
 expect remaining_grip(400, 0) == 1
 expect remaining_grip(0, 1000) == 1
 

@@ -9,7 +9,7 @@ pub const floors = 8
 
 // The lobby is all stone, and stands between the lowest floor and the street.
 pub const lobby_top = floors * bay_height
-pub const street = lobby_top + 104
+pub const street = lobby_top + 128
 pub const width = columns * bay_width
 
 pub data Spot { x: i16, y: i16 }

@@ -29,9 +29,9 @@ test "a dirty foot lets go before a clean one that carries more" {
 test "a load that can be held peels the worst foot until it can't" {
   var washer = sample()
   expect washer.take_hold(0, on_glass) and washer.take_hold(1, on_glass)
-  loads: [Load; foot_count] = [1000, 2000, 0, 0, 0]
+  loads: [Load; foot_count] = [1000, 1800, 0, 0, 0]
   for _ in 0..7 { expect washer.bear(loads, 100) is none }
-  expect (washer.grip_of(0), washer.grip_of(1)) == (6000, 1800)
+  expect (washer.grip_of(0), washer.grip_of(1)) == (5000, 1500)
   expect washer.bear(loads, 100) == 1
 }
 
@@ -48,7 +48,7 @@ test "running water rinses only the foot that's in it" {
 test "a dunk gives a foot all of its grip back" {
   var washer = sample()
   washer.touch(4, Pad { center: on_glass, radius: 9 })
-  expect washer.grip_of(4) == 3000
+  expect washer.grip_of(4) == 2500
   washer.dunk()
-  expect washer.grip_of(4) == 6000
+  expect washer.grip_of(4) == 5000
 }

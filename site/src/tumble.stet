@@ -1,0 +1,188 @@
+// One trip down the tower, from the splat to the street. The toy hangs until its worst foot peels
+// away, topples over the foot that's left, and slaps another down below.
+import ./body { Body }
+import ./dirt { Foot, Pad, foot_count }
+import ./fling { Fling }
+import ./grip { Load, Peel }
+import ./plane { Vector }
+import ./pose { Pose }
+import ./tower
+import ./washer { Washer }
+
+pub const pad_radius: u8 = 20
+
+// A foot that has peeled off springs away from the glass for this many ticks.
+const lift_ticks = 36
+
+// The toy leans on the glass below the foot that it hangs from. Any foot that swings within
+// `brush_angle` of straight down brushes the glass, and the lowest one is pressed on once the body
+// is within `plant_angle`. Both are in radians.
+const brush_angle = 0.48
+const plant_angle = 0.31
+
+// The part of its spin that the toy keeps after each stride.
+const spin_kept = 0.93
+
+// A toy that's dropping faster than this can't catch hold again.
+const fastest_catch = 310.0
+
+// Where the middle of the toy is when it's lying in the street.
+pub const resting_height = F64(tower.street) - 22.0
+
+pub type Stage = climbing | falling | landed
+
+pub type Happening =
+  | brushed(Pad)
+  | stuck(Foot)
+  | let_go(Foot)
+  | rinsed(Foot)
+  | lost_hold
+  | hit_street
+
+pub data Tumble {
+  body: Body,
+  lean: F64,
+  stage: Stage = :climbing,
+  loads: [Load; foot_count] = [0; foot_count],
+  lifted_for: [Int; foot_count] = [0; foot_count],
+
+  // Which side of its pivot the body is coming down on: 1 for the right, and -1 for the left.
+  side: F64 = 1.0,
+
+  // The height at which the toy last had a hold, from which a fall is measured.
+  last_held_at: F64,
+
+  // What has happened since someone last took this list.
+  news: List<Happening> = [],
+}
+
+// Every foot hits at once, and those that hit glass stick.
+pub fn splat(edit washer: Washer, pose: Pose, fling: Fling) -> Tumble {
+  body = Body(pose, fling.target, fling.tilt(), splay: fling.splay())
+  var tumble = Tumble { body, lean: fling.lean(), last_held_at: fling.target.y }
+  for foot in 0..foot_count {
+    tumble.brush(edit washer, foot, fling.pad_radius())
+    _ = tumble.plant(edit washer, foot)
+  }
+
+  tumble
+}
+
+// Moves on by one tick.
+pub fn Tumble.advance(edit self, edit washer: Washer) {
+  // However the toy swings or falls, a foot only loses dirt if it's in running water.
+  claim every foot: Foot {
+    washer.dirt.on_feet[foot] >= old washer.dirt.on_feet[foot]
+      or washer.tower.has_water_at(plane.nearest_spot(@body.legs[foot].tip))
+  }
+
+  claim washer.dirt.on_glass.size <= old washer.dirt.on_glass.size
+  claim washer.dirt.total == old washer.dirt.total
+
+  if @stage == :landed { return }
+  @loads = @body.advance(anchors(washer))
+  for edit ticks in @lifted_for { ticks = max(0, ticks - 1) }
+  if washer.bear(@loads, peel_rate(washer.hold_count())) is some(foot) {
+    @lifted_for[foot] = lift_ticks
+    @news.push(:let_go(foot))
+  }
+
+  if @stage == :climbing { @climb(edit washer) }
+  if washer.hold_count() > 0 {
+    @last_held_at = @body.position.y
+  } else if @body.position.y >= resting_height {
+    @stage = :landed
+    @news.push(:hit_street)
+  }
+}
+
+// How many whole floors of the tower the toy has dropped past since it last had a hold.
+pub fn Tumble.floors_fallen(self) -> Int {
+  drop = min(@body.position.y, F64(tower.lobby_top)) - @last_held_at
+  (drop / F64(tower.bay_height)).to_int_clamped(0, tower.floors)
+}
+
+fn anchors(washer: Washer) -> [Vector?; foot_count] {
+  var found: [Vector?; foot_count] = [none; foot_count]
+  for foot, hold in washer.holds { found[foot] = hold.map(it => plane.point_of(it.spot)) }
+  found
+}
+
+// The more feet there are on the glass, the more there are to lever the worst one off.
+table peel_rate(hold_count: Int) -> Peel {
+  0..=1 => 4
+  2     => 11
+  else  => 24
+}
+
+fn Tumble.climb(edit self, edit washer: Washer) {
+  held = anchors(washer).filter_map(anchor => anchor)
+  match held {
+    [] => @snatch(edit washer)
+    [pivot] => @swing(edit washer, pivot)
+    else => return
+  }
+}
+
+// A toy that has lost its last hold grabs with its lowest foot, until it's going too fast.
+fn Tumble.snatch(edit self, edit washer: Washer) {
+  if @body.velocity.y > fastest_catch {
+    @stage = :falling
+    @news.push(:lost_hold)
+  } else if @lowest_free_foot(washer) is some(foot) {
+    @brush(edit washer, foot, pad_radius)
+    _ = @plant(edit washer, foot)
+  }
+}
+
+fn Tumble.swing(edit self, edit washer: Washer, pivot: Vector) {
+  for foot in 0..foot_count {
+    if @is_free(washer, foot) and @bearing(pivot, @body.legs[foot].tip).abs() < brush_angle {
+      @brush(edit washer, foot, pad_radius)
+    }
+  }
+
+  bearing = @bearing(pivot, @body.position)
+  if bearing.abs() > 1.0 { @side = bearing.sign() }
+  if bearing * @side > plant_angle and not @is_dangling(pivot) { return }
+  foot = @lowest_free_foot(washer) else return
+  @brush(edit washer, foot, pad_radius)
+  if @plant(edit washer, foot) { @lean *= spin_kept }
+}
+
+// The angle from the toy's heading to `point`, as seen from the pivot. Positive is to the right.
+fn Tumble.bearing(self, pivot: Vector, point: Vector) -> F64 {
+  plane.wrapped((point.x - pivot.x).atan2(point.y - pivot.y) - @lean)
+}
+
+// Whether the swing has died away below the pivot.
+fn Tumble.is_dangling(self, pivot: Vector) -> Bool {
+  below = @body.position - pivot
+  below.y > 1.5 * below.x.abs() and @body.velocity.x.abs() < 15.0
+}
+
+fn Tumble.is_free(self, washer: Washer, foot: Foot) -> Bool {
+  washer.holds[foot] is none and @lifted_for[foot] == 0
+}
+
+fn Tumble.lowest_free_foot(self, washer: Washer) -> Foot? {
+  heading = plane.at(@lean.sin(), @lean.cos())
+  List
+    .filled_by(foot_count, foot => foot)
+    .filter(foot => @is_free(washer, foot))
+    .max_by(foot => @body.legs[foot].tip.dot(heading))
+}
+
+fn Tumble.brush(edit self, edit washer: Washer, foot: Foot, radius: u8) {
+  pad = Pad { center: plane.nearest_spot(@body.legs[foot].tip), radius }
+  rinsed_before = washer.dirt.rinsed
+  washer.touch(foot, pad)
+  @news.push(:brushed(pad))
+  if washer.dirt.rinsed > rinsed_before { @news.push(:rinsed(foot)) }
+}
+
+fn Tumble.plant(edit self, edit washer: Washer, foot: Foot) -> Bool {
+  has_stuck = washer.take_hold(foot, plane.nearest_spot(@body.legs[foot].tip))
+  if has_stuck { @news.push(:stuck(foot)) }
+  has_stuck
+}
