@@ -1,0 +1,177 @@
+// The towers that the toy has been hired to clean. Tower.new says how to read a plan.
+import random
+import ./dirt { Speck }
+import ./tower { Area, Spot, Tower }
+
+const specks_per_filth = 8
+
+pub data Brief {
+  title: Text,
+  note: Text,
+  plan: List<Text>,
+  frame: Int,
+  flings: Size,
+  rinses: Size,
+
+  // The percentages of the dirt that earn one, two and three stars.
+  goals: [Int; 3],
+}
+
+pub table Job | brief: Brief {
+  dewdrop     | dewdrop_house
+  pigeon      | pigeon_plaza
+  leaky       | leaky_arms
+  ledger      | ledger_and_ledge
+  zigzag      | zigzag_studios
+  soot        | soot_spire
+}
+
+const dewdrop_house = Brief {
+  title: "Dewdrop House",
+  note: "An easy first morning. Aim high, and rinse when the feet turn brown.",
+  plan: [
+    "......",
+    ".2332.",
+    ".3443.",
+    ".2552.",
+    ".3443.",
+    ".4334.",
+    ".3223.",
+    ".2332.",
+  ],
+  frame: 4,
+  flings: 5,
+  rinses: 3,
+  goals: [40, 55, 70],
+}
+
+const pigeon_plaza = Brief {
+  title: "Pigeon Plaza",
+  note: "The pigeons fly slantwise. Use spin to follow their trails.",
+  plan: [
+    "#6006#",
+    "060060",
+    "017710",
+    "007700",
+    "016610",
+    "060060",
+    "161161",
+    "600006",
+  ],
+  frame: 4,
+  flings: 4,
+  rinses: 2,
+  goals: [40, 55, 70],
+}
+
+const leaky_arms = Brief {
+  title: "The Leaky Arms",
+  note: "There's no bucket today. Steer through the running water to rinse on the way down.",
+  plan: [
+    "343343",
+    "454454",
+    "~~44~~",
+    "45~~54",
+    "554455",
+    "~~55~~",
+    "45~~54",
+    "343343",
+  ],
+  frame: 5,
+  flings: 6,
+  rinses: 0,
+  goals: [40, 55, 70],
+}
+
+const ledger_and_ledge = Brief {
+  title: "Ledger & Ledge",
+  note: "The bank is mostly frame. Bend the limbs until each stride lands on glass.",
+  plan: [
+    ".3333.",
+    "343343",
+    "434434",
+    "3#44#3",
+    "444444",
+    "34##43",
+    "433334",
+    "344443",
+  ],
+  frame: 13,
+  flings: 6,
+  rinses: 3,
+  goals: [40, 55, 70],
+}
+
+const zigzag_studios = Brief {
+  title: "Zigzag Studios",
+  note: "The architect leaned on the ruler. A straight route soon runs out of building.",
+  plan: [
+    "...454",
+    "..4554",
+    ".4554.",
+    "4554..",
+    "4~54..",
+    ".4554.",
+    "..4554",
+    "#.#454",
+  ],
+  frame: 5,
+  flings: 6,
+  rinses: 3,
+  goals: [40, 55, 70],
+}
+
+const soot_spire = Brief {
+  title: "Soot Spire",
+  note: "A century of chimney smoke. Choose your dirt, because it's a long way down.",
+  plan: [
+    "..77..",
+    "..88..",
+    ".7997.",
+    ".6~86.",
+    "578875",
+    "6~78~6",
+    "579975",
+    "466664",
+  ],
+  frame: 7,
+  flings: 8,
+  rinses: 4,
+  goals: [40, 55, 70],
+}
+
+pub fn Job.tower(self) -> Tower { Tower(@brief.plan, @brief.frame) }
+
+// A job's dirt is the same every time, so that scores can be compared.
+pub fn Job.specks(self) -> List<Speck> {
+  var rng = random.new(Int(self) + 1)
+  var specks = List<Speck>()
+  for index, pane in @tower().panes {
+    blotches = List.filled_by(1 + pane.filth / 3, _ => blotch_in(pane.glass, edit rng))
+    for n in 0..pane.filth * specks_per_filth {
+      spot = scatter(blotches[n % blotches.size], pane.glass, edit rng)
+      specks.push(Speck { spot, pane: index })
+    }
+  }
+
+  specks
+}
+
+fn blotch_in(glass: Area, edit rng: random.Rng) -> (Int, Int) {
+  (rng.between(glass.left + 15, glass.right - 15), rng.between(glass.top + 15, glass.bottom - 15))
+}
+
+// A place near the middle of a blotch, and clear of the frame.
+fn scatter(blotch: (Int, Int), glass: Area, edit rng: random.Rng) -> Spot {
+  loop {
+    x = blotch.0 + (rng.normal() * 10.0).round().to_int_clamped(-99, 99)
+    y = blotch.1 + (rng.normal() * 13.0).round().to_int_clamped(-99, 99)
+    if glass.left + 2 < x < glass.right - 2 and glass.top + 2 < y < glass.bottom - 2 {
+      return Spot { x: i16(x), y: i16(y) }
+    }
+  }
+}
+
+pub fn Job.stars_for(self, percent: Int) -> Int { @brief.goals.count(goal => percent >= goal) }
+
+pub fn Job.next(self) -> Job? { Job.all.get(Int(self) + 1) }
