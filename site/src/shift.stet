@@ -1,0 +1,118 @@
+// One attempt at one job: so many flings and so many rinses, to clean as much as can be.
+import ./dirt { Foot, Speck }
+import ./fling { Fling }
+import ./jobs { Job }
+import ./pose { Pose }
+import ./tumble { Happening, Tumble }
+import ./washer { Washer }
+
+pub const flight_ticks = 60
+
+pub data Flight { pose: Pose, fling: Fling, ticks: Int = 0 }
+pub type Phase = in_hand | flying(Flight) | tumbling(Tumble)
+
+// How the latest fling went.
+pub data Report { specks: Int = 0, floors_fallen: Int = 0 }
+
+pub type Shift {
+  pub readonly job: Job,
+  pub readonly washer: Washer,
+  pub readonly phase: Phase = :in_hand,
+  pub readonly flings_left: Size,
+  pub readonly rinses_left: Size,
+  pub readonly report: Report? = none,
+  cleaned_before_fling: Int = 0,
+}
+
+pub fn Shift.new(job: Job) -> Shift {
+  washer = Washer(job.tower(), job.specks())
+  Shift { job, washer, flings_left: job.brief.flings, rinses_left: job.brief.rinses }
+}
+
+pub fn Shift.is_over(self) -> Bool {
+  @phase is :in_hand and (@flings_left == 0 or @washer.dirt.on_glass.is_empty())
+}
+
+pub fn Shift.can_fling(self) -> Bool { @phase is :in_hand and not @is_over() }
+
+// A rinse is never wasted on clean feet, or on a shift that's over.
+pub fn Shift.can_rinse(self) -> Bool {
+  @can_fling() and @rinses_left > 0 and @washer.dirt.on_feet.any(specks => specks > 0)
+}
+
+// Rounded down, so that 100 means spotless.
+pub fn Shift.percent_clean(self) -> Int {
+  claim 0 <= result <= 100
+  claim (result == 100) == @washer.dirt.on_glass.is_empty()
+
+  total = @washer.dirt.total
+  if total == 0 { 100 } else { @washer.dirt.cleaned() * 100 / total }
+}
+
+pub fn Shift.stars(self) -> Int { @job.stars_for(@percent_clean()) }
+
+// Returns whether the toy was thrown.
+pub fn Shift.fling(edit self, pose: Pose, fling: Fling) -> Bool {
+  claim result
+    == (old @phase is :in_hand and old @flings_left > 0 and old @washer.dirt.on_glass.size > 0)
+  claim if result { @flings_left == old @flings_left - 1 } else { identical(self, old self) }
+  claim @washer == old @washer and @rinses_left == old @rinses_left
+
+  if not @can_fling() { return false }
+  @flings_left -= 1
+  @cleaned_before_fling = @washer.dirt.cleaned()
+  @report = none
+  @phase = :flying(Flight { pose, fling })
+  true
+}
+
+// Returns whether the toy went in the bucket.
+pub fn Shift.rinse(edit self) -> Bool {
+  claim result == old @can_rinse()
+  claim if not result { identical(self, old self) }
+  claim if result {
+    old @phase is :in_hand
+      and @rinses_left == old @rinses_left - 1
+      and every foot: Foot { @washer.dirt.on_feet[foot] == 0 }
+  }
+
+  claim @washer.dirt.on_glass == old @washer.dirt.on_glass and @flings_left == old @flings_left
+
+  if not @can_rinse() { return false }
+  @rinses_left -= 1
+  @washer.dunk()
+  true
+}
+
+// Moves on by one tick, and returns what happened in it.
+pub fn Shift.advance(edit self) -> List<Happening> {
+  claim @flings_left == old @flings_left and @rinses_left == old @rinses_left
+  claim @washer.dirt.on_glass.size <= old @washer.dirt.on_glass.size
+
+  if edit @phase is :flying(flight) {
+    flight.ticks += 1
+    if flight.ticks < flight_ticks { return [] }
+    @phase = :tumbling(tumble.splat(edit @washer, flight.pose, flight.fling))
+  }
+
+  if edit @phase is :tumbling(tumble) {
+    tumble.advance(edit @washer)
+    news = replace(edit tumble.news, [])
+    if tumble.stage == :landed { @finish_fling(tumble.floors_fallen()) }
+    return news
+  }
+
+  []
+}
+
+fn Shift.finish_fling(edit self, floors_fallen: Int) {
+  @report = Report { specks: @washer.dirt.cleaned() - @cleaned_before_fling, floors_fallen }
+  @phase = :in_hand
+}
+
+// How many specks are left on each pane.
+pub fn Shift.specks_by_pane(self) -> List<Int> {
+  var counts = List.filled(@washer.tower.panes.size, 0)
+  for speck in @washer.dirt.on_glass { counts[speck.pane] += 1 }
+  counts
+}
