@@ -42,7 +42,7 @@ const dewdrop_house = Brief {
   frame: 4,
   flings: 5,
   rinses: 3,
-  goals: [40, 55, 70],
+  goals: [45, 62, 75],
 }
 
 const pigeon_plaza = Brief {
@@ -61,7 +61,7 @@ const pigeon_plaza = Brief {
   frame: 4,
   flings: 4,
   rinses: 2,
-  goals: [40, 55, 70],
+  goals: [35, 52, 64],
 }
 
 const leaky_arms = Brief {
@@ -80,7 +80,7 @@ const leaky_arms = Brief {
   frame: 5,
   flings: 6,
   rinses: 0,
-  goals: [40, 55, 70],
+  goals: [40, 56, 68],
 }
 
 const ledger_and_ledge = Brief {
@@ -99,7 +99,7 @@ const ledger_and_ledge = Brief {
   frame: 13,
   flings: 6,
   rinses: 3,
-  goals: [40, 55, 70],
+  goals: [35, 50, 63],
 }
 
 const zigzag_studios = Brief {
@@ -118,7 +118,7 @@ const zigzag_studios = Brief {
   frame: 5,
   flings: 6,
   rinses: 3,
-  goals: [40, 55, 70],
+  goals: [42, 58, 70],
 }
 
 const soot_spire = Brief {
@@ -135,9 +135,9 @@ const soot_spire = Brief {
     "466664",
   ],
   frame: 7,
-  flings: 8,
-  rinses: 4,
-  goals: [40, 55, 70],
+  flings: 7,
+  rinses: 2,
+  goals: [52, 66, 78],
 }
 
 pub fn Job.tower(self) -> Tower { Tower(@brief.plan, @brief.frame) }

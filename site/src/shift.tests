@@ -1,9 +1,11 @@
+import ./fling { Force, Spin }
 import ./plane
+import ./pose { Preset }
 
 fn at_column(x: F64) -> Fling { Fling { target: plane.at(x, 150.0) } }
 
-fn play(edit shift: Shift, fling: Fling) {
-  expect shift.fling(Pose {}, fling)
+fn play(edit shift: Shift, fling: Fling, pose: Pose = Pose {}) {
+  expect shift.fling(pose, fling)
   while shift.phase is not :in_hand { _ = shift.advance() }
 }
 
@@ -47,4 +49,75 @@ test "the counts by pane start as the plan says, and add up to what's left" {
   expect shift.specks_by_pane()[..5] == [16, 24, 24, 16, 24]
   play(edit shift, at_column(200.0))
   expect shift.specks_by_pane().sum() == shift.washer.dirt.on_glass.size
+}
+
+// These were found by a random search. Each is a pose, a target, a force and a spin.
+fn good_flings(job: Job) -> List<(Preset, Int, Int, Force, Spin)> {
+  match job {
+    :dewdrop => [
+      (:tuck, 190, 140, 100, -10),
+      (:tuck, 270, 140, 100, 0),
+      (:tuck, 150, 170, 100, -10),
+      (:tuck, 380, 140, 70, -80),
+      (:star, 300, 170, 50, -40),
+    ]
+    :pigeon => [
+      (:tuck, 190, 124, 100, 90),
+      (:tuck, 310, 104, 10, -90),
+      (:tuck, 330, 64, 80, 50),
+      (:star, 250, 114, 50, -80),
+    ]
+    :leaky => [
+      (:star, 180, 75, 90, -20),
+      (:star, 420, 75, 100, 10),
+      (:tuck, 260, 75, 20, 10),
+      (:tuck, 330, 45, 90, -10),
+      (:tuck, 30, 65, 10, 0),
+      (:tuck, 130, 115, 90, 40),
+    ]
+    :ledger => [
+      (:tuck, 300, 113, 80, -100),
+      (:crab, 180, 113, 60, -20),
+      (:tuck, 430, 133, 30, -20),
+      (:tuck, 30, 113, 40, 10),
+      (:stilts, 260, 133, 0, 90),
+      (:crab, 180, 113, 40, -80),
+    ]
+    :zigzag => [
+      (:tuck, 280, 115, 70, -10),
+      (:stilts, 300, 105, 60, 70),
+      (:tuck, 200, 145, 30, -10),
+      (:stilts, 370, 75, 50, 70),
+      (:star, 210, 105, 0, -80),
+      (:crab, 410, 105, 70, -100),
+    ]
+    :soot => [
+      (:star, 180, 77, 90, -20),
+      (:tuck, 230, 47, 90, 20),
+      (:tuck, 260, 47, 40, 90),
+      (:tuck, 130, 297, 90, -100),
+      (:tuck, 210, 107, 70, 50),
+      (:star, 210, 117, 50, -80),
+      (:tuck, 170, 117, 50, -90),
+    ]
+  }
+}
+
+test "every job can be done well enough for three stars" (job: Job) {
+  var shift = Shift(job)
+  for (preset, x, y, force, spin) in good_flings(job) {
+    if shift.washer.dirt.on_feet.sum() > 150 or shift.rinses_left >= shift.flings_left {
+      _ = shift.rinse()
+    }
+
+    play(edit shift, Fling { target: plane.at(F64(x), F64(y)), force, spin }, pose: preset.pose())
+  }
+
+  expect shift.is_over() and shift.stars() == 3
+}
+
+test "flinging at the same place every time earns no star" (job: Job) {
+  var shift = Shift(job)
+  while shift.can_fling() { play(edit shift, at_column(240.0)) }
+  expect shift.stars() == 0
 }
