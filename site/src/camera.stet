@@ -1,0 +1,39 @@
+// Which part of the world the canvas shows.
+import ./plane { Vector }
+import ./tower
+
+// The part of the world that's always in view when the camera is zoomed out.
+const top = -64.0
+const bottom = F64(tower.street) + 50.0
+const side_margin = 28.0
+const middle = plane.at(F64(tower.width) / 2.0, (top + bottom) / 2.0)
+
+const close_zoom = 1.65
+
+// `size` is the canvas's, in CSS pixels.
+pub data Camera { size: Vector = plane.at(1.0, 1.0), center: Vector = middle, zoom: F64 = 1.0 }
+
+// Pixels for each unit of the world.
+pub fn Camera.scale(self) -> F64 {
+  min(@size.y / (bottom - top), @size.x / (F64(tower.width) + 2.0 * side_margin)) * @zoom
+}
+
+pub fn Camera.to_world(self, pixel: Vector) -> Vector { (pixel - @size / 2.0) / @scale() + @center }
+pub fn Camera.to_pixel(self, point: Vector) -> Vector { (point - @center) * @scale() + @size / 2.0 }
+
+// Eases toward a close view of `subject`, or back to the whole tower if there isn't one.
+pub fn Camera.follow(edit self, subject: Vector?, seconds: F64) {
+  step = 1.0 - (-4.0 * seconds).exp()
+  (center, zoom) = if subject is some(point) { (framing(point), close_zoom) } else { (middle, 1.0) }
+  @center = @center.mix(center, step)
+  @zoom += (zoom - @zoom) * step
+}
+
+// A close view looks a little ahead of its subject, and stops at the roof and the street.
+fn framing(subject: Vector) -> Vector {
+  half_height = (bottom - top) / close_zoom / 2.0
+  plane.at(
+    middle.x + (subject.x - middle.x) * 0.7,
+    (subject.y + 90.0).clamp(top + half_height, bottom - half_height),
+  )
+}
