@@ -1,6 +1,70 @@
 @import "stet/look";
 
-@palette { color: #e0357f }
+@palette { color: #d92672 }
 
-#stage { position: fixed; inset: 0; width: 100%; height: 100%; }
-.panel { position: relative; }
+:root {
+  --radius: 10px;
+  --font-sans: ui-rounded, "Trebuchet MS", system-ui, sans-serif;
+  --font-heading: var(--font-sans);
+  --paper: #fffaf1;
+  --ink: #2b2140;
+  --groove: #e9e0d0;
+  --gold: #f0a500;
+}
+
+body { background: var(--paper); color: var(--ink) }
+
+/* On a narrow or upright screen, the panels are stacked above and below the tower. */
+.game { display: flex; flex-direction: column; max-width: 44rem; margin-inline: auto }
+.side-panels { display: contents }
+.panel { display: grid; gap: 0.6rem; padding: 0.7rem 1rem }
+.panel :is(h1, h2, p) { margin: 0 }
+.score { order: -1 }
+.jobs { order: 2 }
+
+#stage { display: block; width: 100%; height: max(22rem, 100svh - 15.5rem); touch-action: none }
+
+/* On a wide one, the city fills the window and the panels float on either side. */
+@media (min-width: 1000px) and (min-aspect-ratio: 5 / 4) {
+  .game { flex-direction: row; justify-content: space-between; gap: 50vh; max-width: calc(44rem + 80vh); height: 100dvh }
+  #stage { position: fixed; inset: 0; height: 100% }
+
+  .side-panels {
+    position: relative;
+    display: flex;
+    flex: 0 1 21rem;
+    flex-direction: column;
+    gap: 0.75rem;
+    min-width: 0;
+    max-height: 100%;
+    margin-block: auto;
+    padding: 0.75rem;
+    overflow-y: auto;
+  }
+
+  .panel {
+    order: 0;
+    padding: 1rem;
+    border-radius: 18px;
+    background: var(--paper);
+    box-shadow: 0 3px 10px #1b234033;
+  }
+}
+
+h1 { color: var(--primary); font-size: 1.6rem; font-weight: 800; line-height: 1.05 }
+h2 { font-size: 1.05rem; font-weight: 800 }
+.job-brief p, #specks { color: var(--muted-foreground) }
+
+.tally { display: flex; align-items: baseline; justify-content: space-between }
+.tally strong { font-size: 1.4rem; font-weight: 800; font-variant-numeric: tabular-nums }
+
+.progress { position: relative; height: 14px; margin-bottom: 1.1rem; border-radius: 7px; background: var(--groove) }
+.filled { height: 100%; border-radius: inherit; background: linear-gradient(90deg, #56c8f2, #1f8fea); transition: width 0.2s }
+.goal { position: absolute; top: -7px; translate: -50%; color: var(--muted-foreground); font-size: 0.7rem; text-align: center }
+.goal b { display: block; color: #b8ad99; font-size: 24px; line-height: 26px; text-shadow: 0 0 2px #fff, 0 0 2px #fff; transition: scale 0.3s }
+.goal.earned b { scale: 1.25; color: var(--gold) }
+.news { font-weight: 600 }
+
+.actions { display: grid; grid-template-columns: 1fr 1fr; gap: 0.5rem }
+.actions button { height: 2.9rem; padding-inline: 0.4rem; font-size: 1rem; font-weight: 800 }
+.actions small { color: inherit; font-size: 0.75rem; font-weight: 400 }

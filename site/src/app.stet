@@ -1,16 +1,25 @@
+// A game in which the player flings a sticky toy at a glass tower, to clean it on the way down.
+import ./controls { Controls }
 import ./game
 import ./jobs { Job }
+import ./scoreboard { Scoreboard }
 import ./stage { Stage }
 
 view Page() {
-  <main class="game">
+  <main class="game light">
     <Stage/>
-    <nav class="panel jobs" aria-label="Jobs">
-      for job in Job.all {
-        <button aria-pressed={job == game.shift.job} on.click={game.start(job)}>
-          {job.brief.title}
-        </button>
-      }
-    </nav>
+    <div class="side-panels">
+      <Scoreboard/>
+      <nav class="panel jobs" aria-label="Jobs">
+        for job in Job.all {
+          <button aria-pressed={job == game.shift.job} on.click={game.start(job)}>
+            {job.brief.title}
+          </button>
+        }
+      </nav>
+    </div>
+    <div class="side-panels">
+      <Controls/>
+    </div>
   </main>
 }

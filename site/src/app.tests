@@ -1,10 +1,41 @@
-import test_tabs { open_tab }
+import test_tabs { css, wait }
+import ./fling { Fling }
+import ./helpers { fling_and_wait, open_game, text_of, wait_for_landing }
+import ./plane
+import ./pose { Pose }
+import ./shift { Shift }
 
 with test_tabs
 
-test "each job can be chosen" {
-  tab = open_tab("/")
-  expect tab.attribute("Dewdrop House", "aria-pressed") == "true"
+test "each job starts with its own dirt, flings and rinses" {
+  tab = open_game()
+  expect text_of(tab, "#percent, #specks") == "0% clean | 0 of 688 specks"
+  expect text_of(tab, ".actions small") == "5 left | 3 left"
   tab.click("Soot Spire")
-  expect tab.attribute("Soot Spire", "aria-pressed") == "true"
+  expect text_of(tab, "#percent, #specks") == "0% clean | 0 of 1,784 specks"
+  expect text_of(tab, ".actions small") == "7 left | 2 left"
+}
+
+test "the score shows what a fling picked up" {
+  var model = Shift(:dewdrop)
+  expect model.fling(Pose {}, Fling { target: plane.at(200.0, 150.0) })
+  while model.phase is not :in_hand { _ = model.advance() }
+  specks = model.washer.dirt.on_feet.sum()
+
+  tab = open_game()
+  fling_and_wait(tab)
+  expect text_of(tab, "#percent, #specks") == "{specks * 100 / 688}% clean | {specks} of 688 specks"
+  expect text_of(tab, ".news") == "Picked up {specks} specks."
+}
+
+test "the toy can't be flung or rinsed while it's away, or rinsed when it's clean" {
+  tab = open_game()
+  expect tab.is_disabled(css("#rinse"))
+  tab.click(css("#fling"))
+  wait(2s)
+  expect tab.is_disabled(css("#fling")) and tab.is_disabled(css("#rinse"))
+  wait_for_landing(tab)
+  tab.click(css("#rinse"))
+  expect text_of(tab, ".actions small") == "4 left | 2 left"
+  expect tab.is_disabled(css("#rinse"))
 }

@@ -1,13 +1,67 @@
 // The state of play, and everything that changes it.
+import ./body
+import ./figure { Errand, Figure }
+import ./fling { Fling }
 import ./jobs { Job }
+import ./plane
+import ./pose { Pose }
 import ./shift { Shift }
+
+const first_fling = Fling { target: plane.at(200.0, 150.0) }
 
 pub var shift = Shift(:dewdrop)
 
 // This counts the shifts, so that whatever belongs to one can start over with the next.
 pub var shift_number = 0
 
+// The pose and the aim are for the next fling. Changing them doesn't affect one that's under way.
+pub var pose = Pose {}
+pub var aim = first_fling
+
+var errand = Errand.waiting
+var errand_age = 0.0
+
+// Time that has passed, but was too little for a whole tick.
+var spare_seconds = 0.0
+
 pub fn start(job: Job) {
   @shift = Shift(job)
   @shift_number += 1
+  @aim = first_fling
+  begin_errand(:waiting)
+}
+
+pub fn fling() { _ = @shift.fling(@pose, @aim) }
+
+pub fn rinse() {
+  if @shift.rinse() { begin_errand(:dunking) }
+}
+
+fn begin_errand(next: Errand) {
+  @errand = next
+  @errand_age = 0.0
+}
+
+// The game runs in fixed ticks, so a fling goes the same way at any frame rate.
+pub fn advance(seconds: F64) {
+  @errand_age += seconds
+  @spare_seconds += seconds
+  while @spare_seconds >= body.tick_seconds {
+    @spare_seconds -= body.tick_seconds
+    if @shift.phase is not :in_hand { tick() }
+  }
+}
+
+fn tick() {
+  for happening in @shift.advance() {
+    if happening is :hit_street(place) { begin_errand(:hopping_home(place)) }
+  }
+}
+
+pub fn toy_figure() -> Figure {
+  match @shift.phase {
+    :in_hand => figure.in_street(@pose, @shift.washer, @errand, @errand_age, @aim.target)
+    :flying(flight) => figure.in_flight(flight, @shift.washer)
+    :tumbling(tumble) => figure.on_tower(tumble, @shift.washer)
+  }
 }

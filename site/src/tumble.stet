@@ -37,7 +37,7 @@ pub type Happening =
   | let_go(Foot)
   | rinsed(Foot)
   | lost_hold
-  | hit_street
+  | hit_street(Vector)
 
 pub data Tumble {
   body: Body,
@@ -92,7 +92,7 @@ pub fn Tumble.advance(edit self, edit washer: Washer) {
     @last_held_at = @body.position.y
   } else if @body.position.y >= resting_height {
     @stage = :landed
-    @news.push(:hit_street)
+    @news.push(:hit_street(@body.position))
   }
 }
 
