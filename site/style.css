@@ -68,3 +68,6 @@ h2 { font-size: 1.05rem; font-weight: 800 }
 .actions { display: grid; grid-template-columns: 1fr 1fr; gap: 0.5rem }
 .actions button { height: 2.9rem; padding-inline: 0.4rem; font-size: 1rem; font-weight: 800 }
 .actions small { color: inherit; font-size: 0.75rem; font-weight: 400 }
+
+.dial { display: grid; grid-template-columns: 2.8rem minmax(0, 1fr) 4.2rem; gap: 0.4rem; align-items: center; font-weight: 700 }
+.dial span { color: var(--muted-foreground); font-weight: 400; text-align: end; white-space: nowrap }

@@ -39,3 +39,11 @@ test "the toy can't be flung or rinsed while it's away, or rinsed when it's clea
   expect text_of(tab, ".actions small") == "4 left | 2 left"
   expect tab.is_disabled(css("#rinse"))
 }
+
+test "the sliders set the force and the spin" {
+  tab = open_game()
+  expect text_of(tab, "#force, #spin") == "a slap | none"
+  tab.type("Force", "100")
+  tab.type("Spin", "-35")
+  expect text_of(tab, "#force, #spin") == "a splat | 35 left"
+}

@@ -2,6 +2,7 @@
 import ./body
 import ./figure { Errand, Figure }
 import ./fling { Fling }
+import ./forecast { Forecast }
 import ./jobs { Job }
 import ./plane
 import ./pose { Pose }
@@ -18,6 +19,12 @@ pub var shift_number = 0
 pub var pose = Pose {}
 pub var aim = first_fling
 
+pub live forecast = if @shift.can_fling() {
+  some(Forecast(@shift.washer, @pose, @aim))
+} else {
+  none
+}
+
 var errand = Errand.waiting
 var errand_age = 0.0
 
@@ -30,6 +37,8 @@ pub fn start(job: Job) {
   @aim = first_fling
   begin_errand(:waiting)
 }
+
+pub fn set_aim(next: Fling) { @aim = next }
 
 pub fn fling() { _ = @shift.fling(@pose, @aim) }
 

@@ -80,6 +80,23 @@ pub fn load_font(pen: Pen, size: F64) {
   pen.text_baseline = :middle
 }
 
+// Words on a colored tag.
+pub fn label(pen: Pen, words: Str, center: Vector, color: Str, size: F64 = 17.0) {
+  load_font(pen, size)
+  width = pen.measure_text(words).width + size * 1.2
+  box(
+    pen,
+    center.x - width / 2.0,
+    center.y - size * 0.9,
+    width,
+    size * 1.8,
+    color,
+    radius: size * 0.9,
+  )
+  pen.fill_style = "#ffffff"
+  pen.fill_text(words, center.x, center.y + 1.0)
+}
+
 // A number from 0 to 1 that looks random, and is always the same for the same `index` and `salt`.
 pub fn noise(index: Int, salt: Int) -> F64 {
   ((F64(index) * 12.9898 + F64(salt) * 78.233).sin() * 43758.5453).floor_mod(1.0)

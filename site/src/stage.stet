@@ -7,6 +7,7 @@ import ./grime { Grime }
 import ./paint { Pen }
 import ./plane { Vector }
 import ./scenery
+import ./sights
 import ./theme
 import ./toy
 
@@ -55,6 +56,7 @@ fn draw(pen: Pen, edit grime: Grime, time: F64) {
   facade.draw_walls(pen, game.shift.washer.tower, colors, game.shift.job.brief.title)
   facade.draw_glass(pen, game.shift.washer.tower, colors, time)
   grime.draw(pen, game.shift)
+  if game.forecast is some(forecast) { sights.draw(pen, forecast, time) }
   toy.draw(pen, game.toy_figure())
   toy.draw_bucket(pen, game.shift.rinses_left > 0)
 }
