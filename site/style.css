@@ -22,7 +22,7 @@ body { background: var(--paper); color: var(--ink) }
 .score { order: -1 }
 .jobs { order: 2 }
 
-#stage { display: block; width: 100%; height: max(22rem, 100svh - 15.5rem); touch-action: none }
+#stage { display: block; width: 100%; height: max(22rem, 100svh - 15.5rem); outline-offset: -3px; cursor: crosshair; touch-action: none; user-select: none }
 
 /* On a wide one, the city fills the window and the panels float on either side. */
 @media (min-width: 1000px) and (min-aspect-ratio: 5 / 4) {

@@ -1,4 +1,6 @@
 import test_tabs { BrowserTab, css, open_tab, wait }
+import ./camera { Camera }
+import ./plane { Vector }
 
 // The game takes up to a quarter of a second from each frame, so this loses no time.
 pub fn open_game() -> BrowserTab {
@@ -18,3 +20,13 @@ pub fn fling_and_wait(tab: BrowserTab) {
   tab.click(css("#fling"))
   wait_for_landing(tab)
 }
+
+pub fn stage() -> Text { css("#stage") }
+
+// Where a point of the world is on the canvas, when the whole tower is in view.
+pub fn pixel_at(tab: BrowserTab, x: F64, y: F64) -> Vector {
+  box = tab.bounding_box(stage())
+  Camera { size: plane.at(box.width, box.height) }.to_pixel(plane.at(x, y))
+}
+
+pub fn point_at(tab: BrowserTab, pixel: Vector) { tab.point_at(stage(), pixel.x, pixel.y) }

@@ -4,9 +4,11 @@ import math { tau }
 import ./forecast { Footprint, Forecast }
 import ./paint { Pen, disc, ring }
 import ./plane { Vector, at }
+import ./tower
 import ./toy { FootColor }
 
 const guide = "#d92672"
+const ink = "#2b2140"
 
 pub fn draw(pen: Pen, forecast: Forecast, time: F64) {
   pen.begin_path()
@@ -46,4 +48,16 @@ fn draw_ghost(pen: Pen, center: Vector, prints: [Footprint]) {
       paint.line(pen, [print.center - slant, print.center + slant], 2.5, "#ffffff")
     }
   }
+}
+
+// The slingshot's band, from the target to the hand that's pulling it.
+pub fn draw_band(pen: Pen, target: Vector, hand: Vector) {
+  for side in [-9.0, 9.0] { paint.line(pen, [target + at(side, 0.0), hand], 3.0, ink) }
+  disc(pen, hand, 9.0, ink)
+}
+
+// The words are the same size on any screen, and are kept clear of the canvas's edges.
+pub fn draw_prompt(pen: Pen, target: Vector, words: Str, scale: F64) {
+  x = target.x.clamp(220.0, F64(tower.width) - 220.0)
+  paint.label(pen, words, at(x, max(target.y - 100.0, -40.0)), ink, size: min(14.0 / scale, 22.0))
 }

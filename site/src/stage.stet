@@ -1,7 +1,9 @@
 // The main canvas, and the loop that runs the game and draws it.
 import browser
+import ./aiming
 import ./camera { Camera }
 import ./facade
+import ./figure { Figure }
 import ./game
 import ./grime { Grime }
 import ./paint { Pen }
@@ -16,16 +18,27 @@ var camera = Camera {}
 pub view Stage() {
   <canvas
     id="stage"
-    role="img"
-    aria-label="The tower"
-    key={game.shift_number}
+    role="application"
+    tabindex="0"
+    aria-label="The tower. Arrow keys aim, and Space flings."
+    aria-description={describe_aim(game.aim.target)}
+    on.pointerdown={aiming.press(event, @camera)}
+    on.pointermove={aiming.move(event, @camera)}
+    on.pointerup={aiming.release(event, @camera)}
+    on.pointercancel={aiming.give_up()}
+    on.keydown={aiming.press_key(event)}
+    autofocus
     on.mount={await run(element)}
   ></canvas>
 }
 
+fn describe_aim(target: Vector) -> Text {
+  "Aimed {target.x.to_fixed(0)} across and {target.y.to_fixed(0)} down."
+}
+
 fn run(canvas: HTMLCanvasElement) {
   pen = canvas.get_context("2d") else return
-  var grime = Grime()
+  var grime = Grime(), grime_shift = game.shift_number
   var last_frame = await Window.next_frame()
   loop {
     now = await Window.next_frame()
@@ -36,6 +49,7 @@ fn run(canvas: HTMLCanvasElement) {
     game.advance(seconds)
     @camera.follow(subject(), seconds)
     @camera.size = paint.fit(canvas)
+    if replace(edit grime_shift, game.shift_number) != game.shift_number { grime = Grime() }
     draw(pen, edit grime, now / 1000.0)
   }
 }
@@ -57,6 +71,24 @@ fn draw(pen: Pen, edit grime: Grime, time: F64) {
   facade.draw_glass(pen, game.shift.washer.tower, colors, time)
   grime.draw(pen, game.shift)
   if game.forecast is some(forecast) { sights.draw(pen, forecast, time) }
-  toy.draw(pen, game.toy_figure())
+  toy.draw(pen, carried_toy() else game.toy_figure())
   toy.draw_bucket(pen, game.shift.rinses_left > 0)
+  if game.shift.can_fling() { draw_prompt(pen) }
+}
+
+fn carried_toy() -> Figure? {
+  drag = try aiming.drag
+  if not drag.carries_toy or drag.is_armed(@camera) { return none }
+  figure.posed(game.pose, game.shift.washer, @camera.to_world(drag.to))
+}
+
+// Says what to do next, during a drag and until the first fling of a shift.
+fn draw_prompt(pen: Pen) {
+  target = game.aim.target
+  if aiming.drag is some(drag) and drag.is_armed(@camera) {
+    if not drag.carries_toy { sights.draw_band(pen, target, @camera.to_world(drag.to)) }
+    sights.draw_prompt(pen, target, "Let go to fling", @camera.scale())
+  } else if game.shift.report is none {
+    sights.draw_prompt(pen, target, "Press the glass, pull back, let go", @camera.scale())
+  }
 }

@@ -1,0 +1,107 @@
+import test_tabs { BrowserTab, wait }
+import ./helpers { open_game, pixel_at, point_at, stage, text_of, wait_for_landing }
+
+with test_tabs
+
+const first_aim = "Aimed 200 across and 150 down."
+
+fn aim_shown(tab: BrowserTab) -> Text { tab.attribute(stage(), "aria-description") else "" }
+fn flings_shown(tab: BrowserTab) -> Text { text_of(tab, "#fling small") }
+
+// Presses on the tower and pulls, without letting go.
+fn pull(tab: BrowserTab, by: Vector) {
+  start = pixel_at(tab, 300.0, 200.0)
+  point_at(tab, start)
+  tab.pointer_down()
+  point_at(tab, start + by)
+}
+
+test "a click aims, and doesn't fling" {
+  tab = open_game()
+  pull(tab, at(3.0, 3.0))
+  tab.pointer_up()
+  expect aim_shown(tab) == "Aimed 300 across and 200 down."
+  expect flings_shown(tab) == "5 left"
+}
+
+test "a pull sets the force and the spin, and letting go flings" {
+  tab = open_game()
+  pull(tab, at(40.0, 90.0))
+  expect text_of(tab, "#force, #spin") == "a splat | 40 left"
+  expect flings_shown(tab) == "5 left"
+  tab.pointer_up()
+  expect flings_shown(tab) == "4 left" and aim_shown(tab) == "Aimed 300 across and 200 down."
+}
+
+test "a pull that's brought back to where it began is only a click" {
+  tab = open_game()
+  pull(tab, at(40.0, 90.0))
+  point_at(tab, pixel_at(tab, 300.0, 200.0))
+  tab.pointer_up()
+  expect text_of(tab, "#force, #spin") == "a slap | none" and flings_shown(tab) == "5 left"
+}
+
+test "Escape gives up a pull, and puts the aim back" {
+  tab = open_game()
+  pull(tab, at(40.0, 90.0))
+  tab.press("escape")
+  tab.pointer_up()
+  expect text_of(tab, "#force, #spin") == "a slap | none"
+  expect flings_shown(tab) == "5 left" and aim_shown(tab) == first_aim
+}
+
+test "a pull that's held through a fling from the keyboard doesn't fling again" {
+  tab = open_game()
+  pull(tab, at(0.0, 50.0))
+  tab.press("space")
+  wait_for_landing(tab)
+  tab.pointer_up()
+  expect flings_shown(tab) == "4 left"
+}
+
+test "a press in the sky does nothing" {
+  tab = open_game()
+  point_at(tab, pixel_at(tab, -60.0, 300.0))
+  tab.pointer_down()
+  point_at(tab, pixel_at(tab, 200.0, 400.0))
+  tab.pointer_up()
+  expect flings_shown(tab) == "5 left" and aim_shown(tab) == first_aim
+}
+
+test "the toy can be dragged onto the glass, or put back down" {
+  tab = open_game()
+  for (drop_height, flings) in [(860.0, "5 left"), (300.0, "4 left")] {
+    point_at(tab, pixel_at(tab, figure.home.x, figure.home.y))
+    tab.pointer_down()
+    point_at(tab, pixel_at(tab, 120.0, 400.0))
+    point_at(tab, pixel_at(tab, 120.0, drop_height))
+    tab.pointer_up()
+    expect flings_shown(tab) == flings
+  }
+
+  expect aim_shown(tab) == "Aimed 120 across and 300 down."
+}
+
+test "a second finger doesn't disturb the first one's pull" {
+  tab = open_game()
+  start = pixel_at(tab, 300.0, 200.0)
+  tab.finger_down(stage(), start.x, start.y)
+  tab.finger_move(stage(), start.x, start.y + 70.0)
+  tab.finger_down(stage(), start.x - 90.0, start.y, finger: 2)
+  tab.finger_up(finger: 2)
+  expect text_of(tab, "#force, #spin") == "a smack | none" and flings_shown(tab) == "5 left"
+  tab.finger_up()
+  expect flings_shown(tab) == "4 left"
+}
+
+test "the arrow keys aim as far as the tower's edge, and Space flings" {
+  tab = open_game()
+  for _ in 0..17 { tab.press("up") }
+  tab.press("right")
+  tab.press("shift+left")
+  expect aim_shown(tab) == "Aimed 209 across and 0 down."
+  tab.press("space")
+  tab.press("space")
+  wait(1s)
+  expect flings_shown(tab) == "4 left"
+}
