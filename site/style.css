@@ -20,6 +20,7 @@ body { background: var(--paper); color: var(--ink) }
 .panel { display: grid; gap: 0.6rem; padding: 0.7rem 1rem }
 .panel :is(h1, h2, p) { margin: 0 }
 .score { order: -1 }
+.workshop { order: 1 }
 .jobs { order: 2 }
 
 #stage { display: block; width: 100%; height: max(22rem, 100svh - 15.5rem); outline-offset: -3px; cursor: crosshair; touch-action: none; user-select: none }
@@ -71,3 +72,14 @@ h2 { font-size: 1.05rem; font-weight: 800 }
 
 .dial { display: grid; grid-template-columns: 2.8rem minmax(0, 1fr) 4.2rem; gap: 0.4rem; align-items: center; font-weight: 700 }
 .dial span { color: var(--muted-foreground); font-weight: 400; text-align: end; white-space: nowrap }
+
+.bench { display: grid; grid-template-columns: minmax(0, 13rem) 5rem; gap: 0.6rem; justify-content: space-between }
+#mat { position: relative; aspect-ratio: 1; touch-action: none; user-select: none }
+#mat canvas { position: absolute; inset: 0; width: 100%; height: 100% }
+.handle { position: absolute; width: 19%; height: 19%; min-height: 0; padding: 0; translate: -50% -50%; border-radius: 50%; background: none; cursor: grab }
+.handle:hover { box-shadow: 0 0 0 2px var(--ink) }
+.presets { display: grid; gap: 0.4rem; align-content: center }
+
+.panel button:not(.primary, .plain, .ghost) { background: #f3eadb }
+.panel button:not(.primary, .plain, .ghost, :disabled):hover { background: var(--groove) }
+.panel button:not(.primary, .plain, .ghost)[aria-pressed="true"] { background: var(--ink); color: #fff }

@@ -1,4 +1,5 @@
 // A game in which the player flings a sticky toy at a glass tower, to clean it on the way down.
+import ./bench { Bench }
 import ./controls { Controls }
 import ./game
 import ./jobs { Job }
@@ -19,6 +20,10 @@ view Page() {
       </nav>
     </div>
     <div class="side-panels">
+      <section class="panel workshop" aria-label="The toy">
+        <h2>"Drag a foot to bend its limb"</h2>
+        <Bench/>
+      </section>
       <Controls/>
     </div>
   </main>

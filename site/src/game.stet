@@ -38,6 +38,7 @@ pub fn start(job: Job) {
   begin_errand(:waiting)
 }
 
+pub fn set_pose(next: Pose) { @pose = next }
 pub fn set_aim(next: Fling) { @aim = next }
 
 pub fn fling() { _ = @shift.fling(@pose, @aim) }

@@ -24,6 +24,15 @@ pub fn Pose.angle(self, foot: Foot) -> F64 {
 // Where a foot is, from the middle of an upright toy.
 pub fn Pose.tip(self, foot: Foot) -> Vector { plane.polar(@angle(foot), F64(@limbs[foot].reach)) }
 
+pub fn Pose.foot_nearest(self, point: Vector) -> Foot {
+  var nearest: Foot = 0
+  for foot in 1..foot_count {
+    if (@tip(foot) - point).length() < (@tip(nearest) - point).length() { nearest = foot }
+  }
+
+  nearest
+}
+
 // Bends and lengthens a limb by so much, or as far as it goes.
 pub fn Pose.nudge(edit self, foot: Foot, bend: Int, reach: Int) {
   limb = @limbs[foot]

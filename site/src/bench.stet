@@ -1,0 +1,113 @@
+// The workbench, where the player bends the toy's limbs.
+import browser
+import ./dirt { Foot }
+import ./figure
+import ./game
+import ./paint
+import ./plane { Vector, at }
+import ./pose { Preset }
+import ./toy { FootColor }
+
+// The bench is a square, and this is half of its side in the world's units.
+const half_side = 76.0
+
+// How near to a foot a press has to be to pick it up.
+const grab_distance = 30.0
+
+data Grab { pointer: Int, foot: Foot }
+
+var grabbed: Grab? = none
+
+pub view Bench() {
+  <div class="bench">
+    <div
+      id="mat"
+      on.pointerdown={grab(event)}
+      on.pointermove={bend(event)}
+      on.pointerup={drop(event)}
+      on.pointercancel={drop(event)}
+    >
+      <canvas role="img" aria-label="The toy's pose" on.mount={await keep_drawn(element)}></canvas>
+      for foot, color in FootColor.all key foot { <Handle foot={foot} label={color.label}/> }
+    </div>
+    <div class="presets" role="group" aria-label="Poses">
+      for preset in Preset.all {
+        <button aria-pressed={game.pose == preset.pose()} on.click={game.set_pose(preset.pose())}>
+          {preset.label}
+        </button>
+      }
+    </div>
+  </div>
+}
+
+// This lies over a foot, so that the keyboard can reach it.
+view Handle(foot: Foot, label: Str) {
+  live place = (game.pose.tip(foot) / half_side + at(1.0, 1.0)) * 50.0
+  live limb = game.pose.limbs[foot]
+
+  <button
+    class="handle plain"
+    aria-label="{label} foot"
+    aria-description="Bent {@limb.bend} degrees, and {@limb.reach} long. Arrow keys change it."
+    style.left="{@place.x}%"
+    style.top="{@place.y}%"
+    on.keydown.left.prevent={nudge(foot, -4, 0)}
+    on.keydown.right.prevent={nudge(foot, 4, 0)}
+    on.keydown.up.prevent={nudge(foot, 0, 2)}
+    on.keydown.down.prevent={nudge(foot, 0, -2)}
+  ></button>
+}
+
+fn nudge(foot: Foot, bend: Int, reach: Int) {
+  var pose = copy game.pose
+  pose.nudge(foot, bend, reach)
+  game.set_pose(pose)
+}
+
+fn point_under(event: PointerEvent) -> Vector {
+  (at(event.x / event.width, event.y / event.height) * 2.0 - at(1.0, 1.0)) * half_side
+}
+
+fn grab(event: PointerEvent) {
+  if event.button != 0 { return }
+  point = point_under(event)
+  foot = game.pose.foot_nearest(point)
+  if (game.pose.tip(foot) - point).length() < grab_distance {
+    @grabbed = Grab { pointer: event.id, foot }
+  }
+}
+
+fn bend(event: PointerEvent) {
+  held = @grabbed else return
+  if held.pointer != event.id { return }
+  var pose = copy game.pose
+  pose.pull(held.foot, point_under(event))
+  game.set_pose(pose)
+}
+
+fn drop(event: PointerEvent) {
+  if @grabbed?.pointer == event.id { @grabbed = none }
+}
+
+fn keep_drawn(canvas: HTMLCanvasElement) {
+  pen = canvas.get_context("2d") else return
+  loop {
+    _ = await Window.next_frame()
+    half = paint.fit(canvas).x * paint.pixel_ratio() / 2.0
+    pen.set_transform(half / half_side, 0, 0, half / half_side, half, half)
+    pen.clear_rect(-half_side, -half_side, 2.0 * half_side, 2.0 * half_side)
+    for foot in 0..dirt.foot_count { draw_range(pen, foot) }
+    toy.draw(pen, figure.posed(game.pose, game.shift.washer, at(0.0, 0.0)))
+  }
+}
+
+// The wedge that a foot can be moved about in.
+fn draw_range(pen: paint.Pen, foot: Foot) {
+  spread = F64(pose.widest_bend).to_radians()
+  (from, to) = (pose.root_angle(foot) - spread, pose.root_angle(foot) + spread)
+  pen.begin_path()
+  pen.arc(0, 0, pose.longest_reach + 8, from, to)
+  pen.arc(0, 0, pose.shortest_reach - 6, to, from, true)
+  pen.fill_style = "{FootColor.all[foot].paint}40"
+  pen.fill()
+}
