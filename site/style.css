@@ -23,7 +23,7 @@ body { background: var(--paper); color: var(--ink) }
 .workshop { order: 1 }
 .jobs { order: 2 }
 
-#stage { display: block; width: 100%; height: max(22rem, 100svh - 15.5rem); outline-offset: -3px; cursor: crosshair; touch-action: none; user-select: none }
+#stage { display: block; width: 100%; height: max(22rem, 100svh - 15.5rem); outline-color: #ffffff99; outline-offset: -2px; cursor: crosshair; touch-action: none; user-select: none }
 
 /* On a wide one, the city fills the window and the panels float on either side. */
 @media (min-width: 1000px) and (min-aspect-ratio: 5 / 4) {
@@ -71,6 +71,7 @@ h2 { font-size: 1.05rem; font-weight: 800 }
 .actions small { color: inherit; font-size: 0.75rem; font-weight: 400 }
 
 .dial { display: grid; grid-template-columns: 2.8rem minmax(0, 1fr) 4.2rem; gap: 0.4rem; align-items: center; font-weight: 700 }
+.dial > * { grid-column: auto }
 .dial span { color: var(--muted-foreground); font-weight: 400; text-align: end; white-space: nowrap }
 
 .bench { display: grid; grid-template-columns: minmax(0, 13rem) 5rem; gap: 0.6rem; justify-content: space-between }
@@ -83,3 +84,12 @@ h2 { font-size: 1.05rem; font-weight: 800 }
 .panel button:not(.primary, .plain, .ghost) { background: #f3eadb }
 .panel button:not(.primary, .plain, .ghost, :disabled):hover { background: var(--groove) }
 .panel button:not(.primary, .plain, .ghost)[aria-pressed="true"] { background: var(--ink); color: #fff }
+
+.gauges { display: grid; gap: 1px; margin: 0; padding: 0; list-style: none }
+.gauges li { position: relative; display: grid; grid-template-columns: 1fr 5rem; gap: 0.6rem; align-items: center; margin: 0 }
+.gauge { position: relative; height: 10px; border-radius: 5px; background: var(--groove) }
+.grip { display: block; height: 100%; border-radius: inherit }
+.load { position: absolute; top: -3px; width: 4px; height: 16px; translate: -50%; border-radius: 2px; background: var(--ink) }
+.specks { font-size: 0.8rem; font-variant-numeric: tabular-nums; text-align: end; white-space: nowrap }
+.filthy { color: var(--destructive); font-weight: 700 }
+.hint { color: var(--muted-foreground); font-size: 0.75rem; line-height: 1.3 }

@@ -2,6 +2,7 @@
 import ./bench { Bench }
 import ./controls { Controls }
 import ./game
+import ./gauges { Gauges }
 import ./jobs { Job }
 import ./scoreboard { Scoreboard }
 import ./stage { Stage }
@@ -23,6 +24,7 @@ view Page() {
       <section class="panel workshop" aria-label="The toy">
         <h2>"Drag a foot to bend its limb"</h2>
         <Bench/>
+        <Gauges/>
       </section>
       <Controls/>
     </div>

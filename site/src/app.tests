@@ -16,7 +16,7 @@ test "each job starts with its own dirt, flings and rinses" {
   expect text_of(tab, ".actions small") == "7 left | 2 left"
 }
 
-test "the score shows what a fling picked up" {
+test "the score and the gauges show what a fling picked up" {
   var model = Shift(:dewdrop)
   expect model.fling(Pose {}, Fling { target: plane.at(200.0, 150.0) })
   while model.phase is not :in_hand { _ = model.advance() }
@@ -26,6 +26,12 @@ test "the score shows what a fling picked up" {
   fling_and_wait(tab)
   expect text_of(tab, "#percent, #specks") == "{specks * 100 / 688}% clean | {specks} of 688 specks"
   expect text_of(tab, ".news") == "Picked up {specks} specks."
+
+  for foot, count in model.washer.dirt.on_feet {
+    expect tab.texts(css(".specks"))[foot] == count.with_noun("speck", "specks")
+    style = tab.attribute(css(".gauges li:nth-child({foot + 1}) .grip"), "style") else ""
+    expect style.contains("width: {100 - count}%")
+  }
 }
 
 test "the toy can't be flung or rinsed while it's away, or rinsed when it's clean" {
@@ -33,10 +39,12 @@ test "the toy can't be flung or rinsed while it's away, or rinsed when it's clea
   expect tab.is_disabled(css("#rinse"))
   tab.click(css("#fling"))
   wait(2s)
+  expect tab.count(css(".load")) > 0
   expect tab.is_disabled(css("#fling")) and tab.is_disabled(css("#rinse"))
   wait_for_landing(tab)
   tab.click(css("#rinse"))
   expect text_of(tab, ".actions small") == "4 left | 2 left"
+  expect tab.texts(css(".specks")) == List.filled(5, "0 specks") and tab.count(css(".load")) == 0
   expect tab.is_disabled(css("#rinse"))
 }
 

@@ -2,7 +2,7 @@
 // in thousandths of the toy's weight.
 
 pub const toy_weight = 1000
-const grip_when_clean = 5000
+pub const grip_when_clean = 5000
 
 pub type Load = Int where 0 <= it <= 1_000_000
 pub type Grip = Int where 1 <= it <= grip_when_clean

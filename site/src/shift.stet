@@ -1,6 +1,7 @@
 // One attempt at one job: so many flings and so many rinses, to clean as much as can be.
 import ./dirt { Foot, Speck }
 import ./fling { Fling }
+import ./grip { Load }
 import ./jobs { Job }
 import ./pose { Pose }
 import ./tumble { Happening, Tumble }
@@ -108,6 +109,12 @@ pub fn Shift.advance(edit self) -> List<Happening> {
 fn Shift.finish_fling(edit self, floors_fallen: Int) {
   @report = Report { specks: @washer.dirt.cleaned() - @cleaned_before_fling, floors_fallen }
   @phase = :in_hand
+}
+
+// What a foot is carrying, if it's holding on.
+pub fn Shift.load_on(self, foot: Foot) -> Load? {
+  :tumbling(tumble) = @phase else return none
+  @washer.holds[foot].map(_ => tumble.loads[foot])
 }
 
 // How many specks are left on each pane.
