@@ -3,7 +3,7 @@ import ./helpers { open_game, pixel_at, point_at, stage, text_of, wait_for_landi
 
 with test_tabs
 
-const first_aim = "Aimed 200 across and 150 down."
+const first_aim = "Aimed 220 across and 165 down."
 
 fn aim_shown(tab: BrowserTab) -> Text { tab.attribute(stage(), "aria-description") else "" }
 fn flings_shown(tab: BrowserTab) -> Text { text_of(tab, "#fling small") }
@@ -99,7 +99,7 @@ test "the arrow keys aim as far as the tower's edge, and Space flings" {
   for _ in 0..17 { tab.press("up") }
   tab.press("right")
   tab.press("shift+left")
-  expect aim_shown(tab) == "Aimed 209 across and 0 down."
+  expect aim_shown(tab) == "Aimed 229 across and 0 down."
   tab.press("space")
   tab.press("space")
   wait(1s)

@@ -1,9 +1,5 @@
 import test_tabs { css, wait }
-import ./fling { Fling }
-import ./helpers { fling_and_wait, open_game, text_of, wait_for_landing }
-import ./plane
-import ./pose { Pose }
-import ./shift { Shift }
+import ./helpers { after_first_fling, fling_and_wait, open_game, text_of, wait_for_landing }
 
 with test_tabs
 
@@ -17,9 +13,7 @@ test "each job starts with its own dirt, flings and rinses" {
 }
 
 test "the score and the gauges show what a fling picked up" {
-  var model = Shift(:dewdrop)
-  expect model.fling(Pose {}, Fling { target: plane.at(200.0, 150.0) })
-  while model.phase is not :in_hand { _ = model.advance() }
+  model = after_first_fling()
   specks = model.washer.dirt.on_feet.sum()
 
   tab = open_game()

@@ -8,7 +8,7 @@ import ./plane
 import ./pose { Pose }
 import ./shift { Shift }
 
-const first_fling = Fling { target: plane.at(200.0, 150.0) }
+const first_fling = Fling { target: plane.at(220.0, 165.0) }
 
 pub var shift = Shift(:dewdrop)
 
@@ -25,6 +25,9 @@ pub live forecast = if @shift.can_fling() {
   none
 }
 
+// The windows that have lit up, and how many seconds ago each one did.
+pub var lit_for = Map<Int, F64>()
+
 var errand = Errand.waiting
 var errand_age = 0.0
 
@@ -35,6 +38,7 @@ pub fn start(job: Job) {
   @shift = Shift(job)
   @shift_number += 1
   @aim = first_fling
+  @lit_for = Map()
   begin_errand(:waiting)
 }
 
@@ -60,6 +64,12 @@ pub fn advance(seconds: F64) {
     @spare_seconds -= body.tick_seconds
     if @shift.phase is not :in_hand { tick() }
   }
+
+  light_windows(seconds)
+}
+
+fn light_windows(seconds: F64) {
+  for pane in @shift.lit_panes() { @lit_for.get_or_insert(pane, 0.0) += seconds }
 }
 
 fn tick() {

@@ -8,7 +8,9 @@ pub view Gauges() {
   <ul class="gauges" aria-label="The feet">
     for foot, color in FootColor.all key foot { <Gauge foot={foot} color={color}/> }
   </ul>
-  <p class="hint">"A bar is a foot's grip. It lets go when its load, the dark mark, gets past it."</p>
+  <p class="hint">
+    "A bar is a foot's grip. It lets go when its load, the dark mark, gets past it."
+  </p>
 }
 
 view Gauge(foot: Foot, color: FootColor) {

@@ -1,4 +1,7 @@
 import test_tabs { BrowserTab, css, open_tab, wait }
+import ./fling { Fling }
+import ./pose { Pose }
+import ./shift { Shift }
 import ./camera { Camera }
 import ./plane { Vector }
 
@@ -30,3 +33,11 @@ pub fn pixel_at(tab: BrowserTab, x: F64, y: F64) -> Vector {
 }
 
 pub fn point_at(tab: BrowserTab, pixel: Vector) { tab.point_at(stage(), pixel.x, pixel.y) }
+
+// What the rules make of the fling that the page opens with, to compare with what the page shows.
+pub fn after_first_fling() -> Shift {
+  var shift = Shift(:dewdrop)
+  expect shift.fling(Pose {}, Fling { target: plane.at(220.0, 165.0) })
+  while shift.phase is not :in_hand { _ = shift.advance() }
+  shift
+}

@@ -3,7 +3,7 @@ import random
 import ./dirt { Speck }
 import ./tower { Area, Spot, Tower }
 
-const specks_per_filth = 8
+pub const specks_per_filth = 8
 
 pub data Brief {
   title: Text,

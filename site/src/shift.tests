@@ -51,6 +51,18 @@ test "the counts by pane start as the plan says, and add up to what's left" {
   expect shift.specks_by_pane().sum() == shift.washer.dirt.on_glass.size
 }
 
+test "a window lights up when its last quarter of dirt is all that's left" {
+  var shift = Shift(:pigeon)
+  expect shift.lit_panes().is_empty()
+
+  // The first pane begins with 48 specks.
+  specks = Job.pigeon.specks()
+  shift.washer = Washer(Job.pigeon.tower(), specks[35..].list())
+  expect shift.lit_panes().is_empty()
+  shift.washer = Washer(Job.pigeon.tower(), specks[36..].list())
+  expect shift.lit_panes() == [0]
+}
+
 // These were found by a random search. Each is a pose, a target, a force and a spin.
 fn good_flings(job: Job) -> List<(Preset, Int, Int, Force, Spin)> {
   match job {

@@ -8,6 +8,7 @@ import ./game
 import ./grime { Grime }
 import ./paint { Pen }
 import ./plane { Vector }
+import ./residents
 import ./scenery
 import ./sights
 import ./theme
@@ -69,6 +70,11 @@ fn draw(pen: Pen, edit grime: Grime, time: F64) {
   scenery.draw(pen, colors, from, @camera.to_world(@camera.size), time)
   facade.draw_walls(pen, game.shift.washer.tower, colors, game.shift.job.brief.title)
   facade.draw_glass(pen, game.shift.washer.tower, colors, time)
+  for pane, seconds in game.lit_for {
+    glass = game.shift.washer.tower.panes[pane].glass
+    residents.draw_room(pen, glass, pane, min(1.0, seconds * 2.0), time)
+  }
+
   grime.draw(pen, game.shift)
   if game.forecast is some(forecast) { sights.draw(pen, forecast, time) }
   toy.draw(pen, carried_toy() else game.toy_figure())

@@ -1,0 +1,52 @@
+import test_tabs { BrowserTab, TestColor, wait }
+import ./helpers { after_first_fling, fling_and_wait, open_game, pixel_at, point_at, stage }
+
+with test_tabs
+
+fn color_at(tab: BrowserTab, point: Vector) -> TestColor {
+  pixel = pixel_at(tab, point.x, point.y)
+  tab.color_at(stage(), pixel.x, pixel.y)
+}
+
+// Dirt is the only thing on a pane that's dark brown.
+fn is_dirt(color: TestColor) -> Bool {
+  color.b < color.g < color.r < 135 and color.r - color.g < 35
+}
+
+// Lets the camera settle, and moves the ghost of the toy out of the way.
+fn clear_the_view(tab: BrowserTab) {
+  wait(3s)
+  point_at(tab, pixel_at(tab, 0.0, 760.0))
+  tab.pointer_down()
+  tab.pointer_up()
+  wait(500ms)
+}
+
+test "the canvas shows the specks that are left, and lights the windows that were cleaned" {
+  model = after_first_fling()
+  left = model.washer.dirt.on_glass
+  gone = model.job.specks().filter(speck => not left.has(speck))
+
+  tab = open_game()
+  tab.resize(1600, 1300)
+  fling_and_wait(tab)
+  clear_the_view(tab)
+  for index in 0..left.size by 20 {
+    expect is_dirt(color_at(tab, plane.point_of(left[index].spot)))
+  }
+
+  for index in 0..gone.size by 8 {
+    point = plane.point_of(gone[index].spot)
+    if left.any(speck => (plane.point_of(speck.spot) - point).length() < 6.0) { continue }
+    expect not is_dirt(color_at(tab, point))
+  }
+
+  // Lamplight is redder than it's blue, and the glass is the other way round.
+  lit = model.lit_panes()
+  expect lit.size >= 2
+  for index, pane in model.washer.tower.panes {
+    if index < 2 or index > 23 { continue }
+    color = color_at(tab, plane.at(F64(pane.glass.left + 1), F64(pane.glass.top + 4)))
+    expect (color.r > 200 and color.r > color.b + 30) == lit.has(index)
+  }
+}
