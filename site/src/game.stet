@@ -1,5 +1,6 @@
 // The state of play, and everything that changes it.
 import ./body
+import ./effects { Effects }
 import ./figure { Errand, Figure }
 import ./fling { Fling }
 import ./forecast { Forecast }
@@ -7,6 +8,7 @@ import ./jobs { Job }
 import ./plane
 import ./pose { Pose }
 import ./shift { Shift }
+import ./tower { Area }
 
 const first_fling = Fling { target: plane.at(220.0, 165.0) }
 
@@ -28,6 +30,8 @@ pub live forecast = if @shift.can_fling() {
 // The windows that have lit up, and how many seconds ago each one did.
 pub var lit_for = Map<Int, F64>()
 
+pub var marks = Effects()
+
 var errand = Errand.waiting
 var errand_age = 0.0
 
@@ -39,6 +43,7 @@ pub fn start(job: Job) {
   @shift_number += 1
   @aim = first_fling
   @lit_for = Map()
+  @marks = Effects()
   begin_errand(:waiting)
 }
 
@@ -48,7 +53,9 @@ pub fn set_aim(next: Fling) { @aim = next }
 pub fn fling() { _ = @shift.fling(@pose, @aim) }
 
 pub fn rinse() {
-  if @shift.rinse() { begin_errand(:dunking) }
+  if not @shift.rinse() { return }
+  begin_errand(:dunking)
+  @marks.add(:splash, figure.bucket - plane.at(0.0, 24.0))
 }
 
 fn begin_errand(next: Errand) {
@@ -59,6 +66,7 @@ fn begin_errand(next: Errand) {
 // The game runs in fixed ticks, so a fling goes the same way at any frame rate.
 pub fn advance(seconds: F64) {
   @errand_age += seconds
+  @marks.advance(seconds)
   @spare_seconds += seconds
   while @spare_seconds >= body.tick_seconds {
     @spare_seconds -= body.tick_seconds
@@ -69,11 +77,19 @@ pub fn advance(seconds: F64) {
 }
 
 fn light_windows(seconds: F64) {
-  for pane in @shift.lit_panes() { @lit_for.get_or_insert(pane, 0.0) += seconds }
+  for pane in @shift.lit_panes() {
+    if not @lit_for.has(pane) { celebrate(@shift.washer.tower.panes[pane].glass) }
+    @lit_for.get_or_insert(pane, 0.0) += seconds
+  }
+}
+
+fn celebrate(glass: Area) {
+  @marks.add(:sparkle, plane.at(F64(glass.left + glass.right), F64(glass.top + glass.bottom)) / 2.0)
 }
 
 fn tick() {
   for happening in @shift.advance() {
+    @marks.show(happening, @shift.washer)
     if happening is :hit_street(place) { begin_errand(:hopping_home(place)) }
   }
 }

@@ -76,9 +76,11 @@ fn draw(pen: Pen, edit grime: Grime, time: F64) {
   }
 
   grime.draw(pen, game.shift)
+  game.marks.draw_streaks(pen)
   if game.forecast is some(forecast) { sights.draw(pen, forecast, time) }
   toy.draw(pen, carried_toy() else game.toy_figure())
   toy.draw_bucket(pen, game.shift.rinses_left > 0)
+  game.marks.draw_over(pen)
   if game.shift.can_fling() { draw_prompt(pen) }
 }
 

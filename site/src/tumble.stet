@@ -31,12 +31,14 @@ pub const resting_height = F64(tower.street) - 22.0
 
 pub type Stage = climbing | falling | landed
 
+// Each of these says where it happened.
 pub type Happening =
+  | hit_tower(Vector)
   | brushed(Pad)
-  | stuck(Foot)
-  | let_go(Foot)
-  | rinsed(Foot)
-  | lost_hold
+  | stuck(Vector)
+  | let_go(Vector)
+  | rinsed(Vector)
+  | lost_hold(Vector)
   | hit_street(Vector)
 
 pub data Tumble {
@@ -60,6 +62,7 @@ pub data Tumble {
 pub fn splat(edit washer: Washer, pose: Pose, fling: Fling) -> Tumble {
   body = Body(pose, fling.target, fling.tilt(), splay: fling.splay())
   var tumble = Tumble { body, lean: fling.lean(), last_held_at: fling.target.y }
+  tumble.news.push(:hit_tower(fling.target))
   for foot in 0..foot_count {
     tumble.brush(edit washer, foot, fling.pad_radius())
     _ = tumble.plant(edit washer, foot)
@@ -84,7 +87,7 @@ pub fn Tumble.advance(edit self, edit washer: Washer) {
   for edit ticks in @lifted_for { ticks = max(0, ticks - 1) }
   if washer.bear(@loads, peel_rate(washer.hold_count())) is some(foot) {
     @lifted_for[foot] = lift_ticks
-    @news.push(:let_go(foot))
+    @news.push(:let_go(@body.legs[foot].tip))
   }
 
   if @stage == :climbing { @climb(edit washer) }
@@ -128,7 +131,7 @@ fn Tumble.climb(edit self, edit washer: Washer) {
 fn Tumble.snatch(edit self, edit washer: Washer) {
   if @body.velocity.y > fastest_catch {
     @stage = :falling
-    @news.push(:lost_hold)
+    @news.push(:lost_hold(@body.position))
   } else if @lowest_free_foot(washer) is some(foot) {
     @brush(edit washer, foot, pad_radius)
     _ = @plant(edit washer, foot)
@@ -178,11 +181,11 @@ fn Tumble.brush(edit self, edit washer: Washer, foot: Foot, radius: u8) {
   rinsed_before = washer.dirt.rinsed
   washer.touch(foot, pad)
   @news.push(:brushed(pad))
-  if washer.dirt.rinsed > rinsed_before { @news.push(:rinsed(foot)) }
+  if washer.dirt.rinsed > rinsed_before { @news.push(:rinsed(@body.legs[foot].tip)) }
 }
 
 fn Tumble.plant(edit self, edit washer: Washer, foot: Foot) -> Bool {
   has_stuck = washer.take_hold(foot, plane.nearest_spot(@body.legs[foot].tip))
-  if has_stuck { @news.push(:stuck(foot)) }
+  if has_stuck { @news.push(:stuck(@body.legs[foot].tip)) }
   has_stuck
 }

@@ -43,10 +43,10 @@ test "when a clean toy hangs by two feet, it's the top one that peels away" {
     before = copy washer.holds
     tumble.news.clear()
     tumble.advance(edit washer)
-    [:let_go(foot), ..] = tumble.news else continue
+    [:let_go(place), ..] = tumble.news else continue
     heights = before.filter_map(hold => hold?.spot.y)
     if heights.size != 2 { continue }
-    expect before[foot]?.spot.y == heights.min()
+    expect plane.nearest_spot(place).y == heights.min()
     peeled += 1
   }
 
