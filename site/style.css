@@ -21,7 +21,7 @@ body { background: var(--paper); color: var(--ink) }
 .panel :is(h1, h2, p) { margin: 0 }
 .score { order: -1 }
 .workshop { order: 1 }
-.jobs { order: 2 }
+.office { order: 2 }
 
 #stage { display: block; width: 100%; height: max(22rem, 100svh - 15.5rem); outline-color: #ffffff99; outline-offset: -2px; cursor: crosshair; touch-action: none; user-select: none }
 
@@ -93,3 +93,15 @@ h2 { font-size: 1.05rem; font-weight: 800 }
 .specks { font-size: 0.8rem; font-variant-numeric: tabular-nums; text-align: end; white-space: nowrap }
 .filthy { color: var(--destructive); font-weight: 700 }
 .hint { color: var(--muted-foreground); font-size: 0.75rem; line-height: 1.3 }
+
+.jobs { display: grid; gap: 0.3rem }
+.job-title { flex: 1; font-weight: 700; text-align: start }
+.jobs small { color: inherit }
+.stars { color: #c9bfac; letter-spacing: 0.05em }
+.stars .earned { color: var(--gold) }
+
+dialog { background: var(--paper) }
+.verdict { text-align: center }
+.verdict h2 { margin-block: 0.2rem 0.6rem; font-size: 1.5rem }
+.verdict footer { justify-content: center }
+.verdict .stars { display: block; font-size: 3.6rem; line-height: 1.1 }

@@ -1,9 +1,10 @@
 // A game in which the player flings a sticky toy at a glass tower, to clean it on the way down.
+import widgets/dialog
 import ./bench { Bench }
 import ./controls { Controls }
 import ./game
 import ./gauges { Gauges }
-import ./jobs { Job }
+import ./job_board { JobBoard, Verdict }
 import ./scoreboard { Scoreboard }
 import ./stage { Stage }
 
@@ -12,13 +13,9 @@ view Page() {
     <Stage/>
     <div class="side-panels">
       <Scoreboard/>
-      <nav class="panel jobs" aria-label="Jobs">
-        for job in Job.all {
-          <button aria-pressed={job == game.shift.job} on.click={game.start(job)}>
-            {job.brief.title}
-          </button>
-        }
-      </nav>
+      <div class="panel office">
+        <JobBoard/>
+      </div>
     </div>
     <div class="side-panels">
       <section class="panel workshop" aria-label="The toy">
@@ -28,5 +25,7 @@ view Page() {
       </section>
       <Controls/>
     </div>
+    if game.shift.is_over() { <Verdict/> }
+    <dialog.ConfirmDialog/>
   </main>
 }

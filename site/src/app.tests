@@ -7,7 +7,7 @@ test "each job starts with its own dirt, flings and rinses" {
   tab = open_game()
   expect text_of(tab, "#percent, #specks") == "0% clean | 0 of 688 specks"
   expect text_of(tab, ".actions small") == "5 left | 3 left"
-  tab.click("Soot Spire")
+  tab.click(css(".job-title", text: "Soot Spire"))
   expect text_of(tab, "#percent, #specks") == "0% clean | 0 of 1,784 specks"
   expect text_of(tab, ".actions small") == "7 left | 2 left"
 }

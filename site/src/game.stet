@@ -1,18 +1,25 @@
 // The state of play, and everything that changes it.
+import storage
 import ./body
 import ./effects { Effects }
 import ./figure { Errand, Figure }
 import ./fling { Fling }
 import ./forecast { Forecast }
 import ./jobs { Job }
-import ./plane
+import ./plane { Vector }
 import ./pose { Pose }
+import ./records { Records }
 import ./shift { Shift }
 import ./tower { Area }
 
 const first_fling = Fling { target: plane.at(220.0, 165.0) }
 
-pub var shift = Shift(:dewdrop)
+pub live records = storage.slot("records", Records {})
+
+pub var shift = Shift(@records.value.next_job())
+
+// The record that this shift set out to beat.
+pub var best_before = @records.value.best_at(@shift.job)
 
 // This counts the shifts, so that whatever belongs to one can start over with the next.
 pub var shift_number = 0
@@ -41,6 +48,7 @@ var spare_seconds = 0.0
 pub fn start(job: Job) {
   @shift = Shift(job)
   @shift_number += 1
+  @best_before = @records.value.best_at(job)
   @aim = first_fling
   @lit_for = Map()
   @marks = Effects()
@@ -90,8 +98,15 @@ fn celebrate(glass: Area) {
 fn tick() {
   for happening in @shift.advance() {
     @marks.show(happening, @shift.washer)
-    if happening is :hit_street(place) { begin_errand(:hopping_home(place)) }
+    if happening is :hit_street(place) { land(place) }
   }
+}
+
+// The score is saved after every fling, so that leaving early loses nothing.
+fn land(place: Vector) {
+  begin_errand(:hopping_home(place))
+  (job, percent) = (@shift.job, @shift.percent_clean())
+  @records.change(it => it.note(job, percent))
 }
 
 pub fn toy_figure() -> Figure {

@@ -35,6 +35,7 @@ pub view Scoreboard() {
 
 fn news(shift: Shift) -> Text {
   match shift.phase {
+    :in_hand if shift.is_over() => "That's the end of the shift."
     :in_hand => if shift.report is some(report) { describe(report) } else { "Ready to fling." }
     :tumbling(tumble) if tumble.stage == :falling => "It has lost its hold!"
     else => "Cleaning…"

@@ -1,0 +1,86 @@
+// The list of jobs, and the verdict at the end of one.
+import widgets/dialog
+import ./game
+import ./jobs { Job }
+
+pub view JobBoard() {
+  <nav class="jobs" aria-label="Jobs">
+    for job in Job.all {
+      best = game.records.value.best_at(job)
+      <button aria-pressed={job == game.shift.job} on.click={take_job(job)}>
+        <span class="job-title">{job.brief.title}</span>
+        <small>
+          if best > 0 { "{best}%" }
+        </small>
+        <Stars count={job.stars_for(best)}/>
+      </button>
+    }
+  </nav>
+}
+
+view Stars(count: Int) {
+  <span class="stars" role="img" aria-label="{count} of 3 stars">
+    for star in 0..3 { <span class.earned={star < count}>"★"</span> }
+  </span>
+}
+
+// Asks first, if that would throw away a shift that's half done.
+pub action take_job(job: Job) {
+  skip if running
+
+  is_half_done = game.shift.flings_left < game.shift.job.brief.flings and not game.shift.is_over()
+  if is_half_done {
+    verb = if job == game.shift.job { "Start over" } else { "Leave" }
+    detail = "The dirt will come back. Your best score is kept."
+    if not await dialog.confirm("{verb} with the job half done?", detail: detail, accept: verb) {
+      return
+    }
+  }
+
+  game.start(job)
+}
+
+// This is drawn while a shift is over. It waits a moment, so that the landing can be seen.
+pub view Verdict() {
+  var is_open = false
+  live job = game.shift.job
+  live percent = game.shift.percent_clean()
+
+  task open_soon {
+    await sleep(1200ms)
+    @is_open = true
+  }
+
+  if @is_open {
+    <dialog.Dialog class="verdict light" aria-label="The verdict" on.close={@is_open = false}>
+      <Stars count={game.shift.stars()}/>
+      <h2>{headline(game.shift.stars())}</h2>
+      <p id="summary">
+        "{@job.brief.title} is {@percent}% clean, with "
+        "{game.shift.lit_panes().size.with_noun("window", "windows")} lit. "
+        if game.best_before > 0 and @percent > game.best_before { "That's a new best. " }
+        if @job.brief.goals.first_where(goal => goal > @percent) is some(goal) {
+          "The next star is at {goal}%."
+        }
+      </p>
+      <footer>
+        <button on.click={@is_open = false}>"Look at it"</button>
+        <button class.primary={game.shift.stars() == 0} on.click={game.start(@job)}>
+          "Try again"
+        </button>
+        if @job.next() is some(next) {
+          <button class.primary={game.shift.stars() > 0} on.click={game.start(next)}>
+            "Next job"
+          </button>
+        }
+      </footer>
+    </dialog.Dialog>
+  }
+}
+
+table headline(stars: Int) -> Str {
+  0    => "Still rather grubby"
+  1    => "Daylight at last"
+  2    => "The tenants are delighted"
+  else => "Employee of the month"
+}

@@ -1,0 +1,66 @@
+import test_tabs { BrowserTab, css, wait }
+import ./fling { Fling }
+import ./helpers { after_first_fling, fling_and_wait, open_game, text_of }
+import ./plane
+import ./pose { Pose }
+
+with test_tabs
+
+fn choose(tab: BrowserTab, title: Str) { tab.click(css(".job-title", text: title)) }
+
+test "a shift ends with a verdict, and can be tried again" {
+  set_time_limit(2m)
+  var model = after_first_fling()
+  while model.fling(Pose {}, Fling { target: plane.at(220.0, 165.0) }) {
+    while model.phase is not :in_hand { _ = model.advance() }
+  }
+
+  percent = model.washer.dirt.cleaned() * 100 / 688
+  tab = open_game()
+  tab.store(:local, "records", `{"best":{"dewdrop":3}}`)
+  tab.reload()
+  for _ in 0..5 { fling_and_wait(tab) }
+  wait(2s)
+  expect text_of(tab, ".verdict h2") == "Still rather grubby"
+  expect text_of(tab, "#summary")
+    == "Dewdrop House is {percent}% clean, with {model.lit_panes().size} windows lit. "
+      + "That's a new best. The next star is at 45%."
+
+  tab.click("Try again")
+  expect text_of(tab, "#percent, #fling small") == "0% clean | 5 left"
+  expect tab.count(css(".verdict")) == 0 and tab.texts(css(".jobs small"))[0] == "{percent}%"
+}
+
+test "leaving a job half done asks first, and keeps the score so far" {
+  tab = open_game()
+  fling_and_wait(tab)
+  choose(tab, "Pigeon Plaza")
+  tab.click("Cancel")
+  expect text_of(tab, ".job-brief h2, #fling small") == "Dewdrop House | 4 left"
+
+  // The toy is in the air this time.
+  tab.click(css("#fling"))
+  choose(tab, "Pigeon Plaza")
+  tab.click("Leave")
+  wait(2s)
+  expect text_of(tab, ".job-brief h2, #percent, .news")
+    == "Pigeon Plaza | 0% clean | Ready to fling."
+  tab.reload()
+  expect tab.texts(css(".jobs small"))[0] == "{after_first_fling().percent_clean()}%"
+}
+
+test "saved scores show as stars, and the page opens at the first job without one" {
+  tab = open_game()
+  tab.store(:local, "records", `{"best":{"dewdrop":75,"pigeon":52,"leaky":39}}`)
+  tab.reload()
+  expect text_of(tab, ".job-brief h2") == "The Leaky Arms"
+  earned = [1, 2, 3, 4].map(row => tab.count(css(".jobs button:nth-child({row}) .earned")))
+  expect earned == [3, 2, 0, 0]
+}
+
+test "a save that makes no sense is ignored" {
+  tab = open_game()
+  tab.store(:local, "records", `{"best":{"dewdrop":7500}}`)
+  tab.reload()
+  expect text_of(tab, ".job-brief h2") == "Dewdrop House" and tab.count(css(".jobs .earned")) == 0
+}
