@@ -105,3 +105,7 @@ dialog { background: var(--paper) }
 .verdict h2 { margin-block: 0.2rem 0.6rem; font-size: 1.5rem }
 .verdict footer { justify-content: center }
 .verdict .stars { display: block; font-size: 3.6rem; line-height: 1.1 }
+
+.toolbar { display: grid; grid-auto-columns: 1fr; grid-auto-flow: column; gap: 0.25rem }
+.toolbar button { flex-direction: column; gap: 0.1rem; height: auto; padding: 0.35rem 0; font-size: 0.75rem }
+.toolbar [aria-pressed="true"] { background: #f3eadb; color: var(--primary-text) }

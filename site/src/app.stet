@@ -1,4 +1,5 @@
 // A game in which the player flings a sticky toy at a glass tower, to clean it on the way down.
+import ./toolbar { Toolbar }
 import widgets/dialog
 import ./bench { Bench }
 import ./controls { Controls }
@@ -15,6 +16,7 @@ view Page() {
       <Scoreboard/>
       <div class="panel office">
         <JobBoard/>
+        <Toolbar/>
       </div>
     </div>
     <div class="side-panels">

@@ -10,6 +10,7 @@ import ./plane { Vector }
 import ./pose { Pose }
 import ./records { Records }
 import ./shift { Shift }
+import ./sound
 import ./tower { Area }
 
 const first_fling = Fling { target: plane.at(220.0, 165.0) }
@@ -39,6 +40,8 @@ pub var lit_for = Map<Int, F64>()
 
 pub var marks = Effects()
 
+pub var is_fast = false
+
 var errand = Errand.waiting
 var errand_age = 0.0
 
@@ -58,11 +61,16 @@ pub fn start(job: Job) {
 pub fn set_pose(next: Pose) { @pose = next }
 pub fn set_aim(next: Fling) { @aim = next }
 
-pub fn fling() { _ = @shift.fling(@pose, @aim) }
+pub fn toggle_speed() { @is_fast = not @is_fast }
+
+pub fn fling() {
+  if @shift.fling(@pose, @aim) { sound.play(:whoosh) }
+}
 
 pub fn rinse() {
   if not @shift.rinse() { return }
   begin_errand(:dunking)
+  sound.play(:splash)
   @marks.add(:splash, figure.bucket - plane.at(0.0, 24.0))
 }
 
@@ -75,7 +83,7 @@ fn begin_errand(next: Errand) {
 pub fn advance(seconds: F64) {
   @errand_age += seconds
   @marks.advance(seconds)
-  @spare_seconds += seconds
+  @spare_seconds += if @is_fast { seconds * 3.0 } else { seconds }
   while @spare_seconds >= body.tick_seconds {
     @spare_seconds -= body.tick_seconds
     if @shift.phase is not :in_hand { tick() }
@@ -92,12 +100,14 @@ fn light_windows(seconds: F64) {
 }
 
 fn celebrate(glass: Area) {
+  sound.play(:chime)
   @marks.add(:sparkle, plane.at(F64(glass.left + glass.right), F64(glass.top + glass.bottom)) / 2.0)
 }
 
 fn tick() {
   for happening in @shift.advance() {
     @marks.show(happening, @shift.washer)
+    if sound.noise_of(happening) is some(noise) { sound.play(noise) }
     if happening is :hit_street(place) { land(place) }
   }
 }

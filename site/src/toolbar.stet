@@ -1,0 +1,22 @@
+// The buttons that aren't part of a fling.
+import icons { Icon }
+import ./game
+import ./job_board
+import ./sound
+
+pub view Toolbar() {
+  <div class="toolbar">
+    <button class="ghost" on.click={job_board.take_job(game.shift.job)}>
+      <Icon name={icons.rotate_ccw}/>
+      "Restart"
+    </button>
+    <button class="ghost" aria-pressed={game.is_fast} on.click={game.toggle_speed()}>
+      <Icon name={icons.fast_forward}/>
+      "Fast"
+    </button>
+    <button class="ghost" aria-pressed={sound.is_on} on.click={sound.toggle()}>
+      <Icon name={if sound.is_on { icons.volume_2 } else { icons.volume_x }}/>
+      "Sound"
+    </button>
+  </div>
+}
