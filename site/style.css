@@ -109,3 +109,9 @@ dialog { background: var(--paper) }
 .toolbar { display: grid; grid-auto-columns: 1fr; grid-auto-flow: column; gap: 0.25rem }
 .toolbar button { flex-direction: column; gap: 0.1rem; height: auto; padding: 0.35rem 0; font-size: 0.75rem }
 .toolbar [aria-pressed="true"] { background: #f3eadb; color: var(--primary-text) }
+
+.help { width: min(38rem, 100vw - 2rem) }
+.help h2 { outline: none }
+.help ul { display: grid; gap: 0.4rem; padding: 0; list-style: none }
+.help strong { color: var(--primary-text) }
+.help .shortcuts { margin-top: 1rem }

@@ -91,7 +91,6 @@ pub fn press_key(event: KeyEvent) {
     "ArrowUp" => aim_at(game.aim.target - at(0.0, step))
     "ArrowDown" => aim_at(game.aim.target + at(0.0, step))
     " " | "Enter" => if not event.repeat { game.fling() }
-    "Escape" => give_up()
     else => return
   }
 

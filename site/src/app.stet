@@ -5,12 +5,13 @@ import ./bench { Bench }
 import ./controls { Controls }
 import ./game
 import ./gauges { Gauges }
+import ./help { Help }
 import ./job_board { JobBoard, Verdict }
 import ./scoreboard { Scoreboard }
 import ./stage { Stage }
 
 view Page() {
-  <main class="game light">
+  <main class="game light" on.keydown={help.press_key(event)}>
     <Stage/>
     <div class="side-panels">
       <Scoreboard/>
@@ -28,6 +29,7 @@ view Page() {
       <Controls/>
     </div>
     if game.shift.is_over() { <Verdict/> }
+    <Help/>
     <dialog.ConfirmDialog/>
   </main>
 }

@@ -1,6 +1,7 @@
 // The buttons that aren't part of a fling.
 import icons { Icon }
 import ./game
+import ./help
 import ./job_board
 import ./sound
 
@@ -17,6 +18,10 @@ pub view Toolbar() {
     <button class="ghost" aria-pressed={sound.is_on} on.click={sound.toggle()}>
       <Icon name={if sound.is_on { icons.volume_2 } else { icons.volume_x }}/>
       "Sound"
+    </button>
+    <button class="ghost" on.click={help.open()}>
+      <Icon name={icons.circle_question_mark}/>
+      "Help"
     </button>
   </div>
 }

@@ -1,0 +1,72 @@
+// The keyboard's shortcuts, and the dialog that explains the game.
+import widgets/dialog
+import widgets/shortcuts { Command }
+import ./aiming
+import ./game
+import ./sound
+
+type Shortcut = fling | rinse | speed | sound | give_up | help
+
+const commands: List<Command<Shortcut>> = [
+  Command { id: Shortcut.fling, label: "Fling", keys: "f" },
+  Command { id: Shortcut.rinse, label: "Rinse", keys: "r" },
+  Command { id: Shortcut.speed, label: "Fast or slow", keys: "s" },
+  Command { id: Shortcut.sound, label: "Sound on or off", keys: "m" },
+  Command { id: Shortcut.give_up, label: "Give up a pull", keys: "escape" },
+  Command { id: Shortcut.help, label: "This help", keys: "?" },
+]
+
+var listener = shortcuts.Listener()
+var is_open = false
+
+pub fn open() { @is_open = true }
+
+pub fn press_key(event: KeyEvent) {
+  if event.repeat { return }
+  shortcut = @listener.press(event, commands) else return
+  match shortcut {
+    :fling => game.fling()
+    :rinse => game.rinse()
+    :speed => game.toggle_speed()
+    :sound => sound.toggle()
+    :give_up => aiming.give_up()
+    :help => open()
+  }
+}
+
+pub view Help() {
+  if @is_open {
+    <dialog.Dialog class="help light" aria-label="How to play" on.close={@is_open = false}>
+      <h2 tabindex="-1" autofocus>"How to play"</h2>
+      <ul>
+        <li>
+          <strong>"Aim. "</strong>
+          "Click the tower, or Tab to it and use the arrow keys. The dots show the first few "
+          "strides, and a cross marks a foot that will miss the glass. Frames offer no hold."
+        </li>
+        <li>
+          <strong>"Fling. "</strong>
+          "Press on the tower, pull back like a slingshot and let go, or use the Fling button. Force "
+          "spreads the splat, and spin curves the route."
+        </li>
+        <li>
+          <strong>"Bend. "</strong>
+          "Short limbs scrub a narrow strip well. Long ones sweep wide and miss more, and uneven "
+          "ones wander."
+        </li>
+        <li>
+          <strong>"Rinse. "</strong>
+          "Each speck that a foot picks up costs it 1% of its stickiness, and filthy feet end in a "
+          "long fall. Only the bucket or a pane of running water gets them clean."
+        </li>
+        <li>
+          <strong>"Earn stars "</strong>
+          "by cleaning as much as you can before the flings run out. A window lights up when three "
+          "quarters of its dirt is gone."
+        </li>
+      </ul>
+      <shortcuts.Sheet commands={commands}/>
+      <footer><button class="primary" on.click={@is_open = false}>"Back to work"</button></footer>
+    </dialog.Dialog>
+  }
+}

@@ -1,0 +1,24 @@
+import test_tabs
+import ./helpers { open_game, text_of, wait_for_landing }
+
+with test_tabs
+
+test "the keys fling and rinse, wherever the focus is" {
+  tab = open_game()
+  tab.press_in("Spin", "s")
+  expect tab.attribute("Fast", "aria-pressed") == "true"
+  tab.press("f")
+  wait_for_landing(tab)
+  tab.press("r")
+  tab.press("r")
+  expect text_of(tab, ".actions small") == "4 left | 2 left"
+}
+
+test "nothing is flung from behind the help" {
+  tab = open_game()
+  tab.press("?")
+  expect tab.is_visible("How to play")
+  tab.press("f")
+  tab.click("Back to work")
+  expect not tab.is_visible("How to play") and text_of(tab, "#fling small") == "5 left"
+}
