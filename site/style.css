@@ -15,7 +15,7 @@
 body { background: var(--paper); color: var(--ink) }
 
 /* On a narrow or upright screen, the panels are stacked above and below the tower. */
-.game { display: flex; flex-direction: column; max-width: 44rem; margin-inline: auto }
+.game { display: flex; flex-direction: column; max-width: 44rem; margin-inline: auto; background: none }
 .side-panels { display: contents }
 .panel { display: grid; gap: 0.6rem; padding: 0.7rem 1rem }
 .panel :is(h1, h2, p) { margin: 0 }
@@ -23,7 +23,7 @@ body { background: var(--paper); color: var(--ink) }
 .workshop { order: 1 }
 .office { order: 2 }
 
-#stage { display: block; width: 100%; height: max(22rem, 100svh - 15.5rem); outline-color: #ffffff99; outline-offset: -2px; cursor: crosshair; touch-action: none; user-select: none }
+#stage { display: block; width: 100%; height: max(22rem, 100svh - 13.5rem); outline-color: #ffffff99; outline-offset: -2px; cursor: crosshair; touch-action: none; user-select: none }
 
 /* On a wide one, the city fills the window and the panels float on either side. */
 @media (min-width: 1000px) and (min-aspect-ratio: 5 / 4) {
@@ -98,6 +98,7 @@ h2 { font-size: 1.05rem; font-weight: 800 }
 .job-title { flex: 1; font-weight: 700; text-align: start }
 .jobs small { color: inherit }
 .stars { color: #c9bfac; letter-spacing: 0.05em }
+[aria-pressed="true"] .stars { color: #6b6084 }
 .stars .earned { color: var(--gold) }
 
 dialog { background: var(--paper) }
@@ -115,3 +116,19 @@ dialog { background: var(--paper) }
 .help ul { display: grid; gap: 0.4rem; padding: 0; list-style: none }
 .help strong { color: var(--primary-text) }
 .help .shortcuts { margin-top: 1rem }
+
+/* When the panels are stacked, the score, the tower and its two buttons share the first screen. */
+@media (max-width: 999.9px), (max-aspect-ratio: 1.2499) {
+  .score { gap: 0.15rem; padding-block: 0.5rem 0.3rem }
+  h1, .tally strong { font-size: 1.1rem }
+  .job-brief :is(h2, p) { display: inline; font-size: 0.8rem }
+  .job-brief h2::after { content: ". " }
+  .job-brief { line-height: 1.15 }
+  .news { font-size: 0.8rem }
+  .actions { order: -1 }
+  #stage { scroll-margin-top: 13.5rem }
+}
+
+@media (max-width: 30rem) {
+  .help .shortcuts { display: none }
+}

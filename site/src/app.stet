@@ -1,6 +1,6 @@
 // A game in which the player flings a sticky toy at a glass tower, to clean it on the way down.
-import ./toolbar { Toolbar }
 import widgets/dialog
+import ./toolbar { Toolbar }
 import ./bench { Bench }
 import ./controls { Controls }
 import ./game

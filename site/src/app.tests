@@ -1,5 +1,7 @@
 import test_tabs { css, wait }
-import ./helpers { after_first_fling, fling_and_wait, open_game, text_of, wait_for_landing }
+import ./helpers {
+  after_first_fling, fling_and_wait, open_game, pixel_at, text_of, wait_for_landing,
+}
 
 with test_tabs
 
@@ -48,4 +50,31 @@ test "the sliders set the force and the spin" {
   tab.type("Force", "100")
   tab.type("Spin", "-35")
   expect text_of(tab, "#force, #spin") == "a splat | 35 left"
+}
+
+test "on a phone, the score, the tower and the buttons fit on the first screen" {
+  tab = open_game()
+  tab.resize(390, 750)
+
+  // The jobs are far down the page, and choosing one comes back to the top.
+  tab.click(css(".job-title", text: "The Leaky Arms"))
+  wait(1s)
+  expect not tab.overflows_horizontally(css("html"))
+  buttons = tab.bounding_box(css(".actions"))
+  expect tab.bounding_box(css("h1")).y >= 0.0 and buttons.y + buttons.height <= 750.0
+}
+
+test "on a wide screen, the panels are clear of the tower" {
+  tab = open_game()
+  for (width, height) in [(1000, 800), (1024, 768), (1366, 650), (2560, 1300)] {
+    tab.resize(width, height)
+    score = tab.bounding_box(css(".score"))
+    expect score.x + score.width < pixel_at(tab, -9.0, 0.0).x
+    expect tab.bounding_box(css(".controls")).x > pixel_at(tab, 489.0, 0.0).x
+  }
+}
+
+test "random clicking never breaks the page" {
+  set_time_limit(2m)
+  open_game().run_random_steps(40)
 }

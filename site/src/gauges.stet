@@ -24,7 +24,9 @@ view Gauge(foot: Foot, color: FootColor) {
       <span class="grip" style.width="{@grip_left}%" style.background-color={color.paint}></span>
       if @load is some(load) { <span class="load" style.left="{load}%"></span> }
     </span>
-    <span class="specks" class.filthy={@specks >= 50}>{@specks.with_noun("speck", "specks")}</span>
+    <span class="specks" class.filthy={grip.is_filthy(@specks)}>
+      {@specks.with_noun("speck", "specks")}
+    </span>
   </li>
 }
 

@@ -20,6 +20,9 @@ pub fn stickiness(specks: Int) -> Percent {
   100 - min(specks, 100)
 }
 
+// A foot that has lost half of its stickiness can no longer be trusted through a swing.
+pub fn is_filthy(specks: Int) -> Bool { specks >= 50 }
+
 // What's left of a foot's grip. It never quite reaches nothing, so any two feet can be compared.
 pub fn remaining_grip(specks: Int, peeled: Peel) -> Grip {
   require specks >= 0

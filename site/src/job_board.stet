@@ -38,6 +38,9 @@ pub action take_job(job: Job) {
   }
 
   game.start(job)
+
+  // On a phone, this also scrolls back up to the tower.
+  Window.focus("stage")
 }
 
 // This is drawn while a shift is over. It waits a moment, so that the landing can be seen.

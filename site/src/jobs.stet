@@ -113,7 +113,7 @@ const zigzag_studios = Brief {
     "4~54..",
     ".4554.",
     "..4554",
-    "#.#454",
+    "###454",
   ],
   frame: 5,
   flings: 6,

@@ -56,8 +56,7 @@ pub fn draw_band(pen: Pen, target: Vector, hand: Vector) {
   disc(pen, hand, 9.0, ink)
 }
 
-// The words are the same size on any screen, and are kept clear of the canvas's edges.
-pub fn draw_prompt(pen: Pen, target: Vector, words: Str, scale: F64) {
-  x = target.x.clamp(220.0, F64(tower.width) - 220.0)
-  paint.label(pen, words, at(x, max(target.y - 100.0, -40.0)), ink, size: min(14.0 / scale, 22.0))
+// The words go above the roof, where they hide no dirt, and are the same size on most screens.
+pub fn draw_prompt(pen: Pen, words: Str, scale: F64) {
+  paint.label(pen, words, at(F64(tower.width) / 2.0, -38.0), ink, size: min(15.0 / scale, 24.0))
 }

@@ -1,26 +1,26 @@
 // The game's noises, each of which is one tone that slides from one pitch to another.
-import ./tumble { Happening }
 import browser
 import storage
+import ./tumble { Happening }
 
 pub table Noise | wave: OscillatorType | from: F64 | to: F64 | seconds: F64 | volume: F64 {
-  whoosh | :sine | 220.0 | 760.0 | 0.45 | 0.08
-  splat | :triangle | 260.0 | 45.0 | 0.2 | 0.35
-  stick | :sine | 190.0 | 90.0 | 0.07 | 0.14
-  pop | :sine | 380.0 | 1100.0 | 0.07 | 0.16
-  splash | :triangle | 500.0 | 1500.0 | 0.18 | 0.1
-  chime | :sine | 1319.0 | 1319.0 | 0.7 | 0.08
-  whistle | :sine | 1300.0 | 300.0 | 0.9 | 0.07
-  thud | :sine | 130.0 | 40.0 | 0.2 | 0.35
+  whoosh        | :sine                | 220.0     | 760.0   | 0.45         | 0.08
+  splat         | :triangle            | 260.0     | 45.0    | 0.2          | 0.35
+  stick         | :sine                | 190.0     | 90.0    | 0.07         | 0.14
+  pop           | :sine                | 380.0     | 1100.0  | 0.07         | 0.16
+  splash        | :triangle            | 500.0     | 1500.0  | 0.18         | 0.1
+  chime         | :sine                | 1319.0    | 1319.0  | 0.7          | 0.08
+  whistle       | :sine                | 1300.0    | 300.0   | 0.9          | 0.07
+  thud          | :sine                | 130.0     | 40.0    | 0.2          | 0.35
 }
 
 pub table noise_of(happening: Happening) -> Noise? {
-  :hit_tower(_) => :splat
-  :brushed(_) => none
-  :stuck(_) => :stick
-  :let_go(_) => :pop
-  :rinsed(_) => :splash
-  :lost_hold(_) => :whistle
+  :hit_tower(_)  => :splat
+  :brushed(_)    => none
+  :stuck(_)      => :stick
+  :let_go(_)     => :pop
+  :rinsed(_)     => :splash
+  :lost_hold(_)  => :whistle
   :hit_street(_) => :thud
 }
 

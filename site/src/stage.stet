@@ -6,6 +6,7 @@ import ./facade
 import ./figure { Figure }
 import ./game
 import ./grime { Grime }
+import ./grip
 import ./paint { Pen }
 import ./plane { Vector }
 import ./residents
@@ -90,13 +91,17 @@ fn carried_toy() -> Figure? {
   figure.posed(game.pose, game.shift.washer, @camera.to_world(drag.to))
 }
 
-// Says what to do next, during a drag and until the first fling of a shift.
+// Says what to do next, during a drag, before the first fling, and when a rinse is overdue.
 fn draw_prompt(pen: Pen) {
-  target = game.aim.target
   if aiming.drag is some(drag) and drag.is_armed(@camera) {
-    if not drag.carries_toy { sights.draw_band(pen, target, @camera.to_world(drag.to)) }
-    sights.draw_prompt(pen, target, "Let go to fling", @camera.scale())
+    if not drag.carries_toy {
+      sights.draw_band(pen, game.aim.target, @camera.to_world(drag.to))
+    }
+
+    sights.draw_prompt(pen, "Let go to fling", @camera.scale())
   } else if game.shift.report is none {
-    sights.draw_prompt(pen, target, "Press the glass, pull back, let go", @camera.scale())
+    sights.draw_prompt(pen, "Press the glass, pull back, let go", @camera.scale())
+  } else if game.shift.can_rinse() and game.shift.washer.dirt.on_feet.any(grip.is_filthy) {
+    sights.draw_prompt(pen, "Those feet could do with a rinse", @camera.scale())
   }
 }
