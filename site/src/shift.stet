@@ -89,6 +89,12 @@ pub fn Shift.rinse(edit self) -> Bool {
 pub fn Shift.advance(edit self) -> List<Happening> {
   claim @flings_left == old @flings_left and @rinses_left == old @rinses_left
   claim @washer.dirt.on_glass.size <= old @washer.dirt.on_glass.size
+  claim @washer.dirt.total == old @washer.dirt.total
+
+  // On a dry tower, nothing that happens in a fling takes dirt off a foot.
+  claim if every pane in old @washer.tower.panes { not pane.is_wet } {
+    every foot: Foot { @washer.dirt.on_feet[foot] >= old @washer.dirt.on_feet[foot] }
+  }
 
   if edit @phase is :flying(flight) {
     flight.ticks += 1

@@ -60,6 +60,14 @@ pub data Tumble {
 
 // Every foot hits at once, and those that hit glass stick.
 pub fn splat(edit washer: Washer, pose: Pose, fling: Fling) -> Tumble {
+  claim every foot: Foot {
+    washer.dirt.on_feet[foot] >= old washer.dirt.on_feet[foot]
+      or washer.tower.has_water_at(plane.nearest_spot(result.body.legs[foot].tip))
+  }
+
+  claim washer.dirt.on_glass.size <= old washer.dirt.on_glass.size
+  claim washer.dirt.total == old washer.dirt.total and washer.tower == old washer.tower
+
   body = Body(pose, fling.target, fling.tilt(), splay: fling.splay())
   var tumble = Tumble { body, lean: fling.lean(), last_held_at: fling.target.y }
   tumble.news.push(:hit_tower(fling.target))
@@ -80,7 +88,7 @@ pub fn Tumble.advance(edit self, edit washer: Washer) {
   }
 
   claim washer.dirt.on_glass.size <= old washer.dirt.on_glass.size
-  claim washer.dirt.total == old washer.dirt.total
+  claim washer.dirt.total == old washer.dirt.total and washer.tower == old washer.tower
 
   if @stage == :landed { return }
   @loads = @body.advance(anchors(washer))

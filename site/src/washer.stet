@@ -38,6 +38,9 @@ pub fn Washer.touch(edit self, foot: Foot, pad: Pad) {
 
   claim @holds == old @holds and @tower == old @tower and @dirt.total == old @dirt.total
 
+  // Away from water, a touch never makes a foot stickier.
+  claim @tower.has_water_at(pad.center) or @grip_of(foot) <= old @grip_of(foot)
+
   @dirt.pick_up(foot, pad)
   if @tower.has_water_at(pad.center) { @dirt.rinse(foot) }
 }
