@@ -15,7 +15,14 @@
 body { background: var(--paper); color: var(--ink) }
 
 /* On a narrow or upright screen, the panels are stacked above and below the tower. */
-.game { display: flex; flex-direction: column; max-width: 44rem; margin-inline: auto; background: none }
+.game {
+  display: flex;
+  flex-direction: column;
+  max-width: 44rem;
+  margin-inline: auto;
+  background: none;
+}
+
 .side-panels { display: contents }
 .panel { display: grid; gap: 0.6rem; padding: 0.7rem 1rem }
 .panel :is(h1, h2, p) { margin: 0 }
@@ -23,11 +30,27 @@ body { background: var(--paper); color: var(--ink) }
 .workshop { order: 1 }
 .office { order: 2 }
 
-#stage { display: block; width: 100%; height: max(22rem, 100svh - 13.5rem); outline-color: #ffffff99; outline-offset: -2px; cursor: crosshair; touch-action: none; user-select: none }
+#stage {
+  display: block;
+  width: 100%;
+  height: max(22rem, 100svh - 13.5rem);
+  outline-color: #ffffff99;
+  outline-offset: -2px;
+  cursor: crosshair;
+  touch-action: none;
+  user-select: none;
+}
 
 /* On a wide one, the city fills the window and the panels float on either side. */
 @media (min-width: 1000px) and (min-aspect-ratio: 5 / 4) {
-  .game { flex-direction: row; justify-content: space-between; gap: 50vh; max-width: calc(44rem + 80vh); height: 100dvh }
+  .game {
+    flex-direction: row;
+    justify-content: space-between;
+    gap: 50vh;
+    max-width: calc(44rem + 80vh);
+    height: 100dvh;
+  }
+
   #stage { position: fixed; inset: 0; height: 100% }
 
   .side-panels {
@@ -52,6 +75,7 @@ body { background: var(--paper); color: var(--ink) }
   }
 }
 
+/* The scoreboard. */
 h1 { color: var(--primary); font-size: 1.6rem; font-weight: 800; line-height: 1.05 }
 h2 { font-size: 1.05rem; font-weight: 800 }
 .job-brief p, #specks { color: var(--muted-foreground) }
@@ -59,41 +83,135 @@ h2 { font-size: 1.05rem; font-weight: 800 }
 .tally { display: flex; align-items: baseline; justify-content: space-between }
 .tally strong { font-size: 1.4rem; font-weight: 800; font-variant-numeric: tabular-nums }
 
-.progress { position: relative; height: 14px; margin-bottom: 1.1rem; border-radius: 7px; background: var(--groove) }
-.filled { height: 100%; border-radius: inherit; background: linear-gradient(90deg, #56c8f2, #1f8fea); transition: width 0.2s }
-.goal { position: absolute; top: -7px; translate: -50%; color: var(--muted-foreground); font-size: 0.7rem; text-align: center }
-.goal b { display: block; color: #b8ad99; font-size: 24px; line-height: 26px; text-shadow: 0 0 2px #fff, 0 0 2px #fff; transition: scale 0.3s }
+.progress {
+  position: relative;
+  height: 14px;
+  margin-bottom: 1.1rem;
+  border-radius: 7px;
+  background: var(--groove);
+}
+
+.filled {
+  height: 100%;
+  border-radius: inherit;
+  background: linear-gradient(90deg, #56c8f2, #1f8fea);
+  transition: width 0.2s;
+}
+
+.goal {
+  position: absolute;
+  top: -7px;
+  translate: -50%;
+  color: var(--muted-foreground);
+  font-size: 0.7rem;
+  text-align: center;
+}
+
+.goal b {
+  display: block;
+  color: #b8ad99;
+  font-size: 24px;
+  line-height: 26px;
+  text-shadow: 0 0 2px #fff, 0 0 2px #fff;
+  transition: scale 0.3s;
+}
+
 .goal.earned b { scale: 1.25; color: var(--gold) }
 .news { font-weight: 600 }
 
+/* The controls. */
 .actions { display: grid; grid-template-columns: 1fr 1fr; gap: 0.5rem }
 .actions button { height: 2.9rem; padding-inline: 0.4rem; font-size: 1rem; font-weight: 800 }
 .actions small { color: inherit; font-size: 0.75rem; font-weight: 400 }
 
-.dial { display: grid; grid-template-columns: 2.8rem minmax(0, 1fr) 4.2rem; gap: 0.4rem; align-items: center; font-weight: 700 }
-.dial > * { grid-column: auto }
-.dial span { color: var(--muted-foreground); font-weight: 400; text-align: end; white-space: nowrap }
+.dial {
+  display: grid;
+  grid-template-columns: 2.8rem minmax(0, 1fr) 4.2rem;
+  gap: 0.4rem;
+  align-items: center;
+  font-weight: 700;
+}
 
-.bench { display: grid; grid-template-columns: minmax(0, 13rem) 5rem; gap: 0.6rem; justify-content: space-between }
+.dial > * { grid-column: auto }
+
+.dial span {
+  color: var(--muted-foreground);
+  font-weight: 400;
+  text-align: end;
+  white-space: nowrap;
+}
+
+/* The workbench. */
+.bench {
+  display: grid;
+  grid-template-columns: minmax(0, 13rem) 5rem;
+  gap: 0.6rem;
+  justify-content: space-between;
+}
+
 #mat { position: relative; aspect-ratio: 1; touch-action: none; user-select: none }
 #mat canvas { position: absolute; inset: 0; width: 100%; height: 100% }
-.handle { position: absolute; width: 19%; height: 19%; min-height: 0; padding: 0; translate: -50% -50%; border-radius: 50%; background: none; cursor: grab }
+
+.handle {
+  position: absolute;
+  width: 19%;
+  height: 19%;
+  min-height: 0;
+  padding: 0;
+  translate: -50% -50%;
+  border-radius: 50%;
+  background: none;
+  cursor: grab;
+}
+
 .handle:hover { box-shadow: 0 0 0 2px var(--ink) }
 .presets { display: grid; gap: 0.4rem; align-content: center }
 
+/* The buttons on any panel. */
 .panel button:not(.primary, .plain, .ghost) { background: #f3eadb }
 .panel button:not(.primary, .plain, .ghost, :disabled):hover { background: var(--groove) }
-.panel button:not(.primary, .plain, .ghost)[aria-pressed="true"] { background: var(--ink); color: #fff }
 
+.panel button:not(.primary, .plain, .ghost)[aria-pressed="true"] {
+  background: var(--ink);
+  color: #fff;
+}
+
+/* The gauges. */
 .gauges { display: grid; gap: 1px; margin: 0; padding: 0; list-style: none }
-.gauges li { position: relative; display: grid; grid-template-columns: 1fr 5rem; gap: 0.6rem; align-items: center; margin: 0 }
+
+.gauges li {
+  position: relative;
+  display: grid;
+  grid-template-columns: 1fr 5rem;
+  gap: 0.6rem;
+  align-items: center;
+  margin: 0;
+}
+
 .gauge { position: relative; height: 10px; border-radius: 5px; background: var(--groove) }
 .grip { display: block; height: 100%; border-radius: inherit }
-.load { position: absolute; top: -3px; width: 4px; height: 16px; translate: -50%; border-radius: 2px; background: var(--ink) }
-.specks { font-size: 0.8rem; font-variant-numeric: tabular-nums; text-align: end; white-space: nowrap }
+
+.load {
+  position: absolute;
+  top: -3px;
+  width: 4px;
+  height: 16px;
+  translate: -50%;
+  border-radius: 2px;
+  background: var(--ink);
+}
+
+.specks {
+  font-size: 0.8rem;
+  font-variant-numeric: tabular-nums;
+  text-align: end;
+  white-space: nowrap;
+}
+
 .filthy { color: var(--destructive); font-weight: 700 }
 .hint { color: var(--muted-foreground); font-size: 0.75rem; line-height: 1.3 }
 
+/* The jobs, and the verdict. */
 .jobs { display: grid; gap: 0.3rem }
 .job-title { flex: 1; font-weight: 700; text-align: start }
 .jobs small { color: inherit }
@@ -107,8 +225,17 @@ dialog { background: var(--paper) }
 .verdict footer { justify-content: center }
 .verdict .stars { display: block; font-size: 3.6rem; line-height: 1.1 }
 
+/* The toolbar, and the help. */
 .toolbar { display: grid; grid-auto-columns: 1fr; grid-auto-flow: column; gap: 0.25rem }
-.toolbar button { flex-direction: column; gap: 0.1rem; height: auto; padding: 0.35rem 0; font-size: 0.75rem }
+
+.toolbar button {
+  flex-direction: column;
+  gap: 0.1rem;
+  height: auto;
+  padding: 0.35rem 0;
+  font-size: 0.75rem;
+}
+
 .toolbar [aria-pressed="true"] { background: #f3eadb; color: var(--primary-text) }
 
 .help { width: min(38rem, 100vw - 2rem) }

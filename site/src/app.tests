@@ -1,6 +1,6 @@
 import test_tabs { css, wait }
 import ./helpers {
-  after_first_fling, fling_and_wait, open_game, pixel_at, text_of, wait_for_landing,
+  after_first_fling, fling_and_wait, open_game, pixel_at, click_on_tower, text_of, wait_for_landing,
 }
 
 with test_tabs
@@ -42,6 +42,18 @@ test "the toy can't be flung or rinsed while it's away, or rinsed when it's clea
   expect text_of(tab, ".actions small") == "4 left | 2 left"
   expect tab.texts(css(".specks")) == List.filled(5, "0 specks") and tab.count(css(".load")) == 0
   expect tab.is_disabled(css("#rinse"))
+}
+
+test "a fling that misses the glass is reported as a fall" {
+  tab = open_game()
+
+  // This is in the sky, six and a half floors above the lobby.
+  click_on_tower(tab, 0.0, 144.0)
+  tab.click(css("#fling"))
+  wait(1250ms)
+  expect text_of(tab, ".news") == "It has lost its hold!"
+  wait_for_landing(tab)
+  expect text_of(tab, ".news") == "Picked up 0 specks, and fell 6 floors."
 }
 
 test "the sliders set the force and the spin" {

@@ -41,3 +41,10 @@ pub fn after_first_fling() -> Shift {
   while shift.phase is not :in_hand { _ = shift.advance() }
   shift
 }
+
+// Aims at a point of the world.
+pub fn click_on_tower(tab: BrowserTab, x: F64, y: F64) {
+  point_at(tab, pixel_at(tab, x, y))
+  tab.pointer_down()
+  tab.pointer_up()
+}

@@ -1,6 +1,6 @@
 import test_tabs { BrowserTab, css, wait }
 import ./fling { Fling }
-import ./helpers { after_first_fling, fling_and_wait, open_game, text_of }
+import ./helpers { after_first_fling, fling_and_wait, open_game, text_of, click_on_tower }
 import ./plane
 import ./pose { Pose }
 
@@ -29,6 +29,26 @@ test "a shift ends with a verdict, and can be tried again" {
   tab.click("Try again")
   expect text_of(tab, "#percent, #fling small") == "0% clean | 5 left"
   expect tab.count(css(".verdict")) == 0 and tab.texts(css(".jobs small"))[0] == "{percent}%"
+}
+
+test "the verdict can be put away, and leads on to the next job" {
+  tab = open_game()
+  tab.click("Fast")
+  click_on_tower(tab, 0.0, 700.0)
+  for _ in 0..5 { fling_and_wait(tab) }
+  wait(2s)
+  tab.click("Look at it")
+  expect tab.count(css(".verdict")) == 0 and tab.is_disabled(css("#fling"))
+
+  // A finished shift has nothing to lose, so this doesn't ask.
+  tab.click("Restart")
+  click_on_tower(tab, 0.0, 700.0)
+  for _ in 0..5 { fling_and_wait(tab) }
+  wait(2s)
+  expect text_of(tab, "#summary")
+    == "Dewdrop House is 0% clean, with 0 windows lit. The next star is at 45%."
+  tab.click("Next job")
+  expect text_of(tab, ".job-brief h2, #fling small") == "Pigeon Plaza | 4 left"
 }
 
 test "leaving a job half done asks first, and keeps the score so far" {
@@ -63,4 +83,14 @@ test "a save that makes no sense is ignored" {
   tab.store(:local, "records", `{"best":{"dewdrop":7500}}`)
   tab.reload()
   expect text_of(tab, ".job-brief h2") == "Dewdrop House" and tab.count(css(".jobs .earned")) == 0
+}
+
+test "the game goes on when the browser can't save" {
+  tab = open_game()
+  tab.set_storage_full(true)
+  tab.click("Fast")
+  fling_and_wait(tab)
+  tab.click(css("#fling"))
+  wait(8s)
+  expect text_of(tab, ".news").starts_with("Picked up") and text_of(tab, "#fling small") == "3 left"
 }

@@ -1,5 +1,5 @@
 import test_tabs { BrowserTab, TestColor, wait }
-import ./helpers { after_first_fling, fling_and_wait, open_game, pixel_at, point_at, stage }
+import ./helpers { after_first_fling, fling_and_wait, open_game, pixel_at, click_on_tower, stage }
 
 with test_tabs
 
@@ -16,9 +16,7 @@ fn is_dirt(color: TestColor) -> Bool {
 // Lets the camera settle, and moves the ghost of the toy out of the way.
 fn clear_the_view(tab: BrowserTab) {
   wait(3s)
-  point_at(tab, pixel_at(tab, 0.0, 760.0))
-  tab.pointer_down()
-  tab.pointer_up()
+  click_on_tower(tab, 0.0, 760.0)
   wait(500ms)
 }
 
