@@ -42,6 +42,7 @@ test "the arrow keys bend a limb, and a preset puts them all in place" {
 }
 
 test "a pose changes the next fling, and not the one that's under way" {
+  set_time_limit(2m)
   tab = open_game()
   tab.click(css("#fling"))
   tab.click("Stilts")

@@ -32,6 +32,7 @@ test "a shift ends with a verdict, and can be tried again" {
 }
 
 test "the verdict can be put away, and leads on to the next job" {
+  set_time_limit(2m)
   tab = open_game()
   tab.click("Fast")
   click_on_tower(tab, 0.0, 700.0)

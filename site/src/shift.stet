@@ -91,7 +91,8 @@ pub fn Shift.advance(edit self) -> List<Happening> {
   claim @washer.dirt.on_glass.size <= old @washer.dirt.on_glass.size
   claim @washer.dirt.total == old @washer.dirt.total
 
-  // On a dry tower, nothing that happens in a fling takes dirt off a foot.
+  // A fling never uses the bucket, and on a dry tower nothing in it takes dirt off a foot.
+  claim Washer.dunk never called
   claim if every pane in old @washer.tower.panes { not pane.is_wet } {
     every foot: Foot { @washer.dirt.on_feet[foot] >= old @washer.dirt.on_feet[foot] }
   }

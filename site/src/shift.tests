@@ -38,6 +38,17 @@ test "the shift is over when the last fling lands, and not before" {
   expect shift.is_over() and not shift.can_fling() and not shift.can_rinse()
 }
 
+test "each foot that holds on reports its own load, and the others have none" {
+  var shift = Shift(:dewdrop)
+  expect shift.fling(Pose {}, Fling { target: plane.at(220.0, 165.0) })
+  for _ in 0..flight_ticks + 90 { _ = shift.advance() }
+  :tumbling(trip) = shift.phase else panic("the toy should be on the tower")
+  expect 2 <= shift.washer.hold_count() < 5
+  for foot, hold in shift.washer.holds {
+    expect shift.load_on(foot) == if hold is none { none } else { some(trip.loads[foot]) }
+  }
+}
+
 test "running water rinses feet where there's no bucket" {
   var shift = Shift(:leaky)
   play(edit shift, at_column(120.0))

@@ -1,4 +1,5 @@
-import test_tabs { BrowserTab, TestColor, wait }
+import test_tabs { BrowserTab, TestColor, css, wait }
+import ./jobs { Job }
 import ./helpers { after_first_fling, fling_and_wait, open_game, pixel_at, click_on_tower, stage }
 
 with test_tabs
@@ -46,5 +47,26 @@ test "the canvas shows the specks that are left, and lights the windows that wer
     if index < 2 or index > 23 { continue }
     color = color_at(tab, plane.at(F64(pane.glass.left + 1), F64(pane.glass.top + 4)))
     expect (color.r > 200 and color.r > color.b + 30) == lit.has(index)
+  }
+}
+
+test "nothing of one job is left on the canvas in the next" {
+  tab = open_game()
+  tab.click("Fast")
+  fling_and_wait(tab)
+  tab.click(css(".job-title", text: "Soot Spire"))
+  tab.click("Leave")
+  clear_the_view(tab)
+
+  // Dewdrop House had dirt in this bay, where Soot Spire has only the night sky.
+  for speck in Job.dewdrop.specks()[..16] {
+    color = color_at(tab, plane.point_of(speck.spot))
+    expect color.b > color.r
+  }
+
+  // No window is lit.
+  for pane in Job.soot.tower().panes {
+    color = color_at(tab, plane.at(F64(pane.glass.left + 1), F64(pane.glass.top + 10)))
+    expect color.r < 220
   }
 }
