@@ -66,7 +66,7 @@ const pigeon_plaza = Brief {
 
 const leaky_arms = Brief {
   title: "The Leaky Arms",
-  note: "There's no bucket today. Steer through the running water to rinse on the way down.",
+  note: "The bucket is empty today. Steer through the running water to rinse on the way down.",
   plan: [
     "343343",
     "454454",
