@@ -38,6 +38,18 @@ pub proof fn dirt_never_helps(fewer: Int, more: Int, peeled: Peel) {
   claim if fewer < 100 { remaining_grip(more, 0) < remaining_grip(fewer, 0) }
 }
 
+pub proof fn peeling_never_helps(specks: Int, less: Peel, more: Peel) {
+  require specks >= 0 and less < more
+  claim remaining_grip(specks, more) <= remaining_grip(specks, less)
+
+  // Rounding can hide a very little peeling, but never a fiftieth of the foot.
+  claim if more - less >= 20 and remaining_grip(specks, less) > 1 {
+    remaining_grip(specks, more) < remaining_grip(specks, less)
+  }
+
+  claim remaining_grip(specks, fully_peeled) == 1
+}
+
 pub data Strain { load: Load, grip: Grip }
 
 pub fn Strain.is_overloaded(self) -> Bool { @load > @grip }
@@ -52,6 +64,12 @@ pub fn worst(strains: [Strain?]) -> Int? {
   claim if result is some(at) {
     0 <= at < strains.size and strains[at] is some(chosen) and every strain in strains {
       if strain is some(other) { other.load * chosen.grip <= chosen.load * other.grip }
+    }
+  }
+
+  claim if result is some(at) and strains[at] is some(chosen) {
+    every earlier in 0..at {
+      if strains[earlier] is some(other) { other.load * chosen.grip < chosen.load * other.grip }
     }
   }
 

@@ -23,6 +23,11 @@ pub fn Washer.new(take tower: Tower, take specks: List<Speck>) -> Washer {
 pub fn Washer.hold_count(self) -> Int { @holds.count(hold => hold is not none) }
 
 pub fn Washer.grip_of(self, foot: Foot) -> Grip {
+  claim result == match @holds[foot] {
+    some(hold) => grip.remaining_grip(@dirt.on_feet[foot], hold.peeled)
+    none => grip.remaining_grip(@dirt.on_feet[foot], 0)
+  }
+
   grip.remaining_grip(@dirt.on_feet[foot], @holds[foot]?.peeled else 0)
 }
 
@@ -62,6 +67,18 @@ fn Washer.strain_on(self, foot: Foot, loads: [Load; foot_count]) -> Strain? {
   Strain { load: loads[foot], grip: @grip_of(foot) }
 }
 
+// Of the feet that hold on, this one has the most load for its grip. A tie goes to the first.
+pub spec fn Washer.is_worst_off(self, foot: Foot, loads: [Load; foot_count]) -> Bool {
+  @holds[foot] is not none and every other: Foot {
+    @holds[other] is none
+      or if other < foot {
+        loads[other] * @grip_of(foot) < loads[foot] * @grip_of(other)
+      } else {
+        loads[other] * @grip_of(foot) <= loads[foot] * @grip_of(other)
+      }
+  }
+}
+
 // Puts a moment's load on each foot. The one that has the most for its grip lets go if it's
 // overloaded, and is returned. Otherwise it peels by `peel`. Nothing else ever loosens a hold.
 pub fn Washer.bear(edit self, loads: [Load; foot_count], peel: Peel) -> Foot? {
@@ -82,6 +99,25 @@ pub fn Washer.bear(edit self, loads: [Load; foot_count], peel: Peel) -> Foot? {
           or loads[foot] * before.grip_of(loser) <= loads[loser] * before.grip_of(foot)
       }
   }
+
+  claim every foot: Foot {
+    (result == foot) == (before.is_worst_off(foot, loads) and loads[foot] > before.grip_of(foot))
+  }
+
+  // Only the foot that's worst off peels, and no foot ever peels back on.
+  claim every foot: Foot {
+    if before.holds[foot] is some(was) and @holds[foot] is some(now) {
+      now.peeled
+        == if before.is_worst_off(foot, loads) {
+          min(was.peeled + peel, grip.fully_peeled)
+        } else {
+          was.peeled
+        }
+    }
+  }
+
+  // Hanging on never improves a grip.
+  claim every foot: Foot { result == foot or @grip_of(foot) <= before.grip_of(foot) }
 
   // Every other foot stays just where it was, and no dirt is shaken off.
   claim every foot: Foot {

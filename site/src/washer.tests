@@ -35,6 +35,16 @@ test "a load that can be held peels the worst foot until it can't" {
   expect washer.bear(loads, 100) == 1
 }
 
+test "of two feet that are equally badly off, the first peels, and the first lets go" {
+  var washer = sample()
+  washer.touch(3, Pad { center: on_glass, radius: 9 })
+  expect washer.take_hold(3, on_glass) and washer.take_hold(1, on_glass)
+  var overloaded = copy washer
+  expect overloaded.bear([0, 6000, 0, 3000, 0], 100) == 1
+  expect washer.bear([0, 2000, 0, 1000, 0], 100) is none
+  expect (washer.grip_of(1), washer.grip_of(3)) == (4500, 2500)
+}
+
 test "running water rinses only the foot that's in it" {
   var washer = sample()
   washer.touch(0, Pad { center: on_glass, radius: 9 })
