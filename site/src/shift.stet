@@ -24,6 +24,8 @@ pub type Shift {
   pub readonly report: Report? = none,
   cleaned_before_fling: Int = 0,
 }
+  // A toy that's in hand, in flight or falling has no hold.
+  claim (@phase is :tumbling(trip) and trip.stage == :climbing) or @washer.is_loose()
 
 pub fn Shift.new(job: Job) -> Shift {
   washer = Washer(job.tower(), job.specks())
@@ -97,6 +99,10 @@ pub fn Shift.advance(edit self) -> List<Happening> {
     every foot: Foot { @washer.dirt.on_feet[foot] >= old @washer.dirt.on_feet[foot] }
   }
 
+  // A toy that isn't on the tower cleans nothing, and only a fling puts it in the air.
+  claim if old @phase is :in_hand { identical(self, old self) }
+  claim if @phase is :flying(_) { old @phase is :flying(_) and @washer == old @washer }
+
   if edit @phase is :flying(flight) {
     flight.ticks += 1
     if flight.ticks < flight_ticks { return [] }
@@ -114,6 +120,8 @@ pub fn Shift.advance(edit self) -> List<Happening> {
 }
 
 fn Shift.finish_fling(edit self, floors_fallen: Int) {
+  proved require @washer.is_loose()
+
   @report = Report { specks: @washer.dirt.cleaned() - @cleaned_before_fling, floors_fallen }
   @phase = :in_hand
 }

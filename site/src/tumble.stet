@@ -67,6 +67,7 @@ pub fn splat(edit washer: Washer, pose: Pose, fling: Fling) -> Tumble {
 
   claim washer.dirt.on_glass.size <= old washer.dirt.on_glass.size
   claim washer.dirt.total == old washer.dirt.total and washer.tower == old washer.tower
+  claim result.stage == :climbing
 
   body = Body(pose, fling.target, fling.tilt(), splay: fling.splay())
   var tumble = Tumble { body, lean: fling.lean(), last_held_at: fling.target.y }
@@ -89,6 +90,13 @@ pub fn Tumble.advance(edit self, edit washer: Washer) {
 
   claim washer.dirt.on_glass.size <= old washer.dirt.on_glass.size
   claim washer.dirt.total == old washer.dirt.total and washer.tower == old washer.tower
+
+  // A toy only falls or lands once it has no hold, and then it never takes another.
+  claim if old @stage == :climbing {
+    @stage == :climbing or washer.is_loose()
+  } else {
+    @stage != :climbing and if (old washer).is_loose() { washer == old washer }
+  }
 
   if @stage == :landed { return }
   @loads = @body.advance(anchors(washer))

@@ -17,10 +17,20 @@ pub type Washer {
   }
 
 pub fn Washer.new(take tower: Tower, take specks: List<Speck>) -> Washer {
+  claim result.is_loose() and result.tower == tower and result.dirt.on_glass == specks
+
   Washer { tower, dirt: Dirt(specks), holds: [none; foot_count] }
 }
 
-pub fn Washer.hold_count(self) -> Int { @holds.count(hold => hold is not none) }
+pub spec fn Washer.is_loose(self) -> Bool {
+  every foot: Foot { @holds[foot] is none }
+}
+
+pub fn Washer.hold_count(self) -> Int {
+  claim (result == 0) == @is_loose()
+
+  @holds.count(hold => hold is not none)
+}
 
 pub fn Washer.grip_of(self, foot: Foot) -> Grip {
   claim result == match @holds[foot] {
