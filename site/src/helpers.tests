@@ -35,9 +35,14 @@ pub fn pixel_at(tab: BrowserTab, x: F64, y: F64) -> Vector {
 pub fn point_at(tab: BrowserTab, pixel: Vector) { tab.point_at(stage(), pixel.x, pixel.y) }
 
 // What the rules make of the fling that the page opens with, to compare with what the page shows.
-pub fn after_first_fling() -> Shift {
+pub fn at_first_fling() -> Shift {
   var shift = Shift(:dewdrop)
   expect shift.fling(Pose {}, Fling { target: plane.at(220.0, 165.0) })
+  shift
+}
+
+pub fn after_first_fling() -> Shift {
+  var shift = at_first_fling()
   while shift.phase is not :in_hand { _ = shift.advance() }
   shift
 }

@@ -99,6 +99,22 @@ pub fn Shift.advance(edit self) -> List<Happening> {
     every foot: Foot { @washer.dirt.on_feet[foot] >= old @washer.dirt.on_feet[foot] }
   }
 
+  // The foot that lets go or peels is the one that's worst off, by the loads that `load_on` gives.
+  // The second claim covers the tick of a landing, after which the tumble is gone.
+  claim if @phase is :tumbling(trip) { @washer.has_borne(old @washer, trip.loads) }
+  claim (old @washer).is_loose()
+    or any Tumble.advance(trip, _) returned _ { @washer.has_borne(old @washer, trip.loads) }
+
+  // At most one lets go, even in the tick of a splat or a landing.
+  claim Washer.bear.calls.size <= 1
+  claim every foot: Foot {
+    every other: Foot {
+      if @washer.has_lost_hold(old @washer, foot) and @washer.has_lost_hold(old @washer, other) {
+        foot == other
+      }
+    }
+  }
+
   // A toy that isn't on the tower cleans nothing, and only a fling puts it in the air.
   claim if old @phase is :in_hand { identical(self, old self) }
   claim if @phase is :flying(_) { old @phase is :flying(_) and @washer == old @washer }
@@ -128,6 +144,9 @@ fn Shift.finish_fling(edit self, floors_fallen: Int) {
 
 // What a foot is carrying, if it's holding on.
 pub fn Shift.load_on(self, foot: Foot) -> Load? {
+  claim (result is none) == (@washer.holds[foot] is none)
+  claim if result is some(load) { @phase is :tumbling(trip) and load == trip.loads[foot] }
+
   :tumbling(tumble) = @phase else return none
   @washer.holds[foot].map(_ => tumble.loads[foot])
 }

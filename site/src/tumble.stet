@@ -91,6 +91,10 @@ pub fn Tumble.advance(edit self, edit washer: Washer) {
   claim washer.dirt.on_glass.size <= old washer.dirt.on_glass.size
   claim washer.dirt.total == old washer.dirt.total and washer.tower == old washer.tower
 
+  // Holds change by the loads that this tick leaves on record. A foot that lets go can't take hold
+  // again in the same tick.
+  claim old @stage == :landed or washer.has_borne(old washer, @loads)
+
   // A toy only falls or lands once it has no hold, and then it never takes another.
   claim if old @stage == :climbing {
     @stage == :climbing or washer.is_loose()

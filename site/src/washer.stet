@@ -89,6 +89,28 @@ pub spec fn Washer.is_worst_off(self, foot: Foot, loads: [Load; foot_count]) -> 
   }
 }
 
+// What one moment of load does to the feet that were holding on. The one that's worst off lets go
+// if it's overloaded, and otherwise peels further. The rest are just as they were.
+pub spec fn Washer.has_borne(self, before: Washer, loads: [Load; foot_count]) -> Bool {
+  every foot: Foot {
+    if before.holds[foot] is some(was) {
+      if not before.is_worst_off(foot, loads) {
+        @holds[foot] == was
+      } else if loads[foot] > before.grip_of(foot) {
+        @holds[foot] is none
+      } else {
+        @holds[foot] is some(now)
+          and now.spot == was.spot
+          and (now.peeled > was.peeled or now.peeled == grip.fully_peeled)
+      }
+    }
+  }
+}
+
+pub spec fn Washer.has_lost_hold(self, before: Washer, foot: Foot) -> Bool {
+  before.holds[foot] is some(was) and @holds[foot]?.spot != was.spot
+}
+
 // Puts a moment's load on each foot. The one that has the most for its grip lets go if it's
 // overloaded, and is returned. Otherwise it peels by `peel`. Nothing else ever loosens a hold.
 pub fn Washer.bear(edit self, loads: [Load; foot_count], peel: Peel) -> Foot? {
