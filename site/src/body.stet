@@ -45,6 +45,10 @@ fn Body.inertia(self) -> F64 { 0.1 * @pose.limbs.sum(limb => F64(limb.reach * li
 
 // Moves on by one tick, with some feet pinned to `anchors`. Returns the load on each foot.
 pub fn Body.advance(edit self, anchors: [Vector?; foot_count]) -> [Load; foot_count] {
+  claim every foot: Foot {
+    if anchors[foot] is none { result[foot] == 0 } else { result[foot] >= grip.least_load }
+  }
+
   var loads: [Load; foot_count] = [0; foot_count]
   var force = plane.at(0.0, gravity) - @velocity * air_drag
   var torque = 0.0
@@ -79,7 +83,7 @@ fn Body.pull_toward(self, anchor: Vector, arm: Vector) -> Vector {
 // the top foot, which the toy hangs from, is usually the one to go.
 fn load_of(pull: Vector, tension: F64) -> Load {
   weights = (0.25 * pull.length() + 0.75 * tension) / gravity
-  (weights * F64(grip.toy_weight)).to_int_clamped(1, 1_000_000)
+  (weights * F64(grip.toy_weight)).to_int_clamped(grip.least_load, 1_000_000)
 }
 
 fn Body.creep(edit self, foot: Foot, anchor: Vector, tension: F64) {

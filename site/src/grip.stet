@@ -4,6 +4,10 @@
 pub const toy_weight = 1000
 pub const grip_when_clean = 5000
 
+// A foot that holds on carries at least this, which is more than the least grip. Otherwise a spent
+// foot could stay the worst off without ever letting go, and no other would get its turn to peel.
+pub const least_load = 2
+
 pub type Load = Int where 0 <= it <= 1_000_000
 pub type Grip = Int where 1 <= it <= grip_when_clean
 pub type Percent = Int where 0 <= it <= 100

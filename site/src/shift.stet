@@ -105,6 +105,9 @@ pub fn Shift.advance(edit self) -> List<Happening> {
   claim (old @washer).is_loose()
     or any Tumble.advance(trip, _) returned _ { @washer.has_borne(old @washer, trip.loads) }
 
+  // The toy never just hangs there. In every tick, some hold is lost or peels further.
+  claim (old @washer).is_loose() or @washer.has_loosened(old @washer)
+
   // At most one lets go, even in the tick of a splat or a landing.
   claim Washer.bear.calls.size <= 1
   claim every foot: Foot {

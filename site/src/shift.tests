@@ -1,6 +1,7 @@
 import ./fling { Force, Spin }
 import ./plane
 import ./pose { Preset }
+import ./throws
 
 fn at_column(x: F64) -> Fling { Fling { target: plane.at(x, 150.0) } }
 
@@ -47,6 +48,13 @@ test "each foot that holds on reports its own load, and the others have none" {
   for foot, hold in shift.washer.holds {
     expect shift.load_on(foot) == if hold is none { none } else { some(trip.loads[foot]) }
   }
+}
+
+test "a filthy foot that carries nothing doesn't leave the toy hanging for ever" {
+  var shift = Shift(:pigeon)
+  for throw in throws.to_a_standstill()[..3] { throw.play_out(edit shift) }
+  expect shift.washer.dirt.on_feet == [112, 0, 101, 131, 142]
+  throws.to_a_standstill()[3].play_out(edit shift)
 }
 
 test "running water rinses feet where there's no bucket" {

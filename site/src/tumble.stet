@@ -94,6 +94,7 @@ pub fn Tumble.advance(edit self, edit washer: Washer) {
   // Holds change by the loads that this tick leaves on record. A foot that lets go can't take hold
   // again in the same tick.
   claim old @stage == :landed or washer.has_borne(old washer, @loads)
+  claim old @stage == :landed or (old washer).is_loose() or washer.has_loosened(old washer)
 
   // A toy only falls or lands once it has no hold, and then it never takes another.
   claim if old @stage == :climbing {

@@ -111,6 +111,12 @@ pub spec fn Washer.has_lost_hold(self, before: Washer, foot: Foot) -> Bool {
   before.holds[foot] is some(was) and @holds[foot]?.spot != was.spot
 }
 
+pub spec fn Washer.has_loosened(self, before: Washer) -> Bool {
+  any foot: Foot {
+    before.holds[foot] is some(was) and if @holds[foot] is some(now) { now.peeled > was.peeled }
+  }
+}
+
 // Puts a moment's load on each foot. The one that has the most for its grip lets go if it's
 // overloaded, and is returned. Otherwise it peels by `peel`. Nothing else ever loosens a hold.
 pub fn Washer.bear(edit self, loads: [Load; foot_count], peel: Peel) -> Foot? {
