@@ -5,7 +5,7 @@ import ./fling { Fling }
 import ./plane { Vector }
 import ./pose { Pose }
 import ./tower
-import ./tumble
+import ./tumble { Tumble }
 import ./washer { Washer }
 
 // How far below the target the forecast reaches.
@@ -23,7 +23,20 @@ pub data Forecast {
   falls: Bool = false,
 }
 
-pub fn Forecast.new(washer: Washer, pose: Pose, fling: Fling) -> Forecast {
+// The page waits for this while the player aims, so it gives up after `most_ticks` whatever the
+// physics does. A minute's worth is more than any fling is known to take.
+pub fn Forecast.new(
+  washer: Washer,
+  pose: Pose,
+  fling: Fling,
+  most_ticks: Size = 60 * 120,
+) -> Forecast {
+  claim terminates
+  claim Tumble.advance.calls.size <= most_ticks
+
+  // The ghost of the toy is drawn at the start of the route.
+  claim result.route.size >= 1 and identical(result.route[0], fling.target)
+
   var trial = copy washer
   var trip = tumble.splat(edit trial, pose, fling)
   splat = List.filled_by(dirt.foot_count, foot => Footprint {
@@ -33,7 +46,8 @@ pub fn Forecast.new(washer: Washer, pose: Pose, fling: Fling) -> Forecast {
 
   var route: List<Vector> = [fling.target]
   deepest = min(fling.target.y + depth, F64(tower.lobby_top))
-  while trip.stage == :climbing and trip.body.position.y < deepest {
+  for _ in 0..most_ticks {
+    if trip.stage != :climbing or trip.body.position.y >= deepest { break }
     trip.advance(edit trial)
     if (trip.body.position - route[route.size - 1]).length() > 6.0 {
       route.push(trip.body.position)

@@ -89,6 +89,7 @@ pub fn Shift.rinse(edit self) -> Bool {
 
 // Moves on by one tick, and returns what happened in it.
 pub fn Shift.advance(edit self) -> List<Happening> {
+  claim terminates
   claim @flings_left == old @flings_left and @rinses_left == old @rinses_left
   claim @washer.dirt.on_glass.size <= old @washer.dirt.on_glass.size
   claim @washer.dirt.total == old @washer.dirt.total

@@ -1,4 +1,5 @@
 // Flings for the tests of the rules to share.
+import random
 import ./fling { Fling, Force, Spin }
 import ./plane
 import ./pose { Bend, Limb, Pose, Reach }
@@ -15,7 +16,17 @@ pub fn Throw.fling(self) -> Fling {
   Fling { target: plane.at(F64(@x), F64(@y)), force: @force, spin: @spin }
 }
 
-// The slowest fling that a search has found takes a little over half of this.
+pub fn at_random(edit rng: random.Rng) -> Throw {
+  var pose = Pose {}
+  for edit limb in pose.limbs {
+    limb = Limb { bend: rng.below(57) - 28, reach: 30 + rng.below(33) }
+  }
+
+  (x, y) = (rng.below(tower.width + 1), rng.below(tower.lobby_top + 1))
+  Throw { pose, x, y, force: rng.below(101), spin: rng.below(201) - 100 }
+}
+
+// The slowest fling that a search has found takes 39 seconds.
 pub const ticks_in_a_minute = 60 * 120
 
 pub fn Throw.play_out(self, edit shift: Shift) {
