@@ -9,6 +9,11 @@ import ./help { Help }
 import ./job_board { JobBoard, Verdict }
 import ./scoreboard { Scoreboard }
 import ./stage { Stage }
+import ./tumble { Tumble }
+import ./washer { Washer }
+
+// In a splat, a stride or a catch, a foot only takes hold by being pressed onto the dirt there.
+claim never uses Washer.take_hold except [Tumble.plant]
 
 view Page() {
   <main class="game light" on.keydown={help.press_key(event)}>

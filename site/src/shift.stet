@@ -4,7 +4,7 @@ import ./fling { Fling }
 import ./grip { Load }
 import ./jobs { Job }
 import ./pose { Pose }
-import ./tumble { Happening, Tumble }
+import ./tumble { Happening, Tumble, is_clean_underfoot }
 import ./washer { Washer }
 
 pub const flight_ticks = 60
@@ -26,6 +26,7 @@ pub type Shift {
 }
   // A toy that's in hand, in flight or falling has no hold.
   claim (@phase is :tumbling(trip) and trip.stage == :climbing) or @washer.is_loose()
+  claim is_clean_underfoot(@washer)
 
 pub fn Shift.new(job: Job) -> Shift {
   washer = Washer(job.tower(), job.specks())

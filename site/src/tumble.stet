@@ -6,8 +6,8 @@ import ./fling { Fling }
 import ./grip { Load, Peel }
 import ./plane { Vector }
 import ./pose { Pose }
-import ./tower
-import ./washer { Washer }
+import ./tower { Spot }
+import ./washer { Hold, Washer }
 
 pub const pad_radius: u8 = 20
 
@@ -58,6 +58,21 @@ pub data Tumble {
   news: List<Happening> = [],
 }
 
+pub spec fn Tumble.spot_of(self, foot: Foot) -> Spot { plane.nearest_spot(@body.legs[foot].tip) }
+
+// No speck is left under any foot that holds on.
+pub spec fn is_clean_underfoot(washer: Washer) -> Bool {
+  opaque
+
+  every foot: Foot {
+    if washer.holds[foot] is some(hold) {
+      every speck in washer.dirt.on_glass {
+        not Pad { center: hold.spot, radius: pad_radius }.covers(speck.spot)
+      }
+    }
+  }
+}
+
 // Every foot hits at once, and those that hit glass stick.
 pub fn splat(edit washer: Washer, pose: Pose, fling: Fling) -> Tumble {
   claim every foot: Foot {
@@ -68,13 +83,32 @@ pub fn splat(edit washer: Washer, pose: Pose, fling: Fling) -> Tumble {
   claim washer.dirt.on_glass.size <= old washer.dirt.on_glass.size
   claim washer.dirt.total == old washer.dirt.total and washer.tower == old washer.tower
   claim result.stage == :climbing
+  claim if (old washer).is_loose() {
+    is_clean_underfoot(washer) and every foot: Foot {
+      spot = result.spot_of(foot)
+      washer.holds[foot] == if washer.tower.has_glass_at(spot) { some(Hold { spot }) } else { none }
+    }
+  }
 
   body = Body(pose, fling.target, fling.tilt(), splay: fling.splay())
   var tumble = Tumble { body, lean: fling.lean(), last_held_at: fling.target.y }
   tumble.news.push(:hit_tower(fling.target))
   for foot in 0..foot_count {
-    tumble.brush(edit washer, foot, fling.pad_radius())
-    _ = tumble.plant(edit washer, foot)
+    invariant identical(tumble.body, body) and washer.tower == old washer.tower
+    invariant if (old washer).is_loose() { is_clean_underfoot(washer) }
+    invariant if (old washer).is_loose() {
+      every other: Foot {
+        spot = tumble.spot_of(other)
+        washer.holds[other]
+          == if other < foot and washer.tower.has_glass_at(spot) {
+            some(Hold { spot })
+          } else {
+            none
+          }
+      }
+    }
+
+    _ = tumble.plant(edit washer, foot, fling.pad_radius())
   }
 
   tumble
@@ -96,10 +130,21 @@ pub fn Tumble.advance(edit self, edit washer: Washer) {
   claim old @stage == :landed or washer.has_borne(old washer, @loads)
   claim old @stage == :landed or (old washer).is_loose() or washer.has_loosened(old washer)
 
+  // A foot takes hold just where it is, with nothing peeled, and leaves no dirt under it.
+  claim every foot: Foot {
+    if old washer.holds[foot] is none and washer.holds[foot] is some(hold) {
+      hold == Hold { spot: @spot_of(foot) }
+    }
+  }
+
+  claim if is_clean_underfoot(old washer) { is_clean_underfoot(washer) }
+
   // A toy only falls or lands once it has no hold, and then it never takes another.
-  claim if old @stage == :climbing {
+  claim if old @stage == :climbing or (old washer).is_loose() {
     @stage == :climbing or washer.is_loose()
-  } else {
+  }
+
+  claim if old @stage != :climbing {
     @stage != :climbing and if (old washer).is_loose() { washer == old washer }
   }
 
@@ -154,8 +199,7 @@ fn Tumble.snatch(edit self, edit washer: Washer) {
     @stage = :falling
     @news.push(:lost_hold(@body.position))
   } else if @lowest_free_foot(washer) is some(foot) {
-    @brush(edit washer, foot, pad_radius)
-    _ = @plant(edit washer, foot)
+    _ = @plant(edit washer, foot, pad_radius)
   }
 }
 
@@ -170,8 +214,7 @@ fn Tumble.swing(edit self, edit washer: Washer, pivot: Vector) {
   if bearing.abs() > 1.0 { @side = bearing.sign() }
   if bearing * @side > plant_angle and not @is_dangling(pivot) { return }
   foot = @lowest_free_foot(washer) else return
-  @brush(edit washer, foot, pad_radius)
-  if @plant(edit washer, foot) { @lean *= spin_kept }
+  if @plant(edit washer, foot, pad_radius) { @lean *= spin_kept }
 }
 
 // The angle from the toy's heading to `point`, as seen from the pivot. Positive is to the right.
@@ -205,7 +248,30 @@ fn Tumble.brush(edit self, edit washer: Washer, foot: Foot, radius: u8) {
   if washer.dirt.rinsed > rinsed_before { @news.push(:rinsed(@body.legs[foot].tip)) }
 }
 
-fn Tumble.plant(edit self, edit washer: Washer, foot: Foot) -> Bool {
+// Presses a foot on, so that it picks up the dirt there. Returns whether it took hold.
+fn Tumble.plant(edit self, edit washer: Washer, foot: Foot, radius: u8) -> Bool {
+  proved require radius >= pad_radius
+  spec pad = Pad { center: (old self).spot_of(foot), radius }
+  spec under_it = old washer.dirt.on_glass.count(speck => pad.covers(speck.spot))
+  claim washer.dirt.on_feet[foot]
+    == if washer.tower.has_water_at(pad.center) {
+      0
+    } else {
+      old washer.dirt.on_feet[foot] + under_it
+    }
+
+  claim every other: Foot {
+    washer.holds[other]
+      == if result and other == foot {
+        some(Hold { spot: pad.center })
+      } else {
+        old washer.holds[other]
+      }
+  }
+
+  claim if is_clean_underfoot(old washer) { is_clean_underfoot(washer) }
+
+  @brush(edit washer, foot, radius)
   has_stuck = washer.take_hold(foot, plane.nearest_spot(@body.legs[foot].tip))
   if has_stuck { @news.push(:stuck(@body.legs[foot].tip)) }
   has_stuck
