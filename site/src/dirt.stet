@@ -26,6 +26,13 @@ pub type Dirt {
   // No speck is ever made or lost.
   claim @on_glass.size + @on_feet.sum() + @rinsed == @total
   claim @rinsed >= 0 and every foot: Foot { @on_feet[foot] >= 0 }
+  // No speck goes back on the glass or moves about on it, and only a rinse takes one off a foot.
+  claim every method {
+    @total == old @total and every speck in @on_glass { (old @on_glass).has(speck) }
+  }
+  claim every method except [rinse] {
+    every each_foot: Foot { @on_feet[each_foot] >= old @on_feet[each_foot] }
+  }
 
 pub fn Dirt.new(take specks: List<Speck>) -> Dirt {
   claim result.on_glass == specks and result.total == specks.size

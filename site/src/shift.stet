@@ -101,6 +101,13 @@ pub fn Shift.advance(edit self) -> List<Happening> {
     every foot: Foot { @washer.dirt.on_feet[foot] >= old @washer.dirt.on_feet[foot] }
   }
 
+  // On any tower, a foot only loses dirt if this tick's splat or swing put that very foot in water.
+  claim every foot: Foot {
+    @washer.dirt.on_feet[foot] >= old @washer.dirt.on_feet[foot]
+      or (any tumble.splat returned trip { @washer.tower.has_water_at(trip.spot_of(foot)) })
+      or any Tumble.advance(trip, _) returned _ { @washer.tower.has_water_at(trip.spot_of(foot)) }
+  }
+
   // The foot that lets go or peels is the one that's worst off, by the loads that `load_on` gives.
   // The second claim covers the tick of a landing, after which the tumble is gone.
   claim if @phase is :tumbling(trip) { @washer.has_borne(old @washer, trip.loads) }

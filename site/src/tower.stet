@@ -68,5 +68,11 @@ pub fn Tower.has_water_at(self, spot: Spot) -> Bool {
     @has_glass_at(spot) and any pane in @panes { pane.is_wet }
   }
 
+  claim result == any pane in @panes {
+    pane.is_wet
+      and pane.glass.left < Int(spot.x) < pane.glass.right
+      and pane.glass.top < Int(spot.y) < pane.glass.bottom
+  }
+
   @panes.any(pane => pane.is_wet and pane.glass.surrounds(spot))
 }

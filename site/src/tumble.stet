@@ -77,7 +77,7 @@ pub spec fn is_clean_underfoot(washer: Washer) -> Bool {
 pub fn splat(edit washer: Washer, pose: Pose, fling: Fling) -> Tumble {
   claim every foot: Foot {
     washer.dirt.on_feet[foot] >= old washer.dirt.on_feet[foot]
-      or washer.tower.has_water_at(plane.nearest_spot(result.body.legs[foot].tip))
+      or washer.tower.has_water_at(result.spot_of(foot))
   }
 
   claim washer.dirt.on_glass.size <= old washer.dirt.on_glass.size
@@ -119,7 +119,7 @@ pub fn Tumble.advance(edit self, edit washer: Washer) {
   // However the toy swings or falls, a foot only loses dirt if it's in running water.
   claim every foot: Foot {
     washer.dirt.on_feet[foot] >= old washer.dirt.on_feet[foot]
-      or washer.tower.has_water_at(plane.nearest_spot(@body.legs[foot].tip))
+      or washer.tower.has_water_at(@spot_of(foot))
   }
 
   claim washer.dirt.on_glass.size <= old washer.dirt.on_glass.size
@@ -241,6 +241,18 @@ fn Tumble.lowest_free_foot(self, washer: Washer) -> Foot? {
 }
 
 fn Tumble.brush(edit self, edit washer: Washer, foot: Foot, radius: u8) {
+  // It's this foot that gets the dirt, from where this foot is.
+  spec sole = Pad { center: (old self).spot_of(foot), radius }
+  spec under_it = old washer.dirt.on_glass.count(speck => sole.covers(speck.spot))
+  claim washer.dirt.on_glass
+    == old washer.dirt.on_glass.filter(speck => not sole.covers(speck.spot))
+  claim washer.dirt.on_feet[foot]
+    == if washer.tower.has_water_at(sole.center) {
+      0
+    } else {
+      old washer.dirt.on_feet[foot] + under_it
+    }
+
   pad = Pad { center: plane.nearest_spot(@body.legs[foot].tip), radius }
   rinsed_before = washer.dirt.rinsed
   washer.touch(foot, pad)
