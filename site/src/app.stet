@@ -3,17 +3,33 @@ import widgets/dialog
 import ./toolbar { Toolbar }
 import ./bench { Bench }
 import ./controls { Controls }
+import ./dirt { Dirt }
 import ./game
 import ./gauges { Gauges }
 import ./help { Help }
 import ./job_board { JobBoard, Verdict }
 import ./scoreboard { Scoreboard }
+import ./shift { Shift }
 import ./stage { Stage }
 import ./tumble { Tumble }
 import ./washer { Washer }
 
 // In a splat, a stride or a catch, a foot only takes hold by being pressed onto the dirt there.
 claim never uses Washer.take_hold except [Tumble.plant]
+
+// Dirt moves and holds loosen in no other ways than these.
+claim never uses Dirt.pick_up except [Washer.touch]
+claim never uses Dirt.rinse except [Washer.touch, Washer.dunk]
+claim never uses Washer.touch except [Tumble.brush]
+claim never uses Washer.dunk except [Shift.rinse]
+claim never uses Washer.bear except [Tumble.advance]
+
+// Only the game's clock moves a shift on, so no handler can skip a landing.
+claim never uses Shift.advance except [game.tick]
+
+// A shift is only replaced by taking a job, or from the verdict on one that's over.
+claim never uses game.start except [job_board.take_job, Verdict]
+claim never uses Shift.new except [game.start, game.opening_shift]
 
 view Page() {
   <main class="game light" on.keydown={help.press_key(event)}>

@@ -17,7 +17,7 @@ const first_fling = Fling { target: plane.at(220.0, 165.0) }
 
 pub live records = storage.slot("records", Records {})
 
-pub var shift = Shift(@records.value.next_job())
+pub var shift = opening_shift(@records.value)
 
 // The record that this shift set out to beat.
 pub var best_before = @records.value.best_at(@shift.job)
@@ -47,6 +47,8 @@ var errand_age = 0.0
 
 // Time that has passed, but was too little for a whole tick.
 var spare_seconds = 0.0
+
+fn opening_shift(saved: Records) -> Shift { Shift(saved.next_job()) }
 
 pub fn start(job: Job) {
   @shift = Shift(job)

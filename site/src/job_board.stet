@@ -28,8 +28,7 @@ view Stars(count: Int) {
 pub action take_job(job: Job) {
   skip if running
 
-  is_half_done = game.shift.flings_left < game.shift.job.brief.flings and not game.shift.is_over()
-  if is_half_done {
+  if game.shift.is_half_done() {
     verb = if job == game.shift.job { "Start over" } else { "Leave" }
     detail = "The dirt will come back. Your best score is kept."
     if not await dialog.confirm("{verb} with the job half done?", detail: detail, accept: verb) {

@@ -27,14 +27,43 @@ pub type Shift {
   // A toy that's in hand, in flight or falling has no hold.
   claim (@phase is :tumbling(trip) and trip.stage == :climbing) or @washer.is_loose()
   claim is_clean_underfoot(@washer)
+  // Whatever the page calls, it can't swap the job, get a fling or a rinse back, or undo any
+  // cleaning.
+  claim every pub method {
+    @job == old @job
+      and @washer.tower == old @washer.tower
+      and @flings_left <= old @flings_left
+      and @rinses_left <= old @rinses_left
+      and @washer.dirt.total == old @washer.dirt.total
+      and @washer.dirt.on_glass.size <= old @washer.dirt.on_glass.size
+  }
+  // Only time cleans the glass or moves a toy that has been thrown, and neither a fling nor a rinse
+  // is ever free.
+  claim every pub method except [advance] {
+    @washer.dirt.on_glass == old @washer.dirt.on_glass
+      and (old @phase is :in_hand or identical(self, old self))
+      and (identical(@phase, old @phase) or @flings_left < old @flings_left)
+      and (@washer.dirt.on_feet == old @washer.dirt.on_feet or @rinses_left < old @rinses_left)
+  }
 
 pub fn Shift.new(job: Job) -> Shift {
+  claim result.job == job and result.phase is :in_hand and result.washer.dirt.cleaned() == 0
+  claim result.flings_left == job.brief.flings and result.rinses_left == job.brief.rinses
+
   washer = Washer(job.tower(), job.specks())
   Shift { job, washer, flings_left: job.brief.flings, rinses_left: job.brief.rinses }
 }
 
 pub fn Shift.is_over(self) -> Bool {
   @phase is :in_hand and (@flings_left == 0 or @washer.dirt.on_glass.is_empty())
+}
+
+// Whether starting afresh would throw any work away.
+pub fn Shift.is_half_done(self) -> Bool {
+  spec can_go_on = @phase is not :in_hand or (@flings_left > 0 and @washer.dirt.on_glass.size > 0)
+  claim result == (@flings_left < @job.brief.flings and can_go_on)
+
+  @flings_left < @job.brief.flings and not @is_over()
 }
 
 pub fn Shift.can_fling(self) -> Bool { @phase is :in_hand and not @is_over() }
