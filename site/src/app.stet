@@ -8,8 +8,10 @@ import ./game
 import ./gauges { Gauges }
 import ./help { Help }
 import ./job_board { JobBoard, Verdict }
+import ./records { Records }
 import ./scoreboard { Scoreboard }
 import ./shift { Shift }
+import ./sound
 import ./stage { Stage }
 import ./tumble { Tumble }
 import ./washer { Washer }
@@ -30,6 +32,10 @@ claim never uses Shift.advance except [game.tick]
 // A shift is only replaced by taking a job, or from the verdict on one that's over.
 claim never uses game.start except [job_board.take_job, Verdict]
 claim never uses Shift.new except [game.start, game.opening_shift]
+
+// Scores are saved in one place, and nothing else but the sound button writes to storage.
+claim never uses Storage.set except [game.save_score, sound.toggle]
+claim never uses Records.note except [game.save_score]
 
 view Page() {
   <main class="game light" on.keydown={help.press_key(event)}>

@@ -15,7 +15,7 @@ import ./tower { Area }
 
 const first_fling = Fling { target: plane.at(220.0, 165.0) }
 
-pub live records = storage.slot("records", Records {})
+pub live records = storage.slot("records", Records())
 
 pub var shift = opening_shift(@records.value)
 
@@ -114,9 +114,13 @@ fn tick() {
   }
 }
 
-// The score is saved after every fling, so that leaving early loses nothing.
 fn land(place: Vector) {
   begin_errand(:hopping_home(place))
+  save_score()
+}
+
+// The score is saved after every fling, so that leaving early loses nothing.
+fn save_score() {
   (job, percent) = (@shift.job, @shift.percent_clean())
   @records.change(it => it.note(job, percent))
 }

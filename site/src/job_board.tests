@@ -1,6 +1,8 @@
 import test_tabs { BrowserTab, css, wait }
 import ./fling { Fling }
-import ./helpers { after_first_fling, fling_and_wait, open_game, text_of, click_on_tower }
+import ./helpers {
+  after_first_fling, fling_and_wait, open_game, text_of, click_on_tower, wait_for_landing,
+}
 import ./plane
 import ./pose { Pose }
 
@@ -77,6 +79,36 @@ test "saved scores show as stars, and the page opens at the first job without on
   expect text_of(tab, ".job-brief h2") == "The Leaky Arms"
   earned = [1, 2, 3, 4].map(row => tab.count(css(".jobs button:nth-child({row}) .earned")))
   expect earned == [3, 2, 0, 0]
+}
+
+test "a worse fling, a restart and the sound button leave the saved scores alone" {
+  saved = `{"best":{"dewdrop":44,"annex":7}}`
+  tab = open_game()
+  tab.store(:local, "records", saved)
+  tab.click("Fast")
+  fling_and_wait(tab)
+  tab.click("Sound")
+  tab.click("Restart")
+  tab.click("Start over")
+  expect tab.stored(:local, "records") == saved
+}
+
+test "two tabs that play at the same time keep each other's scores" {
+  set_time_limit(2m)
+  (first, second) = (open_game(), open_game())
+  choose(second, "The Leaky Arms")
+  first.click(css("#fling"))
+  fling_and_wait(second)
+  wait_for_landing(first)
+
+  dewdrop = "{after_first_fling().percent_clean()}%"
+  leaky = text_of(second, "#percent").replace(" clean", "")
+  expect leaky != "0%" and leaky != dewdrop
+  first.reload()
+  for tab in [first, second] {
+    scores = tab.texts(css(".jobs small"))
+    expect scores[0] == dewdrop and scores[2] == leaky
+  }
 }
 
 test "a save that makes no sense is ignored" {

@@ -4,8 +4,15 @@ import ./grip { Percent }
 import ./jobs { Job }
 
 // Jobs are saved by name, so that adding one doesn't move the others' scores.
-pub data Records { best: Map<Text, Percent> = Map() }
+pub type Records { best: Map<Text, Percent> = Map() }
+  // No score is ever lowered or dropped, even one for a job that this version doesn't have.
+  claim every method {
+    every name, score in old @best { @best.get(name) is some(now) and now >= score }
+  }
+
 pub Records is Json
+
+pub fn Records.new() -> Records { Records {} }
 
 pub fn Records.best_at(self, job: Job) -> Percent { @best.get(job.name) else 0 }
 

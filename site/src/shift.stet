@@ -27,6 +27,7 @@ pub type Shift {
   // A toy that's in hand, in flight or falling has no hold.
   claim (@phase is :tumbling(trip) and trip.stage == :climbing) or @washer.is_loose()
   claim is_clean_underfoot(@washer)
+  claim if @phase is :tumbling(trip) { trip.stage != :landed }
   // Whatever the page calls, it can't swap the job, get a fling or a rinse back, or undo any
   // cleaning.
   claim every pub method {
@@ -156,6 +157,11 @@ pub fn Shift.advance(edit self) -> List<Happening> {
     }
   }
 
+  // The page saves the score when it hears of a landing, so it hears of every one.
+  claim if old @phase is not :in_hand and @phase is :in_hand {
+    result.last() is some(:hit_street(_))
+  }
+
   // A toy that isn't on the tower cleans nothing, and only a fling puts it in the air.
   claim if old @phase is :in_hand { identical(self, old self) }
   claim if @phase is :flying(_) { old @phase is :flying(_) and @washer == old @washer }
@@ -169,18 +175,16 @@ pub fn Shift.advance(edit self) -> List<Happening> {
   if edit @phase is :tumbling(tumble) {
     tumble.advance(edit @washer)
     news = replace(edit tumble.news, [])
-    if tumble.stage == :landed { @finish_fling(tumble.floors_fallen()) }
+    if tumble.stage == :landed {
+      specks = @washer.dirt.cleaned() - @cleaned_before_fling
+      @report = Report { specks, floors_fallen: tumble.floors_fallen() }
+      @phase = :in_hand
+    }
+
     return news
   }
 
   []
-}
-
-fn Shift.finish_fling(edit self, floors_fallen: Int) {
-  proved require @washer.is_loose()
-
-  @report = Report { specks: @washer.dirt.cleaned() - @cleaned_before_fling, floors_fallen }
-  @phase = :in_hand
 }
 
 // What a foot is carrying, if it's holding on.

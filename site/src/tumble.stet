@@ -148,6 +148,8 @@ pub fn Tumble.advance(edit self, edit washer: Washer) {
     @stage != :climbing and if (old washer).is_loose() { washer == old washer }
   }
 
+  claim if old @stage != :landed and @stage == :landed { @news.last() is some(:hit_street(_)) }
+
   if @stage == :landed { return }
   @loads = @body.advance(anchors(washer))
   for edit ticks in @lifted_for { ticks = max(0, ticks - 1) }
