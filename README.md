@@ -26,33 +26,59 @@ that's half done isn't, so a reload starts afresh.
 
 ## The rules that it keeps
 
-These are proved, for every input.
+These are proved, for every input. Each takes the physics as it comes, so it holds wherever the feet
+are said to be, and whatever loads they're said to carry. None says that a call can't panic.
 
 - **Dirt moves in whole specks, and none is made or lost.** The specks on the glass, on the feet and
-  rinsed away always add up to what there was. A foot that touches the glass takes every speck under
-  its pad and no others. (dirt.stet)
-- **Dirt leaves a foot only at a rinse.** However the toy splats, swings or falls, a foot loses none
-  unless it's in running water. The bucket empties all five feet, costs one rinse, and can only be
-  used while the toy is in hand. (tumble.stet, shift.stet)
-- **Dirt makes a foot less sticky.** Each of its first hundred specks lowers the grip that it lands
-  with, and more dirt never gives more grip. (grip.stet, washer.stet)
-- **The foot that lets go is the one most overloaded for its remaining grip.** At each moment of
-  load, one lets go exactly when some foot has more load than grip, no foot has more load for its
-  grip than that one, and the others stay where they were. (washer.stet)
+  rinsed away always add up to what there was, and none goes back on the glass. (dirt.stet)
+- **Each foot picks up the dirt that it touches.** A foot that brushes the glass or takes hold gets
+  every speck under its own pad and no others, and no speck is ever left under a foot that's holding
+  on. When a swinging foot brushes or is pressed on is only tested. (tumble.stet, shift.stet)
+- **Dirt leaves a foot only at a rinse.** On any tower, a foot loses none during a fling unless that
+  foot's middle is on a wet pane. The bucket empties all five feet, costs one rinse, and can only be
+  used while the toy is in hand. (shift.stet)
+- **Dirt and peeling weaken a foot.** Each of its first hundred specks lowers the grip that it lands
+  with. Each fiftieth that peels lowers what's left, down to the least grip. More of either never
+  gives more grip. (grip.stet, washer.stet)
+- **The foot that lets go is the one most overloaded for its remaining grip.** In each tick of the
+  game, the foot with the most load for its grip lets go if it's overloaded, and otherwise peels
+  further. A tie goes to the first. The other holds stay just as they were, so at most one foot lets
+  go, and none peels back on. These are the loads and grips that the gauges are given. Drawing them
+  is only tested. (washer.stet, tumble.stet, shift.stet)
 - **Frames offer no hold.** The middle of a foot that's holding on is always strictly inside a pane,
-  and a free foot that's pressed there always takes hold. (washer.stet)
-- A fling costs exactly one of those that are left, and can't begin while another is under way. The
-  score is 100% only when no speck is left. Recording a score never lowers a best one.
+  and a free foot that's pressed there always takes hold, as each is in a splat. A toy that's in hand,
+  in flight or falling has no hold at all. (washer.stet, tumble.stet, shift.stet)
+- **The toy never just hangs there.** While it has a hold, every tick loses one or peels one further.
+  It can take new holds, so reaching the street is only tested. (shift.stet)
+- **A forecast always ends,** after at most a minute's worth of ticks, and so does each tick of a
+  shift. (forecast.stet, shift.stet)
+- A fling costs exactly one of those that are left, and can't begin while another is under way. No
+  method of a shift gives back a fling or a rinse, changes the job or undoes any cleaning. Every
+  landing is reported to the page. The score is 100% only when no speck is left. No method of the
+  records lowers or drops a best score. (shift.stet, records.stet)
+
+The compiler checks these of the whole page, including any handler that's added later (app.stet).
+They limit who may make a call, and say nothing of when or with what.
+
+- Dirt moves, and holds are taken and loosened, only through the functions that are proved above.
+- Only the game's tick moves a shift on. A new shift comes only from `opening_shift`, from taking a
+  job, or from the verdict.
+- Only `save_score` records a score, and only that and the sound's switch write to storage.
+
+Those checks, and the claims about which calls a tick or a forecast makes, assume that the page's
+runtime keeps to them too.
 
 These are only tested.
 
 - The physics, which works out where the feet touch and what load each has. The tests show that a
   clean toy cartwheels all the way down by peeling its top foot, that a filthy route ends in a fall,
-  and that generated flings all reach the street within half a minute.
+  and that each fling of a generated shift reaches the street within a minute, on all six towers.
 - That a pad is round, and that a tower's panes, water and specks are where its plan says.
-- That the forecast matches the real fling, and that every tower can be done for three stars.
-- The page: gestures, keys, saving, layout, and that the score, the gauges and the dirt on the canvas
-  agree with the rules. The rest of the drawing was only looked at, and nobody has listened to the
+- That the forecast matches each of those flings, and that every tower can be done for three stars.
+- That the page asks before it drops a shift that's half done, that it saves the score that was
+  earned, and that two tabs keep each other's scores.
+- The rest of the page: gestures, keys, layout, and that the score, the gauges and the dirt on the
+  canvas agree with the rules. The other drawing was only looked at, and nobody has listened to the
   sounds.
 
 ## Where the brief was silent
@@ -60,6 +86,8 @@ These are only tested.
 - A foot's remaining grip is its stickiness, less the part that has peeled. Only the foot with the
   most load for its grip peels, and at most one lets go in each tick. A tie goes to the first foot,
   clockwise from the yellow one.
+- A foot that holds on always carries a little more than the least grip. So one that's spent lets go
+  even when nothing pulls on it, and can't keep the others from peeling.
 - A foot whose middle is on a frame can't hold, but still cleans any glass that its pad overlaps.
 - A foot that swings past below the toy brushes the glass, and picks up dirt without sticking.
 - A toy that loses its last hold can catch another, until it's dropping too fast.
