@@ -94,8 +94,6 @@ pub fn splat(edit washer: Washer, pose: Pose, fling: Fling) -> Tumble {
   var tumble = Tumble { body, lean: fling.lean(), last_held_at: fling.target.y }
   tumble.news.push(:hit_tower(fling.target))
   for foot in 0..foot_count {
-    invariant identical(tumble.body, body) and washer.tower == old washer.tower
-    invariant if (old washer).is_loose() { is_clean_underfoot(washer) }
     invariant if (old washer).is_loose() {
       every other: Foot {
         spot = tumble.spot_of(other)
