@@ -184,7 +184,24 @@ table peel_rate(hold_count: Int) -> Peel {
   else  => 24
 }
 
+// This only ever adds holds. Its claims are all that the proof of `advance` needs to know of it.
 fn Tumble.climb(edit self, edit washer: Washer) {
+  claim identical(@body, old @body) and @loads == old @loads
+  claim @stage == old @stage or (@stage == :falling and washer.is_loose())
+  claim washer.dirt.on_glass.size <= old washer.dirt.on_glass.size
+  claim washer.dirt.total == old washer.dirt.total and washer.tower == old washer.tower
+  claim if is_clean_underfoot(old washer) { is_clean_underfoot(washer) }
+  claim every foot: Foot {
+    washer.dirt.on_feet[foot] >= old washer.dirt.on_feet[foot]
+      or washer.tower.has_water_at(@spot_of(foot))
+  }
+
+  claim every foot: Foot {
+    washer.holds[foot] == old washer.holds[foot]
+      or ((old self).is_free(old washer, foot)
+        and washer.holds[foot] == Hold { spot: @spot_of(foot) })
+  }
+
   held = anchors(washer).filter_map(anchor => anchor)
   match held {
     [] => @snatch(edit washer)
