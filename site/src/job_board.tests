@@ -72,6 +72,17 @@ test "leaving a job half done asks first, and keeps the score so far" {
   expect tab.texts(css(".jobs small"))[0] == "{after_first_fling().percent_clean()}%"
 }
 
+test "starting over while the toy is on the glass keeps the score that was showing" {
+  tab = open_game()
+  tab.click(css("#fling"))
+  wait(6s)
+  expect text_of(tab, "#percent, .news") == "13% clean | Cleaning…"
+  tab.click("Restart")
+  tab.click("Start over")
+  tab.reload()
+  expect tab.texts(css(".jobs small"))[0] == "13%"
+}
+
 test "saved scores show as stars, and the page opens at the first job without one" {
   tab = open_game()
   tab.store(:local, "records", `{"best":{"dewdrop":75,"pigeon":52,"leaky":39}}`)
