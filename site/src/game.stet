@@ -19,6 +19,10 @@ pub live records = storage.slot("records", Records())
 
 pub var shift = opening_shift(@records.value)
 
+// The score that's showing is already on record, so leaving at any moment, in any way, can't lose
+// it.
+tested claim @records.value.best_at(@shift.job) >= @shift.percent_clean()
+
 // The record that this shift set out to beat.
 pub var best_before = @records.value.best_at(@shift.job)
 
