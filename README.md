@@ -21,8 +21,8 @@ It's written in Stet, whose pages are experimental. It has only been tried in Ch
   ones sweep wide.
 - **Rinse** in the bucket between flings, or steer through a pane of running water.
 
-Help lists the keys. The best score at each tower is saved in the browser after every fling. A shift
-that's half done isn't, so a reload starts afresh.
+Help lists the keys. The best score at each tower is saved in the browser as soon as it's reached. A
+shift that's half done isn't, so a reload starts afresh.
 
 ## The rules that it keeps
 
@@ -75,8 +75,8 @@ These are only tested.
   and that each fling of a generated shift reaches the street within a minute, on all six towers.
 - That a pad is round, and that a tower's panes, water and specks are where its plan says.
 - That the forecast matches each of those flings, and that every tower can be done for three stars.
-- That the page asks before it drops a shift that's half done, that it saves the score that was
-  earned, and that two tabs keep each other's scores.
+- That the page asks before it drops a shift that's half done, that the score that's showing is
+  on record at every moment, and that two tabs keep each other's scores.
 - The rest of the page: gestures, keys, layout, and that the score, the gauges and the dirt on the
   canvas agree with the rules. The other drawing was only looked at, and nobody has listened to the
   sounds.

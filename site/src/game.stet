@@ -116,14 +116,17 @@ fn tick() {
     if sound.noise_of(happening) is some(noise) { sound.play(noise) }
     if happening is :hit_street(place) { land(place) }
   }
+
+  if @shift.percent_clean() > @records.value.best_at(@shift.job) { save_score() }
 }
 
 fn land(place: Vector) {
   begin_errand(:hopping_home(place))
+
+  // If the browser refused an earlier save, this tries it again.
   save_score()
 }
 
-// The score is saved after every fling, so that leaving early loses nothing.
 fn save_score() {
   (job, percent) = (@shift.job, @shift.percent_clean())
   @records.change(it => it.note(job, percent))

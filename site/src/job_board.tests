@@ -138,3 +138,19 @@ test "the game goes on when the browser can't save" {
   wait(8s)
   expect text_of(tab, ".news").starts_with("Picked up") and text_of(tab, "#fling small") == "3 left"
 }
+
+test "a score that couldn't be saved is tried again at the next landing" {
+  tab = open_game()
+  tab.click("Fast")
+  click_on_tower(tab, 200.0, 700.0)
+  tab.set_storage_full(true)
+  fling_and_wait(tab)
+  expect tab.stored(:local, "records") is none
+
+  tab.set_storage_full(false)
+  wait(2s)
+  click_on_tower(tab, 0.0, 700.0)
+  fling_and_wait(tab)
+  expect text_of(tab, "#percent, .news") == "3% clean | Picked up 0 specks."
+  expect tab.stored(:local, "records") == `{"best":{"dewdrop":3}}`
+}

@@ -157,7 +157,7 @@ pub fn Shift.advance(edit self) -> List<Happening> {
     }
   }
 
-  // The page saves the score when it hears of a landing, so it hears of every one.
+  // The page hears of every landing.
   claim if old @phase is not :in_hand and @phase is :in_hand {
     result.last() is some(:hit_street(_))
   }
