@@ -83,6 +83,18 @@ test "starting over while the toy is on the glass keeps the score that was showi
   expect tab.texts(css(".jobs small"))[0] == "13%"
 }
 
+test "the browser asks before a reload drops a shift that's half done, and at no other time" {
+  tab = open_game()
+  for (flings, questions) in [(0, 0), (5, 0), (1, 1), (0, 1)] {
+    tab.click("Fast")
+    click_on_tower(tab, 0.0, 700.0)
+    for _ in 0..flings { fling_and_wait(tab) }
+    tab.reload()
+    expect tab.browser_messages() == List.filled(questions, "Leave site?")
+    wait(1s)
+  }
+}
+
 test "saved scores show as stars, and the page opens at the first job without one" {
   tab = open_game()
   tab.store(:local, "records", `{"best":{"dewdrop":75,"pigeon":52,"leaky":39}}`)
