@@ -22,7 +22,7 @@ It's written in Stet, whose pages are experimental. It has only been tried in Ch
 - **Rinse** in the bucket between flings, or steer through a pane of running water.
 
 Help lists the keys. The best score at each tower is saved in the browser as soon as it's reached. A
-shift that's half done isn't, so a reload starts afresh.
+shift that's half done isn't, so the browser asks before a reload starts it afresh. A phone may not.
 
 ## The rules that it keeps
 

@@ -1,4 +1,5 @@
 // The list of jobs, and the verdict at the end of one.
+import router
 import widgets/dialog
 import ./game
 import ./jobs { Job }
@@ -40,6 +41,13 @@ pub action take_job(job: Job) {
 
   // On a phone, this also scrolls back up to the tower.
   Window.focus("stage")
+}
+
+// A shift isn't saved, so leaving the page would throw it away too.
+task ask_before_leaving {
+  run while game.shift.is_half_done()
+
+  await router.ask_before_leaving("Leave with the job half done?")
 }
 
 // This is drawn while a shift is over. It waits a moment, so that the landing can be seen.
