@@ -59,6 +59,14 @@ test "a pull that's held through a fling from the keyboard doesn't fling again" 
   expect flings_shown(tab) == "4 left"
 }
 
+test "a pull that's let go behind the help doesn't fling" {
+  tab = open_game()
+  pull(tab, at(40.0, 90.0))
+  tab.press("?")
+  tab.pointer_up()
+  expect tab.is_visible("How to play") and flings_shown(tab) == "5 left"
+}
+
 test "a press in the sky does nothing" {
   tab = open_game()
   point_at(tab, pixel_at(tab, -60.0, 300.0))
