@@ -1,5 +1,7 @@
-import test_tabs { BrowserTab, wait }
-import ./helpers { open_game, pixel_at, point_at, stage, text_of, wait_for_landing }
+import test_tabs { BrowserTab, css, wait }
+import ./helpers {
+  click_on_tower, fling_and_wait, open_game, pixel_at, point_at, stage, text_of, wait_for_landing,
+}
 
 with test_tabs
 
@@ -65,6 +67,37 @@ test "a pull that's let go behind the help doesn't fling" {
   tab.press("?")
   tab.pointer_up()
   expect tab.is_visible("How to play") and flings_shown(tab) == "5 left"
+}
+
+type Gesture = slingshot | carry
+
+test "whichever dialog opens during a drag, the drag is given up and the next one works" {
+  set_time_limit(2m)
+  (gesture, opener) = (each(Gesture.slingshot, Gesture.carry), each("Help", "Restart"))
+  tab = open_game()
+  tab.set_reduced_motion(true)
+  click_on_tower(tab, 0.0, 700.0)
+  fling_and_wait(tab)
+  match gesture {
+    :slingshot => pull(tab, at(40.0, 90.0))
+    :carry => {
+      point_at(tab, pixel_at(tab, figure.home.x, figure.home.y))
+      tab.pointer_down()
+      point_at(tab, pixel_at(tab, 300.0, 200.0))
+    }
+  }
+
+  expect aim_shown(tab) == "Aimed 300 across and 200 down."
+  tab.press_in(opener, "enter")
+  tab.pointer_up()
+  expect tab.count(css("dialog")) == 1 and flings_shown(tab) == "4 left"
+  expect aim_shown(tab) == "Aimed 0 across and 700 down."
+  expect text_of(tab, "#force, #spin") == "a slap | none"
+
+  tab.press("escape")
+  pull(tab, at(40.0, 90.0))
+  tab.pointer_up()
+  expect flings_shown(tab) == "3 left"
 }
 
 test "a press in the sky does nothing" {
