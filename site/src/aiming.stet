@@ -82,6 +82,14 @@ task give_up_on_blur {
   }
 }
 
+// A dialog doesn't take the pointer from the canvas, so letting go would fling from behind it.
+task give_up_behind_dialog {
+  run while @drag is not none
+
+  await Window.wait_for_match("dialog[open]")
+  give_up()
+}
+
 pub fn press_key(event: KeyEvent) {
   if event.ctrl or event.meta or event.alt { return }
   step = if event.shift { 1.0 } else { key_step }
