@@ -10,6 +10,13 @@ with test_tabs
 
 fn choose(tab: BrowserTab, title: Str) { tab.click(css(".job-title", text: title)) }
 
+// Spends all but one of Dewdrop House's flings near the street, where they're soon over.
+fn play_to_last_fling(tab: BrowserTab) {
+  tab.click("Fast")
+  click_on_tower(tab, 200.0, 700.0)
+  for _ in 0..4 { fling_and_wait(tab) }
+}
+
 test "a shift ends with a verdict, and can be tried again" {
   set_time_limit(2m)
   var model = after_first_fling()
@@ -52,6 +59,18 @@ test "the verdict can be put away, and leads on to the next job" {
     == "Dewdrop House is 0% clean, with 0 windows lit. The next star is at 45%."
   tab.click("Next job")
   expect text_of(tab, ".job-brief h2, #fling small") == "Pigeon Plaza | 4 left"
+}
+
+test "a question that's asked during the last fling can still be answered after it" {
+  tab = open_game()
+  play_to_last_fling(tab)
+  tab.click(css("#fling"))
+  choose(tab, "The Leaky Arms")
+  wait(4s)
+  expect text_of(tab, ".news") == "That's the end of the shift."
+  tab.click("Leave")
+  wait(2s)
+  expect text_of(tab, ".job-brief h2") == "The Leaky Arms" and tab.count(css("dialog")) == 0
 }
 
 test "leaving a job half done asks first, and keeps the score so far" {
