@@ -73,6 +73,25 @@ test "a question that's asked during the last fling can still be answered after 
   expect text_of(tab, ".job-brief h2") == "The Leaky Arms" and tab.count(css("dialog")) == 0
 }
 
+test "whichever dialog is open as a shift ends, the verdict comes after it, and only once" {
+  set_time_limit(2m)
+  tab = open_game()
+  play_to_last_fling(tab)
+  tab.click(css("#fling"))
+  tab.click(each("Help", "Restart"))
+  wait(4s)
+  expect text_of(tab, ".news") == "That's the end of the shift."
+  expect tab.count(css("dialog")) == 1 and tab.count(css(".verdict")) == 0
+
+  tab.press("escape")
+  wait(2s)
+  tab.click("Look at it")
+  tab.click("Help")
+  tab.click("Back to work")
+  wait(2s)
+  expect tab.count(css("dialog")) == 0
+}
+
 test "leaving a job half done asks first, and keeps the score so far" {
   tab = open_game()
   fling_and_wait(tab)
