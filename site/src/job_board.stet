@@ -50,7 +50,8 @@ task ask_before_leaving {
   await router.ask_before_leaving("Leave with the job half done?")
 }
 
-// This is drawn while a shift is over. It waits a moment, so that the landing can be seen.
+// This is drawn while a shift is over. It waits a moment, so that the landing can be seen, and then
+// until any other dialog has closed.
 pub view Verdict() {
   var is_open = false
   live job = game.shift.job
@@ -58,6 +59,10 @@ pub view Verdict() {
 
   task open_soon {
     await sleep(1200ms)
+    while not Window.find("dialog[open]", "open").is_empty() {
+      await Window.wait_for_match("dialog[open]")
+    }
+
     @is_open = true
   }
 
