@@ -172,6 +172,18 @@ test "two tabs that play at the same time keep each other's scores" {
   }
 }
 
+test "a score that another tab has beaten meanwhile isn't called a new best" {
+  tab = open_game()
+  tab.store(:local, "records", `{"best":{"dewdrop":2}}`)
+  tab.reload()
+  play_to_last_fling(tab)
+  tab.store(:local, "records", `{"best":{"dewdrop":70}}`)
+  fling_and_wait(tab)
+  wait(2s)
+  expect text_of(tab, "#summary")
+    == "Dewdrop House is 3% clean, with 1 window lit. The next star is at 45%."
+}
+
 test "a save that makes no sense is ignored" {
   tab = open_game()
   tab.store(:local, "records", `{"best":{"dewdrop":7500}}`)
