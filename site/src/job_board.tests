@@ -10,6 +10,10 @@ with test_tabs
 
 fn choose(tab: BrowserTab, title: Str) { tab.click(css(".job-title", text: title)) }
 
+fn save_from_another_tab(tab: BrowserTab, dewdrop: Int = 0, pigeon: Int = 0) {
+  tab.store(:local, "records", "\{\"best\":\{\"dewdrop\":{dewdrop},\"pigeon\":{pigeon}\}\}")
+}
+
 // Spends all but one of Dewdrop House's flings near the street, where they're soon over.
 fn play_to_last_fling(tab: BrowserTab) {
   tab.click("Fast")
@@ -182,6 +186,24 @@ test "a score that another tab has beaten meanwhile isn't called a new best" {
   wait(2s)
   expect text_of(tab, "#summary")
     == "Dewdrop House is 3% clean, with 1 window lit. The next star is at 45%."
+}
+
+test "a new best has beaten every score that came before it, from any tab" {
+  set_time_limit(2m)
+  (rival, is_set_midway) = (each(2, 3), each(false, true))
+  tab = open_game()
+  save_from_another_tab(tab, dewdrop: if is_set_midway { 1 } else { rival })
+  tab.reload()
+  save_from_another_tab(tab, dewdrop: rival)
+  play_to_last_fling(tab)
+  expect text_of(tab, "#percent") == "3% clean"
+
+  // A save at another job carries this shift's own score with it.
+  save_from_another_tab(tab, dewdrop: 3, pigeon: 9)
+  fling_and_wait(tab)
+  wait(2s)
+  expect tab.has_text(css("#summary"), "3% clean")
+  expect tab.has_text(css("#summary"), "new best") == (rival < 3)
 }
 
 test "a save that makes no sense is ignored" {
