@@ -15,7 +15,7 @@ import ./tower { Area }
 
 const first_fling = Fling { target: plane.at(220.0, 165.0) }
 
-pub live records = storage.slot("records", Records())
+pub live records = storage.slot("records", Records(), on.outside_change: notice_rival())
 
 pub var shift = opening_shift(@records.value)
 
@@ -23,8 +23,8 @@ pub var shift = opening_shift(@records.value)
 // it.
 tested claim @records.value.best_at(@shift.job) >= @shift.percent_clean()
 
-// The record that this shift set out to beat.
-pub var best_before = @records.value.best_at(@shift.job)
+// The best score at this job, apart from this shift's own.
+pub var score_to_beat = @records.value.best_at(@shift.job)
 
 // This counts the shifts, so that whatever belongs to one can start over with the next.
 pub var shift_number = 0
@@ -57,7 +57,7 @@ fn opening_shift(saved: Records) -> Shift { Shift(saved.next_job()) }
 pub fn start(job: Job) {
   @shift = Shift(job)
   @shift_number += 1
-  @best_before = @records.value.best_at(job)
+  @score_to_beat = @records.value.best_at(job)
   @aim = first_fling
   @lit_for = Map()
   @marks = Effects()
@@ -130,6 +130,12 @@ fn land(place: Vector) {
 fn save_score() {
   (job, percent) = (@shift.job, @shift.percent_clean())
   @records.change(it => it.note(job, percent))
+}
+
+// Another tab has saved. A record that this shift hasn't reached must be from there.
+fn notice_rival() {
+  record = @records.value.best_at(@shift.job)
+  if record > @shift.percent_clean() { @score_to_beat = record }
 }
 
 pub fn toy_figure() -> Figure {

@@ -73,7 +73,7 @@ pub view Verdict() {
       <p id="summary">
         "{@job.brief.title} is {@percent}% clean, with "
         "{game.shift.lit_panes().size.with_noun("window", "windows")} lit. "
-        if game.best_before > 0 and @percent > game.best_before { "That's a new best. " }
+        if game.score_to_beat > 0 and @percent > game.score_to_beat { "That's a new best. " }
         if @job.brief.goals.first_where(goal => goal > @percent) is some(goal) {
           "The next star is at {goal}%."
         }
