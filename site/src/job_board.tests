@@ -1,7 +1,7 @@
 import test_tabs { BrowserTab, css, wait }
 import ./fling { Fling }
 import ./helpers {
-  after_first_fling, fling_and_wait, open_game, text_of, click_on_tower, wait_for_landing,
+  after_first_fling, fling_and_wait, open_game, stage, text_of, click_on_tower, wait_for_landing,
 }
 import ./plane
 import ./pose { Pose }
@@ -63,6 +63,17 @@ test "the verdict can be put away, and leads on to the next job" {
     == "Dewdrop House is 0% clean, with 0 windows lit. The next star is at 45%."
   tab.click("Next job")
   expect text_of(tab, ".job-brief h2, #fling small") == "Pigeon Plaza | 4 left"
+}
+
+test "a shift that's begun from the verdict can be aimed with the keys at once" {
+  set_time_limit(2m)
+  tab = open_game()
+  play_to_last_fling(tab)
+  fling_and_wait(tab)
+  wait(2s)
+  tab.press_in(each("Try again", "Next job"), "enter")
+  tab.press("left")
+  expect tab.attribute(stage(), "aria-description") == "Aimed 210 across and 165 down."
 }
 
 test "a question that's asked during the last fling can still be answered after it" {
