@@ -29,8 +29,8 @@ claim never uses Washer.bear except [Tumble.advance]
 // Only the game's clock moves a shift on, so no handler can skip a landing.
 claim never uses Shift.advance except [game.tick]
 
-// A shift is only replaced by taking a job, or from the verdict on one that's over.
-claim never uses game.start except [job_board.take_job, Verdict]
+// A shift is only replaced by taking a job.
+claim never uses game.start except [job_board.take_job]
 claim never uses Shift.new except [game.start, game.opening_shift]
 
 // Scores are saved in one place, and nothing else but the sound button writes to storage.
