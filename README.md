@@ -61,8 +61,7 @@ The compiler checks these of the whole page, including any handler that's added 
 They limit who may make a call, and say nothing of when or with what.
 
 - Dirt moves, and holds are taken and loosened, only through the functions that are proved above.
-- Only the game's tick moves a shift on. A new shift comes only from `opening_shift`, from taking a
-  job, or from the verdict.
+- Only the game's tick moves a shift on. A new shift comes only from `opening_shift` or `take_job`.
 - Only `save_score` records a score, and only that and the sound's switch write to storage.
 
 Those checks, and the claims about which calls a tick or a forecast makes, assume that the page's

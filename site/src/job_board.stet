@@ -80,11 +80,11 @@ pub view Verdict() {
       </p>
       <footer>
         <button on.click={@is_open = false}>"Look at it"</button>
-        <button class.primary={game.shift.stars() == 0} on.click={game.start(@job)}>
+        <button class.primary={game.shift.stars() == 0} on.click={take_job(@job)}>
           "Try again"
         </button>
         if @job.next() is some(next) {
-          <button class.primary={game.shift.stars() > 0} on.click={game.start(next)}>
+          <button class.primary={game.shift.stars() > 0} on.click={take_job(next)}>
             "Next job"
           </button>
         }
