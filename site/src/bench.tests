@@ -7,10 +7,19 @@ fn limb_shown(tab: BrowserTab, color: Str) -> Text {
   Text((tab.attribute("{color} foot", "aria-description") else "").cut('.').0)
 }
 
-// Points at a place on the bench, measured from the toy's middle.
+// The pixel of a place on the bench, which is measured from the toy's middle.
+fn pixel_at(tab: BrowserTab, place: Vector) -> Vector {
+  (place / half_side + at(1.0, 1.0)) * tab.bounding_box(css("#mat")).width / 2.0
+}
+
 fn point_at(tab: BrowserTab, x: F64, y: F64) {
-  half = tab.bounding_box(css("#mat")).width / 2.0
-  tab.point_at(css("#mat"), half + x * half / half_side, half + y * half / half_side)
+  pixel = pixel_at(tab, at(x, y))
+  tab.point_at(css("#mat"), pixel.x, pixel.y)
+}
+
+// Where a foot is when its limb is straight.
+fn pixel_along(tab: BrowserTab, foot: Foot, reach: Int) -> Vector {
+  pixel_at(tab, plane.polar(pose.root_angle(foot), F64(reach)))
 }
 
 test "a foot follows a drag, and stays where it's dropped" {
@@ -29,6 +38,29 @@ test "a foot follows a drag, and stays where it's dropped" {
   scale = tab.bounding_box(css("#mat")).width / 2.0 / half_side
   color = tab.color_at(css("#mat canvas"), (half_side + 22.0) * scale, (half_side - 46.0) * scale)
   expect (color.r, color.g, color.b, color.a) == (0xff, 0xd4, 0x3b, 0xff)
+}
+
+test "a second finger doesn't take a foot from the first" {
+  tab = open_game()
+  (yellow, green) = (pixel_along(tab, 0, 44), pixel_along(tab, 1, 44))
+  tab.finger_down(css("#mat"), yellow.x, yellow.y)
+  tab.finger_down(css("#mat"), green.x, green.y, finger: 2)
+  tab.finger_up(finger: 2)
+  further = pixel_along(tab, 0, 60)
+  tab.finger_move(css("#mat"), further.x, further.y)
+  expect limb_shown(tab, "Yellow") == "Bent 0 degrees, and 60 long"
+}
+
+// The page never hears of a button that's let go in another window.
+test "a foot is dropped when the player goes to another window" {
+  tab = open_game()
+  point_at(tab, 0.0, -44.0)
+  tab.pointer_down()
+  point_at(tab, 20.0, -48.0)
+  tab.hide()
+  tab.show()
+  point_at(tab, -20.0, -30.0)
+  expect limb_shown(tab, "Yellow") == "Bent 23 degrees, and 52 long"
 }
 
 test "the arrow keys bend a limb, and a preset puts them all in place" {
