@@ -63,6 +63,41 @@ test "a foot is dropped when the player goes to another window" {
   expect limb_shown(tab, "Yellow") == "Bent 23 degrees, and 52 long"
 }
 
+type Interruption = nothing | lift_first | lift_second | switch_window
+
+test "each finger bends its own foot, until it lifts or the window is left" {
+  set_time_limit(2m)
+  interruption = Interruption.all[each(0..4)]
+  tab = open_game()
+  for foot in 0..2 {
+    pixel = pixel_along(tab, foot, 44)
+    tab.finger_down(css("#mat"), pixel.x, pixel.y, finger: foot + 1)
+  }
+
+  match interruption {
+    :nothing => {}
+    :lift_first => tab.finger_up(finger: 1)
+    :lift_second => tab.finger_up(finger: 2)
+    :switch_window => {
+      tab.hide()
+      tab.show()
+    }
+  }
+
+  for foot, (color, lift, reach) in [
+    ("Yellow", Interruption.lift_first, 60),
+    ("Green", :lift_second, 32),
+  ] {
+    pixel = pixel_along(tab, foot, reach)
+    if interruption != lift {
+      tab.finger_move(css("#mat"), pixel.x, pixel.y, finger: foot + 1)
+    }
+
+    is_held = interruption != lift and interruption != :switch_window
+    expect limb_shown(tab, color) == "Bent 0 degrees, and {if is_held { reach } else { 44 }} long"
+  }
+}
+
 test "the arrow keys bend a limb, and a preset puts them all in place" {
   tab = open_game()
   tab.press_in("Blue foot", "left")
