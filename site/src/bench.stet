@@ -14,9 +14,8 @@ const half_side = 76.0
 // How near to a foot a press has to be to pick it up.
 const grab_distance = 30.0
 
-data Grab { pointer: Int, foot: Foot }
-
-var grabbed: Grab? = none
+// The foot that each pointer is holding.
+var grabbed = Map<Int, Foot>()
 
 pub view Bench() {
   <div class="bench">
@@ -72,21 +71,24 @@ fn grab(event: PointerEvent) {
   if event.button != 0 { return }
   point = point_under(event)
   foot = game.pose.foot_nearest(point)
-  if (game.pose.tip(foot) - point).length() < grab_distance {
-    @grabbed = Grab { pointer: event.id, foot }
-  }
+  if (game.pose.tip(foot) - point).length() < grab_distance { @grabbed[event.id] = foot }
 }
 
 fn bend(event: PointerEvent) {
-  held = @grabbed else return
-  if held.pointer != event.id { return }
+  foot = @grabbed.get(event.id) else return
   var pose = copy game.pose
-  pose.pull(held.foot, point_under(event))
+  pose.pull(foot, point_under(event))
   game.set_pose(pose)
 }
 
-fn drop(event: PointerEvent) {
-  if @grabbed?.pointer == event.id { @grabbed = none }
+fn drop(event: PointerEvent) { _ = @grabbed.swap_remove(event.id) }
+
+// A button that's let go in another window is never reported.
+task drop_on_blur {
+  loop {
+    await Window.wait_for(["blur"])
+    @grabbed = Map()
+  }
 }
 
 fn keep_drawn(canvas: HTMLCanvasElement) {
