@@ -108,6 +108,13 @@ test "the arrow keys bend a limb, and a preset puts them all in place" {
   expect tab.attribute("Crab", "aria-pressed") == "true"
 }
 
+test "with Shift, the arrow keys bend a limb by one" {
+  tab = open_game()
+  tab.press_in("Blue foot", "shift+left")
+  tab.press_in("Blue foot", "shift+up")
+  expect limb_shown(tab, "Blue") == "Bent -1 degrees, and 45 long"
+}
+
 test "a pose changes the next fling, and not the one that's under way" {
   set_time_limit(2m)
   tab = open_game()
