@@ -115,6 +115,26 @@ test "with Shift, the arrow keys bend a limb by one" {
   expect limb_shown(tab, "Blue") == "Bent -1 degrees, and 45 long"
 }
 
+test "the keys reach every bend and every length that a drag can" {
+  set_time_limit(2m)
+  tab = open_game()
+  tab.focus("Green foot")
+  for _ in 0..8 {
+    tab.press("left")
+    tab.press("down")
+  }
+
+  for bend in -pose.widest_bend..=pose.widest_bend {
+    expect limb_shown(tab, "Green") == "Bent {bend} degrees, and 30 long"
+    tab.press("shift+right")
+  }
+
+  for reach in pose.shortest_reach..=pose.longest_reach {
+    expect limb_shown(tab, "Green") == "Bent 28 degrees, and {reach} long"
+    tab.press("shift+up")
+  }
+}
+
 test "a pose changes the next fling, and not the one that's under way" {
   set_time_limit(2m)
   tab = open_game()
