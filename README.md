@@ -17,12 +17,13 @@ It's written in Stet, whose pages are experimental. It has only been tried in Ch
 - **Fling** by pressing on the tower, pulling back and letting go. You can also drag the toy up from
   the street, or use the sliders and the Fling button. Force spreads the splat, and spin curves the
   route.
-- **Bend** a limb by dragging its foot on the workbench. Short limbs scrub a narrow strip, and long
-  ones sweep wide.
+- **Bend** a limb by dragging its foot on the workbench, or with the arrow keys when the foot has the
+  focus. Short limbs scrub a narrow strip, and long ones sweep wide.
 - **Rinse** in the bucket between flings, or steer through a pane of running water.
 
-Help lists the keys. The best score at each tower is saved in the browser as soon as it's reached. A
-shift that's half done isn't, so the browser asks before a reload starts it afresh. A phone may not.
+Shift makes an arrow key's step small, and Help lists the other keys. The best score at each tower is
+saved in the browser as soon as it's reached. A shift that's half done isn't, so the browser asks
+before a reload starts it afresh. A phone may not ask.
 
 ## The rules that it keeps
 

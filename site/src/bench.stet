@@ -50,11 +50,22 @@ view Handle(foot: Foot, label: Str) {
     aria-description="Bent {@limb.bend} degrees, and {@limb.reach} long. Arrow keys change it."
     style.left="{@place.x}%"
     style.top="{@place.y}%"
-    on.keydown.left.prevent={nudge(foot, -4, 0)}
-    on.keydown.right.prevent={nudge(foot, 4, 0)}
-    on.keydown.up.prevent={nudge(foot, 0, 2)}
-    on.keydown.down.prevent={nudge(foot, 0, -2)}
+    on.keydown={press_key(event, foot)}
   ></button>
+}
+
+fn press_key(event: KeyEvent, foot: Foot) {
+  if event.ctrl or event.meta or event.alt { return }
+  (turn, stretch) = if event.shift { (1, 1) } else { (4, 2) }
+  match event.key {
+    "ArrowLeft" => nudge(foot, -turn, 0)
+    "ArrowRight" => nudge(foot, turn, 0)
+    "ArrowUp" => nudge(foot, 0, stretch)
+    "ArrowDown" => nudge(foot, 0, -stretch)
+    else => return
+  }
+
+  event.prevent_default()
 }
 
 fn nudge(foot: Foot, bend: Int, reach: Int) {

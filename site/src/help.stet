@@ -41,8 +41,9 @@ pub view Help() {
       <ul>
         <li>
           <strong>"Aim. "</strong>
-          "Click the tower, or Tab to it and use the arrow keys. The dots show the first few "
-          "strides, and a cross marks a foot that will miss the glass. Frames offer no hold."
+          "Click the tower, or Tab to it and use the arrow keys, with Shift for small steps. The "
+          "dots show the first few strides, and a cross marks a foot that will miss the glass. "
+          "Frames offer no hold."
         </li>
         <li>
           <strong>"Fling. "</strong>
@@ -51,8 +52,8 @@ pub view Help() {
         </li>
         <li>
           <strong>"Bend. "</strong>
-          "Short limbs scrub a narrow strip well. Long ones sweep wide and miss more, and uneven "
-          "ones wander."
+          "Drag a foot, or Tab to it and use the same keys. Short limbs scrub a narrow strip well. "
+          "Long ones sweep wide and miss more, and uneven ones wander."
         </li>
         <li>
           <strong>"Rinse. "</strong>
