@@ -36,8 +36,9 @@ are said to be, and whatever loads they're said to carry. None says that a call 
   every speck under its own pad and no others, and no speck is ever left under a foot that's holding
   on. When a swinging foot brushes or is pressed on is only tested. (tumble.stet, shift.stet)
 - **Dirt leaves a foot only at a rinse.** On any tower, a foot loses none during a fling unless that
-  foot's middle is on a wet pane. The bucket empties all five feet, costs one rinse, and can only be
-  used while the toy is in hand. (shift.stet)
+  foot's middle is on a wet pane. The bucket empties all five feet, costs one rinse, and can be used
+  just when the toy is in hand with a dirty foot, a rinse is left and the shift isn't over.
+  (shift.stet)
 - **Dirt and peeling weaken a foot.** Each of its first hundred specks lowers the grip that it lands
   with. Each fiftieth that peels lowers what's left, down to the least grip. More of either never
   gives more grip. (grip.stet, washer.stet)
@@ -53,10 +54,11 @@ are said to be, and whatever loads they're said to carry. None says that a call 
   It can take new holds, so reaching the street is only tested. (shift.stet)
 - **A forecast always ends,** after at most a minute's worth of ticks, and so does each tick of a
   shift. (forecast.stet, shift.stet)
-- A fling costs exactly one of those that are left, and can't begin while another is under way. No
-  method of a shift gives back a fling or a rinse, changes the job or undoes any cleaning. Every
-  landing is reported to the page. The score is 100% only when no speck is left. No method of the
-  records lowers or drops a best score. (shift.stet, records.stet)
+- A fling costs exactly one of those that are left, leaves the hand with the pose and aim that it was
+  given, and can't begin while another is under way. No method of a shift gives back a fling or a
+  rinse, changes the job or undoes any cleaning. Every landing is reported to the page. The score is
+  the share of the specks that have left the glass, rounded down, so it's 100% only when none is
+  left. No method of the records lowers or drops a best score. (shift.stet, records.stet)
 
 The compiler checks these of the whole page, including any handler that's added later (app.stet).
 They limit who may make a call, and say nothing of when or with what.

@@ -78,6 +78,10 @@ pub fn Shift.can_rinse(self) -> Bool {
 pub fn Shift.percent_clean(self) -> Int {
   claim 0 <= result <= 100
   claim (result == 100) == @washer.dirt.on_glass.is_empty()
+  claim if @washer.dirt.total > 0 {
+    off_the_glass = @washer.dirt.on_feet.sum() + @washer.dirt.rinsed
+    result * @washer.dirt.total <= 100 * off_the_glass < (result + 1) * @washer.dirt.total
+  }
 
   total = @washer.dirt.total
   if total == 0 { 100 } else { @washer.dirt.cleaned() * 100 / total }
@@ -92,6 +96,11 @@ pub fn Shift.fling(edit self, pose: Pose, fling: Fling) -> Bool {
   claim if result { @flings_left == old @flings_left - 1 } else { identical(self, old self) }
   claim @washer == old @washer and @rinses_left == old @rinses_left
 
+  // A fling that's paid for is thrown, and just as the player set it.
+  claim if result {
+    @phase is :flying(flight) and flight.pose == pose and identical(flight.fling, fling)
+  }
+
   if not @can_fling() { return false }
   @flings_left -= 1
   @cleaned_before_fling = @washer.dirt.cleaned()
@@ -102,7 +111,10 @@ pub fn Shift.fling(edit self, pose: Pose, fling: Fling) -> Bool {
 
 // Returns whether the toy went in the bucket.
 pub fn Shift.rinse(edit self) -> Bool {
+  spec has_dirty_foot = any foot: Foot { old @washer.dirt.on_feet[foot] > 0 }
+  spec can_go_on = old @flings_left > 0 and old @washer.dirt.on_glass.size > 0
   claim result == old @can_rinse()
+  claim result == (old @phase is :in_hand and can_go_on and old @rinses_left > 0 and has_dirty_foot)
   claim if not result { identical(self, old self) }
   claim if result {
     old @phase is :in_hand

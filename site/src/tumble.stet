@@ -289,6 +289,7 @@ fn Tumble.plant(edit self, edit washer: Washer, foot: Foot, radius: u8) -> Bool 
       old washer.dirt.on_feet[foot] + under_it
     }
 
+  claim result == (old washer.holds[foot] is none and washer.tower.has_glass_at(pad.center))
   claim every other: Foot {
     washer.holds[other]
       == if result and other == foot {
