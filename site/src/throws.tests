@@ -26,7 +26,7 @@ pub fn at_random(edit rng: random.Rng) -> Throw {
   Throw { pose, x, y, force: rng.below(101), spin: rng.below(201) - 100 }
 }
 
-// The slowest fling that a search has found takes 39 seconds.
+// The slowest fling that a search has found takes 45 seconds.
 pub const ticks_in_a_minute = 60 * 120
 
 pub fn Throw.play_out(self, edit shift: Shift) {
@@ -35,7 +35,7 @@ pub fn Throw.play_out(self, edit shift: Shift) {
   expect shift.phase is :in_hand
 }
 
-fn bent(bends: [Bend; 5], reaches: [Reach; 5]) -> Pose {
+pub fn bent(bends: [Bend; 5], reaches: [Reach; 5]) -> Pose {
   var pose = Pose {}
   for foot in 0..5 {
     pose.limbs[foot] = Limb { bend: bends[foot], reach: reaches[foot] }

@@ -1,6 +1,7 @@
 import ./dirt { Speck }
 import ./fling { Force, Spin }
 import ./pose { Preset }
+import ./throws
 import ./tower { Spot, Tower }
 
 fn glass_tower(frame: Int = 4) -> Tower { Tower(List.filled(8, "000000"), frame) }
@@ -19,9 +20,9 @@ fn dust(spacing: Int) -> List<Speck> {
 
 fn from_the_top(spin: Spin = 0) -> Fling { Fling { target: plane.at(250.0, 60.0), spin } }
 
-fn ride(edit washer: Washer, fling: Fling, pose: Pose = Pose {}) -> Tumble {
+fn ride(edit washer: Washer, fling: Fling, pose: Pose = Pose {}, seconds: Int = 30) -> Tumble {
   var tumble = splat(edit washer, pose, fling)
-  for _ in 0..30 * 120 { tumble.advance(edit washer) }
+  for _ in 0..seconds * 120 { tumble.advance(edit washer) }
   expect tumble.stage == :landed
   tumble
 }
@@ -89,7 +90,7 @@ type Across = Int where 0 <= it <= tower.width
 type Down = Int where 0 <= it <= tower.lobby_top
 type Frame = Int where 3 <= it <= 16
 
-test "every fling ends in the street within half a minute" (
+test "every fling ends in the street within a minute" (
   pose: Pose,
   x: Across,
   y: Down,
@@ -98,7 +99,18 @@ test "every fling ends in the street within half a minute" (
   frame: Frame,
 ) {
   var washer = Washer(glass_tower(frame: frame), dust(40))
-  tumble = ride(edit washer, Fling { target: plane.at(F64(x), F64(y)), force, spin }, pose: pose)
+  fling = Fling { target: plane.at(F64(x), F64(y)), force, spin }
+  tumble = ride(edit washer, fling, pose: pose, seconds: 60)
   expect washer.hold_count() == 0
   expect -500.0 < tumble.body.position.x < 1000.0
+}
+
+test "a slow fling that a search found takes over half a minute, and still lands" {
+  var washer = Washer(glass_tower(frame: 3), dust(40))
+  pose = throws.bent([4, 15, 18, 22, -3], [49, 62, 31, 46, 51])
+  var tumble = splat(edit washer, pose, Fling { target: plane.at(20.0, 0.0), force: 0, spin: -30 })
+  for _ in 0..30 * 120 { tumble.advance(edit washer) }
+  expect tumble.stage == :climbing
+  for _ in 0..30 * 120 { tumble.advance(edit washer) }
+  expect tumble.stage == :landed
 }
