@@ -19,7 +19,8 @@ pub fn within_range(point: Vector) -> Vector {
 pub fn Fling.splay(self) -> F64 { 1.0 + F64(@force) * 0.006 }
 pub fn Fling.pad_radius(self) -> u8 { u8(20 + @force / 7) }
 
-// The toy never lands quite upright, or it could balance for ever on two equal legs.
+// Spin turns the toy as it lands. With none it's a little off upright, so that its legs aren't
+// evenly balanced.
 pub fn Fling.tilt(self) -> F64 { (6.0 - F64(@spin) * 0.4).to_radians() }
 
 // How far from straight down the first stride goes. Positive is to the right.
