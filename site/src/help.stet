@@ -52,8 +52,8 @@ pub view Help() {
         </li>
         <li>
           <strong>"Bend. "</strong>
-          "Drag a foot, or Tab to it and use the same keys. Short limbs scrub a narrow strip well. "
-          "Long ones sweep wide and miss more, and uneven ones wander."
+          "Drag a foot, or Tab to it and use the arrow keys. Short limbs scrub a narrow strip "
+          "well. Long ones sweep wide and miss more, and uneven ones wander."
         </li>
         <li>
           <strong>"Rinse. "</strong>
