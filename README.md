@@ -10,6 +10,16 @@ a long fall. There are six towers, each with a few flings, a few rinses and thre
 
 It's written in Stet, whose pages are experimental. It has only been tried in Chromium.
 
+## Questions for the owner
+
+- **Should a shift and a hand-bent pose be saved?** Only scores are. A phone that closes the tab
+  without asking loses the shift. A reload loses the pose, and a preset replaces it with no undo.
+- **Is it enough that a foot's middle is on glass?** One that lies half on a frame holds with all of
+  its grip. The other readings are to weaken it, or to refuse it. Either would change every route, so
+  the star goals would need setting again.
+- **Should a foot with no stickiness left still clean?** Past a hundred specks it takes hold only to
+  let go again, but it picks up dirt without limit. It could be full instead.
+
 ## Playing
 
 - **Aim** by clicking the tower, or with the arrow keys when it has the focus. The dots show the
@@ -77,8 +87,9 @@ These are only tested.
   and that each fling of a generated shift reaches the street within a minute, on all six towers.
 - That a pad is round, and that a tower's panes, water and specks are where its plan says.
 - That the forecast matches each of those flings, and that every tower can be done for three stars.
-- That the page asks before it drops a shift that's half done, that the score that's showing is
-  on record at every moment, and that two tabs keep each other's scores.
+- That the page asks before it drops a shift that's half done, that the score that's showing is on
+  record at every moment, and that two tabs keep each other's scores.
+- That no drag flings from behind a dialog, and that the verdict waits for any that's open.
 - The rest of the page: gestures, keys, layout, and that the score, the gauges and the dirt on the
   canvas agree with the rules. The other drawing was only looked at, and nobody has listened to the
   sounds.
