@@ -187,6 +187,15 @@ test "two tabs that play at the same time keep each other's scores" {
   }
 }
 
+// A browser has no lock on its storage, so of two saves at the same moment, one can be lost.
+test "a score that another tab has saved over is put back" {
+  tab = open_game()
+  click_on_tower(tab, 200.0, 700.0)
+  fling_and_wait(tab)
+  save_from_another_tab(tab, pigeon: 9)
+  expect tab.stored(:local, "records") == `{"best":{"dewdrop":3,"pigeon":9}}`
+}
+
 test "a score that another tab has beaten meanwhile isn't called a new best" {
   tab = open_game()
   tab.store(:local, "records", `{"best":{"dewdrop":2}}`)
