@@ -15,7 +15,7 @@ import ./tower { Area }
 
 const first_fling = Fling { target: plane.at(220.0, 165.0) }
 
-pub live records = storage.slot("records", Records(), on.outside_change: notice_rival())
+pub live records = storage.slot("records", Records(), on.outside_change: hear_other_tab())
 
 pub var shift = opening_shift(@records.value)
 
@@ -117,7 +117,7 @@ fn tick() {
     if happening is :hit_street(place) { land(place) }
   }
 
-  if @shift.percent_clean() > @records.value.best_at(@shift.job) { save_score() }
+  save_if_best()
 }
 
 fn land(place: Vector) {
@@ -127,15 +127,20 @@ fn land(place: Vector) {
   save_score()
 }
 
+fn save_if_best() {
+  if @shift.percent_clean() > @records.value.best_at(@shift.job) { save_score() }
+}
+
 fn save_score() {
   (job, percent) = (@shift.job, @shift.percent_clean())
   @records.change(it => it.note(job, percent))
 }
 
-// Another tab has saved. A record that this shift hasn't reached must be from there.
-fn notice_rival() {
+// Another tab may have beaten this shift's score, or saved over it at the same moment.
+fn hear_other_tab() {
   record = @records.value.best_at(@shift.job)
   if record > @shift.percent_clean() { @score_to_beat = record }
+  save_if_best()
 }
 
 pub fn toy_figure() -> Figure {
