@@ -10,16 +10,6 @@ a long fall. There are six towers, each with a few flings, a few rinses and thre
 
 It's written in Stet, whose pages are experimental. It has only been tried in Chromium.
 
-## Questions for the owner
-
-- **Should a shift and a hand-bent pose be saved?** Only scores are. A phone that closes the tab
-  without asking loses the shift. A reload loses the pose, and a preset replaces it with no undo.
-- **Is it enough that a foot's middle is on glass?** One that lies half on a frame holds with all of
-  its grip. The other readings are to weaken it, or to refuse it. Either would change every route, so
-  the star goals would need setting again.
-- **Should a foot with no stickiness left still clean?** Past a hundred specks it takes hold only to
-  let go again, but it picks up dirt without limit. It could be full instead.
-
 ## Playing
 
 - **Aim** by clicking the tower, or with the arrow keys when it has the focus. The dots show the
@@ -28,12 +18,23 @@ It's written in Stet, whose pages are experimental. It has only been tried in Ch
   the street, or use the sliders and the Fling button. Force spreads the splat, and spin curves the
   route.
 - **Bend** a limb by dragging its foot on the workbench, or with the arrow keys when the foot has the
-  focus. Short limbs scrub a narrow strip, and long ones sweep wide.
-- **Rinse** in the bucket between flings, or steer through a pane of running water.
+  focus. Short limbs scrub a narrow strip, and long ones sweep wide. The whole pose then becomes
+  Mine, and that button brings it back after a preset.
+- **Rinse** in the bucket between flings, or steer through a pane of running water. A foot that
+  carries 100 specks is full, and picks up nothing until it's rinsed.
 
-Shift makes an arrow key's step small, and Help lists the other keys. The best score at each tower is
-saved in the browser as soon as it's reached. A shift that's half done isn't, so the browser asks
-before a reload starts it afresh. A phone may not ask.
+Shift makes an arrow key's step small, and Help lists the other keys.
+
+## What's saved
+
+- The best score at each tower is saved in the browser as soon as it's reached.
+- Mine and the pose in use are saved too. With two tabs, the last to change a pose decides what a
+  reload brings, and neither changes the other's toy or its Mine button. Choosing a pose never
+  changes the saved Mine, so a reload brings the one that was last bent by hand, in either tab.
+- A saved pose that can't be read, or is beyond a limb's limits, gives Star and no Mine. It never
+  costs a score.
+- A shift that's half done isn't saved, since it's about a minute's play and its score is kept. The
+  browser asks before a reload starts it afresh, though a phone may not.
 
 ## The rules that it keeps
 
@@ -101,7 +102,12 @@ These are only tested.
   clockwise from the yellow one.
 - A foot that holds on always carries a little more than the least grip. So one that's spent lets go
   even when nothing pulls on it, and can't keep the others from peeling.
-- A foot whose middle is on a frame can't hold, but still cleans any glass that its pad overlaps.
+- A foot whose middle is on glass holds with all its grip, even if it lies half on a frame. One whose
+  middle is on a frame can't hold, but still cleans any glass that its pad overlaps.
+- A foot that covers more specks than it has room for takes those nearest its middle. Of two equally
+  near, it takes the higher, and then the one further left. The rest stay for any foot to take.
+- A foot whose middle is on running water takes all that it covers and comes away clean, even if it
+  arrived full.
 - A foot that swings past below the toy brushes the glass, and picks up dirt without sticking.
 - A toy that loses its last hold can catch another, until it's dropping too fast.
 - A window lights up when three quarters of its dirt is gone. That doesn't affect the score.
