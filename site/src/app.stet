@@ -21,6 +21,7 @@ claim never uses Washer.take_hold except [Tumble.plant]
 
 // Dirt moves and holds loosen in no other ways than these.
 claim never uses Dirt.pick_up except [Washer.touch]
+claim never uses Dirt.wash_away except [Washer.touch]
 claim never uses Dirt.rinse except [Washer.touch, Washer.dunk]
 claim never uses Washer.touch except [Tumble.brush]
 claim never uses Washer.dunk except [Shift.rinse]

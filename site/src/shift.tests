@@ -53,8 +53,25 @@ test "each foot that holds on reports its own load, and the others have none" {
 test "a filthy foot that carries nothing doesn't leave the toy hanging for ever" {
   var shift = Shift(:pigeon)
   for throw in throws.to_a_standstill()[..3] { throw.play_out(edit shift) }
-  expect shift.washer.dirt.on_feet == [112, 0, 101, 131, 142]
+  expect shift.washer.dirt.on_feet == [100, 0, 100, 100, 100]
   throws.to_a_standstill()[3].play_out(edit shift)
+}
+
+const opening_fling = Fling { target: plane.at(220.0, 165.0) }
+
+test "at Soot Spire, a foot fills in the opening fling and cleans no more" {
+  var shift = Shift(:soot)
+  play(edit shift, opening_fling)
+  expect shift.washer.dirt.cleaned() == 308 and shift.washer.dirt.on_feet == [42, 13, 22, 100, 90]
+  play(edit shift, opening_fling)
+  expect shift.washer.dirt.cleaned() == 417 and shift.washer.dirt.on_feet == [57, 36, 69, 100, 24]
+}
+
+test "at Dewdrop House, five opening flings fill no foot" {
+  var shift = Shift(:dewdrop)
+  for _ in 0..5 { play(edit shift, opening_fling) }
+  expect shift.washer.dirt.on_feet.all(specks => specks < 100)
+  expect shift.washer.dirt.cleaned() == 192 and shift.percent_clean() == 27
 }
 
 test "running water rinses feet where there's no bucket" {
@@ -123,13 +140,13 @@ fn good_flings(job: Job) -> List<(Preset, Int, Int, Force, Spin)> {
       (:crab, 410, 105, 70, -100),
     ]
     :soot => [
-      (:star, 180, 77, 90, -20),
-      (:tuck, 230, 47, 90, 20),
-      (:tuck, 260, 47, 40, 90),
-      (:tuck, 130, 297, 90, -100),
-      (:tuck, 210, 107, 70, 50),
-      (:star, 210, 117, 50, -80),
-      (:tuck, 170, 117, 50, -90),
+      (:crab, 120, 70, 100, 60),
+      (:tuck, 290, 80, 50, 30),
+      (:tuck, 80, 210, 90, -20),
+      (:tuck, 380, 340, 10, 60),
+      (:tuck, 230, 200, 80, -30),
+      (:star, 210, 170, 60, 90),
+      (:tuck, 330, 210, 10, -60),
     ]
   }
 }

@@ -49,25 +49,25 @@ pub fn bent(bends: [Bend; 5], reaches: [Reach; 5]) -> Pose {
 pub fn to_a_standstill() -> List<Throw> {
   [
     Throw {
-      pose: bent([7, 19, -20, -5, 14], [62, 46, 47, 59, 59]),
-      x: 252,
-      y: 229,
-      force: 5,
-      spin: 90,
+      pose: bent([-28, -16, 23, -11, -23], [59, 32, 33, 52, 37]),
+      x: 247,
+      y: 185,
+      force: 83,
+      spin: -29,
     },
     Throw {
-      pose: bent([0, -12, 15, -18, 1], [31, 54, 54, 38, 30]),
-      x: 380,
-      y: 60,
-      force: 85,
-      spin: -55,
+      pose: bent([10, 8, -10, 27, -3], [60, 61, 39, 39, 48]),
+      x: 104,
+      y: 141,
+      force: 99,
+      spin: 28,
     },
     Throw {
-      pose: bent([2, 22, 3, -6, 21], [41, 62, 56, 45, 37]),
-      x: 111,
-      y: 97,
-      force: 80,
-      spin: -5,
+      pose: bent([7, 8, -5, 24, -12], [47, 46, 44, 52, 32]),
+      x: 401,
+      y: 14,
+      force: 12,
+      spin: -48,
     },
     Throw {
       pose: bent([1, 2, 9, 20, 23], [43, 57, 59, 45, 48]),

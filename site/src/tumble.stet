@@ -60,12 +60,12 @@ pub data Tumble {
 
 pub spec fn Tumble.spot_of(self, foot: Foot) -> Spot { plane.nearest_spot(@body.legs[foot].tip) }
 
-// No speck is left under any foot that holds on.
+// Of the feet that hold on, only a full one can have a speck under it.
 pub spec fn is_clean_underfoot(washer: Washer) -> Bool {
   opaque
 
   every foot: Foot {
-    if washer.holds[foot] is some(hold) {
+    if washer.holds[foot] is some(hold) and not washer.dirt.is_full(foot) {
       every speck in washer.dirt.on_glass {
         not Pad { center: hold.spot, radius: pad_radius }.covers(speck.spot)
       }
@@ -128,7 +128,8 @@ pub fn Tumble.advance(edit self, edit washer: Washer) {
   claim old @stage == :landed or washer.has_borne(old washer, @loads)
   claim old @stage == :landed or (old washer).is_loose() or washer.has_loosened(old washer)
 
-  // A foot takes hold just where it is, with nothing peeled, and leaves no dirt under it.
+  // A foot takes hold just where it is, with nothing peeled, and leaves no dirt under it unless
+  // it's full.
   claim every foot: Foot {
     if old washer.holds[foot] is none and washer.holds[foot] is some(hold) {
       hold == Hold { spot: @spot_of(foot) }
@@ -259,16 +260,7 @@ fn Tumble.lowest_free_foot(self, washer: Washer) -> Foot? {
 
 fn Tumble.brush(edit self, edit washer: Washer, foot: Foot, radius: u8) {
   // It's this foot that gets the dirt, from where this foot is.
-  spec sole = Pad { center: (old self).spot_of(foot), radius }
-  spec under_it = old washer.dirt.on_glass.count(speck => sole.covers(speck.spot))
-  claim washer.dirt.on_glass
-    == old washer.dirt.on_glass.filter(speck => not sole.covers(speck.spot))
-  claim washer.dirt.on_feet[foot]
-    == if washer.tower.has_water_at(sole.center) {
-      0
-    } else {
-      old washer.dirt.on_feet[foot] + under_it
-    }
+  claim washer.has_touched(old washer, foot, Pad { center: (old self).spot_of(foot), radius })
 
   pad = Pad { center: plane.nearest_spot(@body.legs[foot].tip), radius }
   rinsed_before = washer.dirt.rinsed
@@ -281,14 +273,7 @@ fn Tumble.brush(edit self, edit washer: Washer, foot: Foot, radius: u8) {
 fn Tumble.plant(edit self, edit washer: Washer, foot: Foot, radius: u8) -> Bool {
   proved require radius >= pad_radius
   spec pad = Pad { center: (old self).spot_of(foot), radius }
-  spec under_it = old washer.dirt.on_glass.count(speck => pad.covers(speck.spot))
-  claim washer.dirt.on_feet[foot]
-    == if washer.tower.has_water_at(pad.center) {
-      0
-    } else {
-      old washer.dirt.on_feet[foot] + under_it
-    }
-
+  claim washer.has_touched(old washer, foot, pad)
   claim result == (old washer.holds[foot] is none and washer.tower.has_glass_at(pad.center))
   claim every other: Foot {
     washer.holds[other]
@@ -299,7 +284,9 @@ fn Tumble.plant(edit self, edit washer: Washer, foot: Foot, radius: u8) -> Bool 
       }
   }
 
-  claim if is_clean_underfoot(old washer) { is_clean_underfoot(washer) }
+  claim if old washer.holds[foot] is none and is_clean_underfoot(old washer) {
+    is_clean_underfoot(washer)
+  }
 
   @brush(edit washer, foot, radius)
   has_stuck = washer.take_hold(foot, plane.nearest_spot(@body.legs[foot].tip))

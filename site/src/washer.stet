@@ -41,12 +41,19 @@ pub fn Washer.grip_of(self, foot: Foot) -> Grip {
   grip.remaining_grip(@dirt.on_feet[foot], @holds[foot]?.peeled else 0)
 }
 
-// A foot picks up the dirt that it touches, and is rinsed if it touches running water.
+// What a touch does. In running water, a foot takes all that it covers and comes away clean.
+// Anywhere else, it picks up what it has room for.
+pub spec fn Washer.has_touched(self, before: Washer, foot: Foot, pad: Pad) -> Bool {
+  if before.tower.has_water_at(pad.center) {
+    @dirt.on_feet[foot] == 0
+      and @dirt.on_glass == before.dirt.on_glass.filter(speck => not pad.covers(speck.spot))
+  } else {
+    @dirt.has_picked_up(before.dirt, foot, pad)
+  }
+}
+
 pub fn Washer.touch(edit self, foot: Foot, pad: Pad) {
-  spec picked_up = old @dirt.on_glass.count(speck => pad.covers(speck.spot))
-  claim @dirt.on_glass == old @dirt.on_glass.filter(speck => not pad.covers(speck.spot))
-  claim @dirt.on_feet[foot]
-    == if @tower.has_water_at(pad.center) { 0 } else { old @dirt.on_feet[foot] + picked_up }
+  claim @has_touched(old self, foot, pad)
   claim every other: Foot {
     other == foot or @dirt.on_feet[other] == old @dirt.on_feet[other]
   }
@@ -56,8 +63,12 @@ pub fn Washer.touch(edit self, foot: Foot, pad: Pad) {
   // Away from water, a touch never makes a foot stickier.
   claim @tower.has_water_at(pad.center) or @grip_of(foot) <= old @grip_of(foot)
 
-  @dirt.pick_up(foot, pad)
-  if @tower.has_water_at(pad.center) { @dirt.rinse(foot) }
+  if @tower.has_water_at(pad.center) {
+    @dirt.wash_away(pad)
+    @dirt.rinse(foot)
+  } else {
+    @dirt.pick_up(foot, pad)
+  }
 }
 
 // A free foot takes hold of glass, and of nothing else. Returns whether it did.

@@ -55,6 +55,18 @@ test "running water rinses only the foot that's in it" {
   expect washer.dirt.on_feet[0] == 0 and washer.dirt.rinsed == 50
 }
 
+test "a full foot in running water takes all that it covers, and comes away clean" {
+  next_pane = [68, 70, 72].map(x => Speck { spot: Spot { x: i16(x), y: 40 }, pane: 0 })
+  var washer =
+    Washer(Tower(["1~"], 5), List.filled(100, Speck { spot: on_glass, pane: 0 }) + next_pane)
+  washer.touch(0, Pad { center: on_glass, radius: 9 })
+  washer.touch(0, Pad { center: on_frame, radius: 20 })
+  expect washer.dirt.is_full(0) and washer.dirt.on_glass.size == 3
+  washer.touch(0, Pad { center: Spot { x: 86, y: 40 }, radius: 20 })
+  expect washer.dirt.on_feet[0] == 0 and washer.dirt.on_glass.is_empty()
+  expect washer.dirt.rinsed == 103
+}
+
 test "a dunk gives a foot all of its grip back" {
   var washer = sample()
   washer.touch(4, Pad { center: on_glass, radius: 9 })
