@@ -25,7 +25,11 @@ view Gauge(foot: Foot, color: FootColor) {
       if @load is some(load) { <span class="load" style.left="{load}%"></span> }
     </span>
     <span class="specks" class.filthy={grip.is_filthy(@specks)}>
-      {@specks.with_noun("speck", "specks")}
+      if game.shift.washer.dirt.is_full(foot) {
+        "full"
+      } else {
+        {@specks.with_noun("speck", "specks")}
+      }
     </span>
   </li>
 }

@@ -1,5 +1,5 @@
 import test_tabs { BrowserTab, css, wait }
-import ./helpers { at_first_fling, open_game }
+import ./helpers { at_first_fling, fling_and_wait, open_game, text_of }
 import ./shift { Shift }
 
 with test_tabs
@@ -52,4 +52,19 @@ test "during a tumble, the gauges show every foot's own grip, load and dirt at t
 
     expect readings == worked_out(model)
   }
+}
+
+test "a full foot's gauge says so, until it's rinsed" {
+  set_time_limit(2m)
+  tab = open_game()
+  tab.click("Fast")
+  tab.click(css(".job-title", text: "Soot Spire"))
+  fling_and_wait(tab)
+  expect text_of(tab, "#specks") == "308 of 1,784 specks"
+  expect text_of(tab, ".specks") == "42 specks | 13 specks | 22 specks | full | 90 specks"
+  fling_and_wait(tab)
+  expect text_of(tab, "#specks") == "417 of 1,784 specks"
+  expect text_of(tab, ".specks") == "57 specks | 36 specks | 69 specks | full | 24 specks"
+  tab.click(css("#rinse"))
+  expect tab.texts(css(".specks")) == List.filled(5, "0 specks")
 }

@@ -2,6 +2,7 @@
 import widgets/dialog
 import widgets/shortcuts { Command }
 import ./aiming
+import ./dirt
 import ./game
 import ./sound
 
@@ -59,6 +60,11 @@ pub view Help() {
           <strong>"Rinse. "</strong>
           "Each speck that a foot picks up costs it 1% of its stickiness, and filthy feet end in a "
           "long fall. Only the bucket or a pane of running water gets them clean."
+        </li>
+        <li>
+          <strong>"Full feet. "</strong>
+          "A foot that carries {dirt.foot_capacity} specks is full, as its gauge says, and picks up "
+          "nothing until it's rinsed. What it has no room for stays on the glass."
         </li>
         <li>
           <strong>"Earn stars "</strong>

@@ -1,4 +1,4 @@
-import test_tabs
+import test_tabs { css }
 import ./helpers { open_game, text_of, wait_for_landing }
 
 with test_tabs
@@ -21,4 +21,10 @@ test "nothing is flung from behind the help" {
   tab.press("f")
   tab.click("Back to work")
   expect not tab.is_visible("How to play") and text_of(tab, "#fling small") == "5 left"
+}
+
+test "the help explains a full foot" {
+  tab = open_game()
+  tab.click("Help")
+  expect tab.has_text(css(".help"), "A foot that carries 100 specks is full")
 }
