@@ -8,6 +8,7 @@ import ./game
 import ./gauges { Gauges }
 import ./help { Help }
 import ./job_board { JobBoard, Verdict }
+import ./poses { Poses }
 import ./records { Records }
 import ./scoreboard { Scoreboard }
 import ./shift { Shift }
@@ -33,6 +34,10 @@ claim never uses Shift.advance except [game.tick]
 // A shift is only replaced by taking a job.
 claim never uses game.start except [job_board.take_job]
 claim never uses Shift.new except [game.start, game.opening_shift]
+
+// Only a drag or a key on the bench changes Mine.
+claim never uses Poses.reshape except [game.reshape_pose]
+claim never uses game.reshape_pose except [bench.bend, bench.nudge]
 
 // Scores are saved in one place, and nothing else but the sound button writes to storage.
 claim never uses Storage.set except [game.save_score, sound.toggle]

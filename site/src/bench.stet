@@ -31,10 +31,20 @@ pub view Bench() {
     </div>
     <div class="presets" role="group" aria-label="Poses">
       for preset in Preset.all {
-        <button aria-pressed={game.pose == preset.pose()} on.click={game.set_pose(preset.pose())}>
+        <button
+          aria-pressed={game.pose == preset.pose()}
+          on.click={game.choose_pose(preset.pose())}
+        >
           {preset.label}
         </button>
       }
+      <button
+        aria-pressed={game.poses.mine == game.pose}
+        disabled={game.poses.mine is none}
+        on.click={if game.poses.mine is some(mine) { game.choose_pose(mine) }}
+      >
+        "Mine"
+      </button>
     </div>
   </div>
 }
@@ -71,7 +81,7 @@ fn press_key(event: KeyEvent, foot: Foot) {
 fn nudge(foot: Foot, bend: Int, reach: Int) {
   var pose = copy game.pose
   pose.nudge(foot, bend, reach)
-  game.set_pose(pose)
+  game.reshape_pose(pose)
 }
 
 fn point_under(event: PointerEvent) -> Vector {
@@ -89,7 +99,7 @@ fn bend(event: PointerEvent) {
   foot = @grabbed.get(event.id) else return
   var pose = copy game.pose
   pose.pull(foot, point_under(event))
-  game.set_pose(pose)
+  game.reshape_pose(pose)
 }
 
 fn drop(event: PointerEvent) { _ = @grabbed.swap_remove(event.id) }

@@ -152,3 +152,54 @@ test "a pose changes the next fling, and not the one that's under way" {
   fling_and_wait(tab)
   expect text_of(tab, "#specks") != changed_late
 }
+
+fn limbs_shown(tab: BrowserTab) -> List<Text> {
+  FootColor.all.map(color => limb_shown(tab, color.label))
+}
+
+fn straight(reaches: [Int]) -> List<Text> {
+  reaches.map(reach => "Bent 0 degrees, and {reach} long")
+}
+
+fn marked(tab: BrowserTab) -> Text { text_of(tab, `.presets [aria-pressed="true"]`) }
+
+test "a pose that's bent by keys becomes Mine, and outlasts the presets" {
+  tab = open_game()
+  expect text_of(tab, ".presets button") == "Star | Tuck | Stilts | Crab | Mine"
+  expect tab.is_disabled("Mine") and marked(tab) == "Star"
+  tab.press_in("Yellow foot", "right")
+  tab.press("up")
+  expect limb_shown(tab, "Yellow") == "Bent 4 degrees, and 46 long" and marked(tab) == "Mine"
+  tab.click("Tuck")
+  expect limbs_shown(tab) == straight([32; 5]) and marked(tab) == "Tuck"
+  tab.click("Mine")
+  expect limbs_shown(tab)[0] == "Bent 4 degrees, and 46 long" and marked(tab) == "Mine"
+  expect limbs_shown(tab)[1..] == straight([44; 4])
+
+  tab.click("Stilts")
+  tab.press_in("Green foot", "down")
+  tab.click("Star")
+  tab.click("Mine")
+  expect limbs_shown(tab) == straight([60, 58, 60, 60, 60])
+}
+
+test "a drag only makes a pose Mine once it has changed a limb" {
+  tab = open_game()
+  tab.click("Tuck")
+  point_at(tab, 0.0, -32.0)
+  tab.pointer_down()
+  point_at(tab, 0.0, -32.3)
+  expect tab.is_disabled("Mine")
+  point_at(tab, 0.0, -50.0)
+  tab.pointer_up()
+  tab.click("Crab")
+  tab.click("Mine")
+  expect limbs_shown(tab) == straight([50, 32, 32, 32, 32])
+}
+
+test "Mine is marked beside a preset that it matches" {
+  tab = open_game()
+  tab.press_in("Blue foot", "up")
+  tab.press("down")
+  expect marked(tab) == "Star | Mine"
+}

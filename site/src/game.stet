@@ -8,6 +8,7 @@ import ./forecast { Forecast }
 import ./jobs { Job }
 import ./plane { Vector }
 import ./pose { Pose }
+import ./poses { Poses }
 import ./records { Records }
 import ./shift { Shift }
 import ./sound
@@ -29,8 +30,10 @@ pub var score_to_beat = @records.value.best_at(@shift.job)
 // This counts the shifts, so that whatever belongs to one can start over with the next.
 pub var shift_number = 0
 
+pub var poses = Poses()
+
 // The pose and the aim are for the next fling. Changing them doesn't affect one that's under way.
-pub var pose = Pose {}
+pub live pose = @poses.in_use
 pub var aim = first_fling
 
 pub live forecast = if @shift.can_fling() {
@@ -64,7 +67,9 @@ pub fn start(job: Job) {
   begin_errand(:waiting)
 }
 
-pub fn set_pose(next: Pose) { @pose = next }
+pub fn choose_pose(next: Pose) { @poses.choose(next) }
+pub fn reshape_pose(next: Pose) { _ = @poses.reshape(next) }
+
 pub fn set_aim(next: Fling) { @aim = next }
 
 pub fn toggle_speed() { @is_fast = not @is_fast }

@@ -54,7 +54,8 @@ pub view Help() {
         <li>
           <strong>"Bend. "</strong>
           "Drag a foot, or Tab to it and use the arrow keys. Short limbs scrub a narrow strip "
-          "well. Long ones sweep wide and miss more, and uneven ones wander."
+          "well. Long ones sweep wide and miss more, and uneven ones wander. Mine brings back "
+          "the last pose that you made."
         </li>
         <li>
           <strong>"Rinse. "</strong>
