@@ -29,8 +29,8 @@ Shift makes an arrow key's step small, and Help lists the other keys.
 
 - The best score at each tower is saved in the browser as soon as it's reached.
 - Mine and the pose in use are saved too. With two tabs, the last to change a pose decides what a
-  reload brings, and neither changes the other's toy or its Mine button. Choosing a pose never
-  changes the saved Mine, so a reload brings the one that was last bent by hand, in either tab.
+  reload brings, and neither changes the other's toy. There's one Mine for all tabs, which is the
+  pose that was last bent by hand in any of them.
 - A saved pose that can't be read, or is beyond a limb's limits, gives Star and no Mine. It never
   costs a score.
 - A shift that's half done isn't saved, since it's about a minute's play and its score is kept. The

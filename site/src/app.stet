@@ -39,8 +39,8 @@ claim never uses Shift.new except [game.start, game.opening_shift]
 claim never uses Poses.reshape except [game.reshape_pose]
 claim never uses game.reshape_pose except [bench.bend, bench.nudge]
 
-// Scores are saved in one place, and nothing else but the sound button writes to storage.
-claim never uses Storage.set except [game.save_score, sound.toggle]
+// Scores are saved in one place, and nothing else but a pose or the sound button writes to storage.
+claim never uses Storage.set except [game.save_score, game.choose_pose, game.reshape_pose, sound.toggle]
 claim never uses Records.note except [game.save_score]
 
 view Page() {

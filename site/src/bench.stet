@@ -39,9 +39,9 @@ pub view Bench() {
         </button>
       }
       <button
-        aria-pressed={game.poses.mine == game.pose}
-        disabled={game.poses.mine is none}
-        on.click={if game.poses.mine is some(mine) { game.choose_pose(mine) }}
+        aria-pressed={game.mine == game.pose}
+        disabled={game.mine is none}
+        on.click={if game.mine is some(mine) { game.choose_pose(mine) }}
       >
         "Mine"
       </button>

@@ -144,6 +144,7 @@ test "a pose changes the next fling, and not the one that's under way" {
   changed_late = text_of(tab, "#specks")
 
   tab.reload()
+  tab.click("Star")
   fling_and_wait(tab)
   expect text_of(tab, "#specks") == changed_late
 
@@ -163,7 +164,7 @@ fn straight(reaches: [Int]) -> List<Text> {
 
 fn marked(tab: BrowserTab) -> Text { text_of(tab, `.presets [aria-pressed="true"]`) }
 
-test "a pose that's bent by keys becomes Mine, and outlasts the presets" {
+test "a pose that's bent by keys becomes Mine, and outlasts the presets and a reload" {
   tab = open_game()
   expect text_of(tab, ".presets button") == "Star | Tuck | Stilts | Crab | Mine"
   expect tab.is_disabled("Mine") and marked(tab) == "Star"
@@ -171,6 +172,7 @@ test "a pose that's bent by keys becomes Mine, and outlasts the presets" {
   tab.press("up")
   expect limb_shown(tab, "Yellow") == "Bent 4 degrees, and 46 long" and marked(tab) == "Mine"
   tab.click("Tuck")
+  tab.reload()
   expect limbs_shown(tab) == straight([32; 5]) and marked(tab) == "Tuck"
   tab.click("Mine")
   expect limbs_shown(tab)[0] == "Bent 4 degrees, and 46 long" and marked(tab) == "Mine"
@@ -181,6 +183,8 @@ test "a pose that's bent by keys becomes Mine, and outlasts the presets" {
   tab.click("Star")
   tab.click("Mine")
   expect limbs_shown(tab) == straight([60, 58, 60, 60, 60])
+  tab.reload()
+  expect limbs_shown(tab) == straight([60, 58, 60, 60, 60]) and marked(tab) == "Mine"
 }
 
 test "a drag only makes a pose Mine once it has changed a limb" {
@@ -202,4 +206,85 @@ test "Mine is marked beside a preset that it matches" {
   tab.press_in("Blue foot", "up")
   tab.press("down")
   expect marked(tab) == "Star | Mine"
+}
+
+test "of two tabs, the last to change a pose decides what a reload brings" {
+  (first, second) = (open_game(), open_game())
+  first.press_in("Yellow foot", "up")
+  expect limbs_shown(second) == straight([44; 5]) and marked(second) == "Star"
+  second.click("Tuck")
+  expect limbs_shown(first) == straight([46, 44, 44, 44, 44]) and marked(first) == "Mine"
+  first.reload()
+  expect marked(first) == "Tuck"
+  first.click("Mine")
+  expect limbs_shown(first) == straight([46, 44, 44, 44, 44]) and marked(second) == "Tuck"
+
+  second.press_in("Green foot", "up")
+  expect limbs_shown(first) == straight([46, 44, 44, 44, 44]) and marked(first) == ""
+  first.reload()
+  expect limbs_shown(first) == straight([32, 34, 32, 32, 32]) and marked(first) == "Mine"
+}
+
+// Each of the first four limbs is 50 long.
+fn pose_ending_in(last_limb: Str) -> Text {
+  `{"limbs":[` + `{"bend":0,"reach":50},`.repeat(4) + last_limb + "]}"
+}
+
+fn save_of(latest: Str, mine: Str) -> Text { `{"latest":` + latest + `,"mine":` + mine + "}" }
+
+const good_pose = pose_ending_in(`{"bend":0,"reach":62}`)
+
+test "a preset doesn't save over a Mine that its tab hasn't heard of" {
+  tab = open_game()
+  tab.store(:local, "poses", save_of(good_pose, good_pose), is_heard: false)
+  tab.click("Crab")
+  tab.reload()
+  expect marked(tab) == "Crab"
+  tab.click("Mine")
+  expect limbs_shown(tab) == straight([50, 50, 50, 50, 62])
+}
+
+test "a key that can't move a limb any further doesn't make the pose Mine" {
+  tab = open_game()
+  tab.store(:local, "poses", save_of(good_pose, "null"))
+  tab.reload()
+  tab.press_in("Orange foot", "up")
+  expect limbs_shown(tab) == straight([50, 50, 50, 50, 62]) and tab.is_disabled("Mine")
+}
+
+test "a saved pose that's unreadable or out of range gives Star and no Mine, and costs no score" {
+  set_time_limit(2m)
+  scores = `{"best":{"dewdrop":70}}`
+  tab = open_game()
+  tab.store(:local, "records", scores)
+  for saved in [
+    save_of(pose_ending_in(`{"bend":0,"reach":99}`), good_pose),
+    save_of(good_pose, pose_ending_in(`{"bend":-29,"reach":44}`)),
+    save_of(good_pose, `{"limbs":[{"bend":0,"reach":44}]}`),
+    Text("not a pose"),
+  ] {
+    tab.store(:local, "poses", saved)
+    tab.reload()
+    expect marked(tab) == "Star" and tab.is_disabled("Mine")
+    expect tab.texts(css(".jobs small"))[0] == "70%"
+  }
+
+  tab.press_in("Yellow foot", "up")
+  tab.reload()
+  expect marked(tab) == "Mine" and tab.stored(:local, "records") == scores
+}
+
+test "Mine still works when the browser can't save, and is saved once it can" {
+  tab = open_game()
+  tab.click("Tuck")
+  tab.set_storage_full(true)
+  tab.press_in("Yellow foot", "up")
+  tab.click("Crab")
+  tab.click("Mine")
+  expect limbs_shown(tab) == straight([34, 32, 32, 32, 32])
+  tab.set_storage_full(false)
+  tab.click("Star")
+  tab.reload()
+  tab.click("Mine")
+  expect limbs_shown(tab) == straight([34, 32, 32, 32, 32])
 }

@@ -30,10 +30,12 @@ pub var score_to_beat = @records.value.best_at(@shift.job)
 // This counts the shifts, so that whatever belongs to one can start over with the next.
 pub var shift_number = 0
 
-pub var poses = Poses()
+// All tabs share Mine, but each has its own toy, which only takes the latest pose as the page opens.
+live poses = storage.slot("poses", Poses())
+pub live mine = @poses.value.mine
 
 // The pose and the aim are for the next fling. Changing them doesn't affect one that's under way.
-pub live pose = @poses.in_use
+pub var pose = @poses.value.latest
 pub var aim = first_fling
 
 pub live forecast = if @shift.can_fling() {
@@ -67,8 +69,17 @@ pub fn start(job: Job) {
   begin_errand(:waiting)
 }
 
-pub fn choose_pose(next: Pose) { @poses.choose(next) }
-pub fn reshape_pose(next: Pose) { _ = @poses.reshape(next) }
+pub fn choose_pose(next: Pose) {
+  @pose = next
+  @poses.change(it => it.choose(next))
+}
+
+// A drag or a key that moves no limb leaves Mine as it was.
+pub fn reshape_pose(next: Pose) {
+  if next == @pose { return }
+  @pose = next
+  @poses.change(it => it.reshape(next))
+}
 
 pub fn set_aim(next: Fling) { @aim = next }
 

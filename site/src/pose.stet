@@ -1,4 +1,5 @@
 // The shape that the player has bent the toy into.
+import json { Json }
 import ./dirt { Foot, foot_count }
 import ./plane { Vector }
 
@@ -13,6 +14,9 @@ pub type Reach = Int where shortest_reach <= it <= longest_reach
 pub data Limb { bend: Bend = 0, reach: Reach = 44 }
 
 pub data Pose { limbs: [Limb; foot_count] = [Limb {}; foot_count] }
+
+pub Limb is Json
+pub Pose is Json
 
 // The direction in which a limb leaves the body. The first points straight up.
 pub fn root_angle(foot: Foot) -> F64 { F64(foot * 360 / foot_count - 90).to_radians() }

@@ -1,26 +1,26 @@
-// The pose that the toy is in, and Mine, which is the one that the player last made by hand.
+// The pose that the toy was last put in, and Mine, which is the one that was last made by hand.
+import json { Json }
 import ./pose { Pose }
 
-pub type Poses { pub readonly in_use: Pose = Pose {}, pub readonly mine: Pose? = none }
+pub type Poses { pub readonly latest: Pose = Pose {}, pub readonly mine: Pose? = none }
   // Nothing but a change by hand touches Mine.
   claim every method except [reshape] { @mine == old @mine }
 
+pub Poses is Json
+
 pub fn Poses.new() -> Poses { Poses {} }
 
-// Puts the toy in a pose that's ready made, which is a preset or Mine.
+// Notes a pose that was ready made, which is a preset or Mine.
 pub fn Poses.choose(edit self, pose: Pose) {
-  claim @in_use == pose
+  claim @latest == pose
 
-  @in_use = pose
+  @latest = pose
 }
 
-// Takes what a drag or a key has made of the pose in use. Returns whether any limb changed.
-pub fn Poses.reshape(edit self, pose: Pose) -> Bool {
-  claim result == (pose != old @in_use)
-  claim @in_use == pose and @mine == if result { some(pose) } else { old @mine }
+// Notes a pose that a drag or a key has made.
+pub fn Poses.reshape(edit self, pose: Pose) {
+  claim @latest == pose and @mine == pose
 
-  if pose == @in_use { return false }
-  @in_use = pose
+  @latest = pose
   @mine = pose
-  true
 }
