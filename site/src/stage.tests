@@ -70,3 +70,23 @@ test "nothing of one job is left on the canvas in the next" {
     expect color.r < 220
   }
 }
+
+// At night, nothing but glass is this blue.
+fn is_glass(color: TestColor) -> Bool { color.b > 200 and color.r < 190 }
+
+// Looks down the window at `x`, whatever lies over the canvas there.
+fn has_glass_down(tab: BrowserTab, x: F64) -> Bool {
+  height = tab.bounding_box(stage()).height
+  List
+    .filled_by(7, row => height * F64(row + 6) / 14.0)
+    .any(y => is_glass(tab.color_at(stage(), x, y)))
+}
+
+test "three seconds into a fling at Soot Spire, the right-hand panels hide no glass" {
+  tab = open_game()
+  tab.click(css(".job-title", text: "Soot Spire"))
+  tab.click(css("#fling"))
+  wait(3s)
+  edge = tab.bounding_box(css(".controls")).x
+  expect has_glass_down(tab, edge - 100.0) and not has_glass_down(tab, edge)
+}
