@@ -10,8 +10,14 @@ const middle = plane.at(F64(tower.width) / 2.0, (top + bottom) / 2.0)
 
 const close_zoom = 1.65
 
-// `size` is the canvas's, in CSS pixels.
-pub data Camera { size: Vector = plane.at(1.0, 1.0), center: Vector = middle, zoom: F64 = 1.0 }
+// `size` is the canvas's, in CSS pixels. If panels lie over its sides, `clear_width` is how much of
+// its middle they leave.
+pub data Camera {
+  size: Vector = plane.at(1.0, 1.0),
+  clear_width: F64? = none,
+  center: Vector = middle,
+  zoom: F64 = 1.0,
+}
 
 // Pixels for each unit of the world.
 pub fn Camera.scale(self) -> F64 {

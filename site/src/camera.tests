@@ -24,3 +24,29 @@ test "the camera keeps a corner in view on a phone, and then goes back" {
   camera.follow(none, 5.0)
   expect camera.zoom.is_near(1.0, 0.001) and shows(camera, plane.at(0.0, 0.0))
 }
+
+type Anywhere = Int where -1000 <= it <= 2000
+type Milliseconds = Int where 0 <= it <= 250
+
+// The window can be another size in each frame.
+data Frame {
+  width: Pixels,
+  height: Pixels,
+  clear_width: Pixels,
+  subject: (Anywhere, Anywhere)?,
+  time: Milliseconds,
+}
+
+test "wherever the toy goes, every column stays between the panels" (frames: List<Frame>) {
+  var camera = Camera {}
+  for frame in frames {
+    // The style sheet always leaves half of the window's height.
+    clear_width = F64(max(frame.clear_width, frame.height / 2 + 1))
+    camera.size = plane.at(F64(frame.width), F64(frame.height))
+    camera.clear_width = clear_width
+    camera.follow(frame.subject.map(((x, y)) => plane.at(F64(x), F64(y))), F64(frame.time) / 1000.0)
+    for x in [0.0, F64(tower.width)] {
+      expect (camera.to_pixel(plane.at(x, 0.0)).x - camera.size.x / 2.0).abs() < clear_width / 2.0
+    }
+  }
+}
