@@ -24,6 +24,7 @@ body { background: var(--paper); color: var(--ink) }
 }
 
 .side-panels { display: contents }
+#clearing { display: none }
 .panel { display: grid; gap: 0.6rem; padding: 0.7rem 1rem }
 .panel :is(h1, h2, p) { margin: 0 }
 .score { order: -1 }
@@ -45,13 +46,14 @@ body { background: var(--paper); color: var(--ink) }
 @media (min-width: 1000px) and (min-aspect-ratio: 5 / 4) {
   .game {
     flex-direction: row;
-    justify-content: space-between;
-    gap: 50vh;
     max-width: calc(44rem + 80vh);
     height: 100dvh;
   }
 
   #stage { position: fixed; inset: 0; height: 100% }
+
+  /* The camera keeps the tower within this, which has to be wide enough for all of it. */
+  #clearing { display: block; flex: 1 0 50vh }
 
   .side-panels {
     position: relative;

@@ -40,7 +40,13 @@ claim never uses Poses.reshape except [game.reshape_pose]
 claim never uses game.reshape_pose except [bench.bend, bench.nudge]
 
 // Scores are saved in one place, and nothing else but a pose or the sound button writes to storage.
-claim never uses Storage.set except [game.save_score, game.choose_pose, game.reshape_pose, sound.toggle]
+claim never uses Storage.set except [
+  game.save_score,
+  game.choose_pose,
+  game.reshape_pose,
+  sound.toggle,
+]
+
 claim never uses Records.note except [game.save_score]
 
 view Page() {
@@ -53,6 +59,7 @@ view Page() {
         <Toolbar/>
       </div>
     </div>
+    <div id="clearing"></div>
     <div class="side-panels">
       <section class="panel workshop" aria-label="The toy">
         <h2>"Drag a foot to bend its limb"</h2>

@@ -6,9 +6,13 @@ import ./tower
 const top = -64.0
 const bottom = F64(tower.street) + 50.0
 const side_margin = 28.0
+const wide_width = F64(tower.width) + 2.0 * side_margin
 const middle = plane.at(F64(tower.width) / 2.0, (top + bottom) / 2.0)
 
 const close_zoom = 1.65
+
+// A close view stops this far short of sliding the tower behind a panel.
+const least_margin = 9.0
 
 // `size` is the canvas's, in CSS pixels. If panels lie over its sides, `clear_width` is how much of
 // its middle they leave.
@@ -20,9 +24,9 @@ pub data Camera {
 }
 
 // Pixels for each unit of the world.
-pub fn Camera.scale(self) -> F64 {
-  min(@size.y / (bottom - top), @size.x / (F64(tower.width) + 2.0 * side_margin)) * @zoom
-}
+pub fn Camera.scale(self) -> F64 { @wide_scale() * @zoom }
+
+fn Camera.wide_scale(self) -> F64 { min(@size.y / (bottom - top), @size.x / wide_width) }
 
 pub fn Camera.to_world(self, pixel: Vector) -> Vector { (pixel - @size / 2.0) / @scale() + @center }
 pub fn Camera.to_pixel(self, point: Vector) -> Vector { (point - @center) * @scale() + @size / 2.0 }
@@ -30,14 +34,33 @@ pub fn Camera.to_pixel(self, point: Vector) -> Vector { (point - @center) * @sca
 // Eases toward a close view of `subject`, or back to the whole tower if there isn't one.
 pub fn Camera.follow(edit self, subject: Vector?, seconds: F64) {
   step = 1.0 - (-4.0 * seconds).exp()
-  (center, zoom) = if subject is some(point) { (framing(point), close_zoom) } else { (middle, 1.0) }
+  closest = @closest_zoom()
+  (center, zoom) = if subject is some(point) {
+    (framing(point, closest), closest)
+  } else {
+    (middle, 1.0)
+  }
+
   @center = @center.mix(center, step)
   @zoom += (zoom - @zoom) * step
+
+  // These limits aren't eased, since the window can shrink at any moment.
+  @zoom = min(@zoom, closest)
+  if @clear_width is some(width) {
+    slack = max(0.0, (width / @scale() - F64(tower.width)) / 2.0 - least_margin)
+    @center.x = @center.x.clamp(middle.x - slack, middle.x + slack)
+  }
+}
+
+// Between panels, the camera only closes in until the tower and its margins fill the gap.
+fn Camera.closest_zoom(self) -> F64 {
+  width = @clear_width else return close_zoom
+  (width / wide_width / @wide_scale()).clamp(1.0, close_zoom)
 }
 
 // A close view looks a little ahead of its subject, and stops at the roof and the street.
-fn framing(subject: Vector) -> Vector {
-  half_height = (bottom - top) / close_zoom / 2.0
+fn framing(subject: Vector, zoom: F64) -> Vector {
+  half_height = (bottom - top) / zoom / 2.0
   plane.at(
     middle.x + (subject.x - middle.x) * 0.7,
     (subject.y + 90.0).clamp(top + half_height, bottom - half_height),

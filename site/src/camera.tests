@@ -50,3 +50,12 @@ test "wherever the toy goes, every column stays between the panels" (frames: Lis
     }
   }
 }
+
+test "between panels, the camera still closes in as far as there's room" {
+  var camera = Camera { size: plane.at(2000.0, 1010.0), clear_width: 804.0 }
+  camera.follow(plane.at(240.0, 400.0), 5.0)
+  expect camera.zoom.is_near(1.5, 0.001)
+  camera.clear_width = 1200.0
+  camera.follow(plane.at(240.0, 400.0), 5.0)
+  expect camera.zoom.is_near(1.65, 0.001)
+}

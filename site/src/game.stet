@@ -30,7 +30,8 @@ pub var score_to_beat = @records.value.best_at(@shift.job)
 // This counts the shifts, so that whatever belongs to one can start over with the next.
 pub var shift_number = 0
 
-// All tabs share Mine, but each has its own toy, which only takes the latest pose as the page opens.
+// All tabs share Mine, but each has its own toy, which only takes the latest pose as the page
+// opens.
 live poses = storage.slot("poses", Poses())
 pub live mine = @poses.value.mine
 

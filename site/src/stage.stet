@@ -49,11 +49,18 @@ fn run(canvas: HTMLCanvasElement) {
     seconds = (now - last_frame).clamp(0.0, 250.0) / 1000.0
     last_frame = now
     game.advance(seconds)
-    @camera.follow(subject(), seconds)
     @camera.size = paint.fit(canvas)
+    @camera.clear_width = clear_width()
+    @camera.follow(subject(), seconds)
     if replace(edit grime_shift, game.shift_number) != game.shift_number { grime = Grime() }
     draw(pen, edit grime, now / 1000.0)
   }
+}
+
+// The gap between the panels, which is only laid out when they float over the canvas.
+fn clear_width() -> F64? {
+  width = document.element("div#clearing").client_width
+  if width > 0 { some(F64(width)) } else { none }
 }
 
 // The camera closes in on the toy while it's on the tower, unless the player prefers less motion.

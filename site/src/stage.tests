@@ -83,10 +83,25 @@ fn has_glass_down(tab: BrowserTab, x: F64) -> Bool {
 }
 
 test "three seconds into a fling at Soot Spire, the right-hand panels hide no glass" {
+  set_time_limit(2m)
   tab = open_game()
   tab.click(css(".job-title", text: "Soot Spire"))
   tab.click(css("#fling"))
   wait(3s)
   edge = tab.bounding_box(css(".controls")).x
   expect has_glass_down(tab, edge - 100.0) and not has_glass_down(tab, edge)
+}
+
+test "in a narrow window or a low one, a close view slides no glass behind a panel" {
+  set_time_limit(2m)
+  (width, height, x) = each((1000, 800, 60.0), (1366, 650, 420.0))
+  tab = open_game()
+  tab.resize(width, height)
+  tab.click(css(".job-title", text: "Soot Spire"))
+  click_on_tower(tab, x, 440.0)
+  tab.click(css("#fling"))
+  wait(2s)
+  (left, right) = (tab.bounding_box(css(".score")), tab.bounding_box(css(".controls")))
+  expect has_glass_down(tab, F64(width) / 2.0 + 40.0)
+  expect not has_glass_down(tab, left.x + left.width) and not has_glass_down(tab, right.x)
 }
