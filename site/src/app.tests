@@ -1,7 +1,9 @@
-import test_tabs { css, wait }
+import test_tabs { BrowserTab, css, wait }
 import ./helpers {
-  after_first_fling, fling_and_wait, open_game, pixel_at, click_on_tower, text_of, wait_for_landing,
+  after_first_fling, fling_and_wait, is_on_screen, open_game, pixel_at, click_on_tower, text_of,
+  tower_box, wait_for_landing,
 }
+import ./jobs { Job }
 
 with test_tabs
 
@@ -74,6 +76,37 @@ test "on a phone, the score, the tower and the buttons fit on the first screen" 
   expect not tab.overflows_horizontally(css("html"))
   buttons = tab.bounding_box(css(".actions"))
   expect tab.bounding_box(css("h1")).y >= 0.0 and buttons.y + buttons.height <= 750.0
+}
+
+fn expect_play_in_view(tab: BrowserTab, width: Int, height: Int) {
+  tower = tower_box(tab)
+  expect is_on_screen(tower, width, height)
+  expect tab.bounding_boxes(css(".panel")).all(panel => not panel.overlaps(tower))
+  for box in tab.bounding_boxes(css("#percent, #fling, #rinse")) {
+    expect is_on_screen(box, width, height)
+  }
+
+  expect not tab.overflows_horizontally(css("html, .panel, .actions button"))
+}
+
+test "on a phone on its side, each tower can be flung at and watched without scrolling" {
+  set_time_limit(2m)
+  (width, height) = each((844, 390), (667, 375))
+  tab = open_game()
+  tab.resize(width, height)
+  expect_play_in_view(tab, width, height)
+  expect tower_box(tab).height > 0.9 * F64(height)
+  tab.click("Fast")
+  for job in Job.all {
+    tab.click(css(".job-title", text: job.brief.title))
+    if job != :dewdrop { tab.click("Leave") }
+    expect_play_in_view(tab, width, height)
+    tab.click(css("#fling"))
+    wait(1s)
+    expect_play_in_view(tab, width, height)
+    wait_for_landing(tab)
+    expect_play_in_view(tab, width, height)
+  }
 }
 
 test "on a wide screen, the panels are clear of the tower" {

@@ -1,9 +1,10 @@
-import test_tabs { BrowserTab, css, open_tab, wait }
+import test_tabs { BoundingBox, BrowserTab, css, open_tab, wait }
 import ./fling { Fling }
 import ./pose { Pose }
 import ./shift { Shift }
 import ./camera { Camera }
 import ./plane { Vector }
+import ./tower
 
 // The game takes up to a quarter of a second from each frame, so this loses no time.
 pub fn open_game() -> BrowserTab {
@@ -30,6 +31,21 @@ pub fn stage() -> Text { css("#stage") }
 pub fn pixel_at(tab: BrowserTab, x: F64, y: F64) -> Vector {
   box = tab.bounding_box(stage())
   Camera { size: plane.at(box.width, box.height) }.to_pixel(plane.at(x, y))
+}
+
+// The part of the window that has the widest tower in it, from its roof to the toy's feet.
+pub fn tower_box(tab: BrowserTab) -> BoundingBox {
+  canvas = tab.bounding_box(stage())
+  from = pixel_at(tab, -9.0, -9.0)
+  size = pixel_at(tab, F64(tower.width + 9), F64(tower.street + 45)) - from
+  BoundingBox { x: canvas.x + from.x, y: canvas.y + from.y, width: size.x, height: size.y }
+}
+
+pub fn is_on_screen(box: BoundingBox, width: Int, height: Int) -> Bool {
+  box.x >= 0.0
+    and box.y >= 0.0
+    and box.x + box.width <= F64(width)
+    and box.y + box.height <= F64(height)
 }
 
 pub fn point_at(tab: BrowserTab, pixel: Vector) { tab.point_at(stage(), pixel.x, pixel.y) }
