@@ -1,4 +1,4 @@
-import test_tabs { BrowserTab, css, wait }
+import test_tabs { BrowserTab, css, open_blank_tab, wait }
 import ./helpers {
   after_first_fling, fling_and_wait, is_on_screen, open_game, pixel_at, click_on_tower, text_of,
   tower_box, wait_for_landing,
@@ -106,6 +106,27 @@ test "on a phone on its side, each tower can be flung at and watched without scr
     expect_play_in_view(tab, width, height)
     wait_for_landing(tab)
     expect_play_in_view(tab, width, height)
+  }
+}
+
+// These run from the smallest phones to a large monitor, with a size on each side of every limit in
+// the style sheet.
+test "in a window of any shape, the tower, the toy, the score and both buttons are in view" {
+  set_time_limit(2m)
+  tab = open_blank_tab()
+  if each(false, true) { tab.add_touch_screen() }
+  tab.visit("/")
+  tab.set_frame_rate(4)
+
+  // This job has the longest note.
+  tab.click(css(".job-title", text: "The Leaky Arms"))
+  wait(1s)
+  for width in [320, 375, 559, 560, 667, 740, 851, 999, 1000, 1280, 2560] {
+    for height in [280, 320, 373, 375, 480, 567, 568, 667, 800, 801, 1400] {
+      if width < 560 and height < 480 { continue }
+      tab.resize(width, height)
+      expect_play_in_view(tab, width, height)
+    }
   }
 }
 
