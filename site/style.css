@@ -16,6 +16,9 @@ body { background: var(--paper); color: var(--ink) }
 
 /* On a narrow or upright screen, the panels are stacked above and below the tower. */
 .game {
+  /* The score above the tower and the buttons below it need this much of the first screen. */
+  --panels-height: 13.5rem;
+
   display: flex;
   flex-direction: column;
   max-width: 44rem;
@@ -34,7 +37,7 @@ body { background: var(--paper); color: var(--ink) }
 #stage {
   display: block;
   width: 100%;
-  height: max(22rem, 100svh - 13.5rem);
+  height: max(8rem, 100svh - var(--panels-height));
   outline-color: #ffffff99;
   outline-offset: -2px;
   cursor: crosshair;
@@ -42,8 +45,15 @@ body { background: var(--paper); color: var(--ink) }
   user-select: none;
 }
 
-/* On a wide one, the city fills the window and the panels float on either side. */
-@media (min-width: 1000px) and (min-aspect-ratio: 5 / 4) {
+/* The job's note takes another line here. */
+@media (max-width: 23rem) {
+  .game { --panels-height: 14.5rem }
+}
+
+/* On a wide screen, or a phone on its side, the city fills the window and the panels float on
+   either side. */
+@media (min-width: 1000px) and (min-aspect-ratio: 5 / 4),
+  (min-width: 560px) and (max-height: 567.9px) and (min-aspect-ratio: 3 / 2) {
   .game {
     flex-direction: row;
     max-width: calc(44rem + 80vh);
@@ -67,6 +77,9 @@ body { background: var(--paper); color: var(--ink) }
     padding: 0.75rem;
     overflow-y: auto;
   }
+
+  /* These give way in a low window, so that the score and the controls never scroll out of view. */
+  .office, .workshop { min-height: 4rem; overflow-y: auto }
 
   .panel {
     order: 0;
@@ -148,6 +161,7 @@ h2 { font-size: 1.05rem; font-weight: 800 }
   display: grid;
   grid-template-columns: minmax(0, 13rem) 5rem;
   gap: 0.6rem;
+  align-items: center;
   justify-content: space-between;
 }
 
@@ -215,7 +229,7 @@ h2 { font-size: 1.05rem; font-weight: 800 }
 
 /* The jobs, and the verdict. */
 .jobs { display: grid; gap: 0.3rem }
-.job-title { flex: 1; font-weight: 700; text-align: start }
+.job-title { flex: 1; font-weight: 700; line-height: 1; text-align: start; white-space: normal }
 .jobs small { color: inherit }
 .stars { color: #c9bfac; letter-spacing: 0.05em }
 [aria-pressed="true"] .stars { color: #6b6084 }
@@ -246,8 +260,8 @@ dialog { background: var(--paper) }
 .help strong { color: var(--primary-text) }
 .help .shortcuts { margin-top: 1rem }
 
-/* When the panels are stacked, the score, the tower and its two buttons share the first screen. */
-@media (max-width: 999.9px), (max-aspect-ratio: 1.2499) {
+/* When the panels are stacked or the window is low, the score takes as little room as it can. */
+@media (max-width: 999.9px), (max-aspect-ratio: 1.2499), (max-height: 567.9px) {
   .score { gap: 0.15rem; padding-block: 0.5rem 0.3rem }
   h1, .tally strong { font-size: 1.1rem }
   .job-brief :is(h2, p) { display: inline; font-size: 0.8rem }
@@ -255,7 +269,29 @@ dialog { background: var(--paper) }
   .job-brief { line-height: 1.15 }
   .news { font-size: 0.8rem }
   .actions { order: -1 }
-  #stage { scroll-margin-top: 13.5rem }
+  #stage { scroll-margin-top: var(--panels-height) }
+}
+
+/* On a phone on its side, the floating panels are narrower and tighter. */
+@media (min-width: 560px) and (max-height: 567.9px) and (min-aspect-ratio: 3 / 2) {
+  .game { max-width: calc(34rem + 80vh) }
+  .side-panels { flex-basis: 17rem; gap: 0.4rem; padding: 0.4rem }
+  .panel { gap: 0.3rem; padding: 0.5rem 0.6rem; border-radius: 12px }
+  h1, .workshop h2 { font-size: 0.75rem }
+  .job-brief { font-size: 0.7rem }
+  .job-brief :is(h2, p) { font-size: inherit }
+  .tally strong { font-size: 1rem }
+  .tally { flex-wrap: wrap; column-gap: 0.4rem }
+  .goal { font-size: 0.6rem }
+  #specks, .news, .dial, .jobs :is(button, small), .presets button { font-size: 0.75rem }
+  .toolbar { grid-template-columns: 1fr 1fr; grid-auto-flow: row }
+  .dial { grid-template-columns: 2.4rem minmax(0, 1fr) 3.4rem }
+  .actions { order: 0 }
+  .actions button { flex-direction: column; gap: 0; line-height: 1.1 }
+  .actions svg { display: none }
+  .bench { grid-template-columns: minmax(0, 11rem) 3.4rem; gap: 0.3rem }
+  .presets { gap: 0.2rem }
+  :is(.presets, .jobs) button { gap: 0.2rem; height: 1.9rem; min-height: 0; padding: 0 0.4rem }
 }
 
 @media (max-width: 30rem) {

@@ -112,9 +112,12 @@ test "on a phone on its side, each tower can be flung at and watched without scr
 // These run from the smallest phones to a large monitor, with a size on each side of every limit in
 // the style sheet.
 test "in a window of any shape, the tower, the toy, the score and both buttons are in view" {
-  set_time_limit(2m)
+  set_time_limit(5m)
   tab = open_blank_tab()
   if each(false, true) { tab.add_touch_screen() }
+
+  // A score makes a row of the jobs wider.
+  tab.store(:local, "records", `{"best":{"dewdrop":100,"ledger":100}}`)
   tab.visit("/")
   tab.set_frame_rate(4)
 
