@@ -1,7 +1,8 @@
 import test_tabs { BrowserTab, css, wait }
 import ./fling { Fling }
 import ./helpers {
-  after_first_fling, fling_and_wait, open_game, stage, text_of, click_on_tower, wait_for_landing,
+  after_first_fling, fling_and_wait, is_on_screen, open_game, stage, text_of, click_on_tower,
+  tower_box, wait_for_landing,
 }
 import ./plane
 import ./pose { Pose }
@@ -63,6 +64,15 @@ test "the verdict can be put away, and leads on to the next job" {
     == "Dewdrop House is 0% clean, with 0 windows lit. The next star is at 45%."
   tab.click("Next job")
   expect text_of(tab, ".job-brief h2, #fling small") == "Pigeon Plaza | 4 left"
+}
+
+test "at 1280 by 800, the verdict is clear of the tower" {
+  set_time_limit(2m)
+  tab = open_game()
+  play_to_last_fling(tab)
+  fling_and_wait(tab)
+  wait(2s)
+  expect not tab.bounding_box(css(".verdict")).overlaps(tower_box(tab))
 }
 
 test "a shift that's begun from the verdict can be aimed with the keys at once" {
