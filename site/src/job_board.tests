@@ -75,6 +75,41 @@ test "at 1280 by 800, the verdict is clear of the tower" {
   expect not tab.bounding_box(css(".verdict")).overlaps(tower_box(tab))
 }
 
+fn expect_verdict_beside_tower(tab: BrowserTab, width: Int, height: Int) {
+  (verdict, tower) = (tab.bounding_box(css(".verdict")), tower_box(tab))
+  expect is_on_screen(tower, width, height) and not verdict.overlaps(tower)
+  expect not tab.overflows_horizontally(css(".verdict"))
+  for box in tab.bounding_boxes(css(".verdict, .verdict button")) {
+    expect is_on_screen(box, width, height)
+  }
+}
+
+test "in every window with room for both, the whole tower shows beside the verdict" {
+  set_time_limit(2m)
+  tab = open_game()
+  play_to_last_fling(tab)
+
+  // The panels are stacked in a window this tall, and the page can be scrolled down to the jobs.
+  tab.resize(1280, 1100)
+  tab.click(css("#fling"))
+  tab.focus("Help")
+  wait_for_landing(tab)
+  wait(2s)
+  expect_verdict_beside_tower(tab, 1280, 1100)
+
+  for width in [1280, 1440, 1920, 3840] {
+    for height in [800, 1024, 1025, 1440, 2560] {
+      tab.resize(width, height)
+      expect_verdict_beside_tower(tab, width, height)
+    }
+  }
+
+  for (width, height) in [(1000, 800), (1366, 650), (844, 390), (667, 375), (568, 320)] {
+    tab.resize(width, height)
+    expect_verdict_beside_tower(tab, width, height)
+  }
+}
+
 test "a shift that's begun from the verdict can be aimed with the keys at once" {
   set_time_limit(2m)
   tab = open_game()
