@@ -55,8 +55,12 @@ body { background: var(--paper); color: var(--ink) }
 @media (min-width: 1000px) and (min-aspect-ratio: 5 / 4),
   (min-width: 560px) and (max-height: 567.9px) and (min-aspect-ratio: 3 / 2) {
   .game {
+    --side-width: 21rem;
+    --side-padding: 0.75rem;
+    --game-width: calc(2 * var(--side-width) + 2rem + 80vh);
+
     flex-direction: row;
-    max-width: calc(44rem + 80vh);
+    max-width: var(--game-width);
     height: 100dvh;
   }
 
@@ -68,13 +72,13 @@ body { background: var(--paper); color: var(--ink) }
   .side-panels {
     position: relative;
     display: flex;
-    flex: 0 1 21rem;
+    flex: 0 1 var(--side-width);
     flex-direction: column;
-    gap: 0.75rem;
+    gap: var(--side-padding);
     min-width: 0;
     max-height: 100%;
     margin-block: auto;
-    padding: 0.75rem;
+    padding: var(--side-padding);
     overflow-y: auto;
   }
 
@@ -241,6 +245,24 @@ dialog { background: var(--paper) }
 .verdict footer { justify-content: center }
 .verdict .stars { display: block; font-size: 3.6rem; line-height: 1.1 }
 
+/* Where there's room, the verdict stands beside the tower, and dims nothing. */
+@media (min-width: 1280px) {
+  .verdict { inset-inline: calc(50% + 22.75rem) auto; width: min(19.5rem, 50vw - 23.5rem) }
+  .verdict::backdrop { background: none; backdrop-filter: none }
+}
+
+/* If the panels float, it takes the place of the right-hand ones. */
+@media (min-width: 1000px) and (min-aspect-ratio: 5 / 4),
+  (min-width: 560px) and (max-height: 567.9px) and (min-aspect-ratio: 3 / 2) {
+  .verdict {
+    inset-inline: auto calc(max(0px, 50vw - var(--game-width) / 2) + var(--side-padding));
+    width: calc(min(var(--side-width), 50vw - 25vh) - 2 * var(--side-padding));
+  }
+
+  .verdict::backdrop { background: none; backdrop-filter: none }
+  .game:has(.verdict) :is(.workshop, .controls) { opacity: 0 }
+}
+
 /* The toolbar, and the help. */
 .toolbar { display: grid; grid-auto-columns: 1fr; grid-auto-flow: column; gap: 0.25rem }
 
@@ -274,8 +296,7 @@ dialog { background: var(--paper) }
 
 /* On a phone on its side, the floating panels are narrower and tighter. */
 @media (min-width: 560px) and (max-height: 567.9px) and (min-aspect-ratio: 3 / 2) {
-  .game { max-width: calc(34rem + 80vh) }
-  .side-panels { flex-basis: 17rem; gap: 0.4rem; padding: 0.4rem }
+  .game { --side-width: 17rem; --side-padding: 0.4rem }
   .panel { gap: 0.3rem; padding: 0.5rem 0.6rem; border-radius: 12px }
   h1, .workshop h2 { font-size: 0.75rem }
   .job-brief { font-size: 0.7rem }
@@ -292,6 +313,11 @@ dialog { background: var(--paper) }
   .bench { grid-template-columns: minmax(0, 11rem) 3.4rem; gap: 0.3rem }
   .presets { gap: 0.2rem }
   :is(.presets, .jobs) button { gap: 0.2rem; height: 1.9rem; min-height: 0; padding: 0 0.4rem }
+  .verdict { padding: 0.6rem; font-size: 0.75rem }
+  .verdict .stars { font-size: 2rem }
+  .verdict h2 { font-size: 1rem }
+  .verdict footer { margin-top: 0.5rem; gap: 0.3rem }
+  .verdict button { min-height: 0; height: 1.9rem; font-size: 0.75rem }
 }
 
 @media (max-width: 30rem) {

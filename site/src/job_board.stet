@@ -51,7 +51,7 @@ task ask_before_leaving {
 }
 
 // This is drawn while a shift is over. It waits a moment, so that the landing can be seen, and then
-// until any other dialog has closed.
+// until any other dialog has closed. If the tower has been scrolled away, it's brought back.
 pub view Verdict() {
   var is_open = false
   live job = game.shift.job
@@ -63,6 +63,7 @@ pub view Verdict() {
       await Window.wait_for_match("dialog[open]")
     }
 
+    Window.scroll_into_view("stage")
     @is_open = true
   }
 
