@@ -36,6 +36,15 @@ Shift makes an arrow key's step small, and Help lists the other keys.
 - A shift that's half done isn't saved, since it's about a minute's play and its score is kept. The
   browser asks before a reload starts it afresh, though a phone may not.
 
+## The screen
+
+On a wide screen or a phone on its side, the panels float beside the tower, and the jobs and the bench
+scroll by themselves if they have to. During a fling, the camera closes in only as far as keeps every
+column between the panels. Otherwise the panels are stacked above and below the tower.
+
+The verdict stands beside the tower and dims nothing if the panels float, or if the window is at least
+1280 wide. In any other it covers the tower, and "Look at it" puts it away.
+
 ## The rules that it keeps
 
 These are proved, for every input. Each takes the physics as it comes, so it holds wherever the feet
@@ -43,9 +52,13 @@ are said to be, and whatever loads they're said to carry. None says that a call 
 
 - **Dirt moves in whole specks, and none is made or lost.** The specks on the glass, on the feet and
   rinsed away always add up to what there was, and none goes back on the glass. (dirt.stet)
-- **Each foot picks up the dirt that it touches.** A foot that brushes the glass or takes hold gets
-  every speck under its own pad and no others, and no speck is ever left under a foot that's holding
-  on. When a swinging foot brushes or is pressed on is only tested. (tumble.stet, shift.stet)
+- **No foot ever carries more than 100 specks.** (dirt.stet)
+- **Each foot picks up the dirt that it touches, until it's full.** A foot that brushes dry glass or
+  takes hold there gets as many of the specks under its own pad as it has room for, and every other
+  speck stays just where it was. In running water it takes them all, and comes away clean. Of the
+  feet that are holding on, only a full one has a speck under it. It takes specks in a fixed order,
+  but that this is nearest, then higher, then further left is only tested. So is when a swinging foot
+  brushes or is pressed on. (dirt.stet, washer.stet, tumble.stet, shift.stet)
 - **Dirt leaves a foot only at a rinse.** On any tower, a foot loses none during a fling unless that
   foot's middle is on a wet pane. The bucket empties all five feet, costs one rinse, and can be used
   just when the toy is in hand with a dirty foot, a rinse is left and the shift isn't over.
@@ -70,13 +83,18 @@ are said to be, and whatever loads they're said to carry. None says that a call 
   rinse, changes the job or undoes any cleaning. Every landing is reported to the page. The score is
   the share of the specks that have left the glass, rounded down, so it's 100% only when none is
   left. No method of the records lowers or drops a best score. (shift.stet, records.stet)
+- **Choosing a pose never changes Mine,** and a change by hand makes the whole pose Mine. That's
+  proved of the value that's saved. Telling whether a drag or a key moved a limb is only tested.
+  (poses.stet)
 
 The compiler checks these of the whole page, including any handler that's added later (app.stet).
 They limit who may make a call, and say nothing of when or with what.
 
 - Dirt moves, and holds are taken and loosened, only through the functions that are proved above.
 - Only the game's tick moves a shift on. A new shift comes only from `opening_shift` or `take_job`.
-- Only `save_score` records a score, and only that and the sound's switch write to storage.
+- Only a drag or a key on the bench makes a pose Mine.
+- Only `save_score` records a score. Only that, a change of pose and the sound's switch write to
+  storage.
 
 Those checks, and the claims about which calls a tick or a forecast makes, assume that the page's
 runtime keeps to them too.
@@ -90,6 +108,10 @@ These are only tested.
 - That the forecast matches each of those flings, and that every tower can be done for three stars.
 - That the page asks before it drops a shift that's half done, that the score that's showing is on
   record at every moment, and that two tabs keep each other's scores.
+- That Mine and the pose in use come back after a reload, with two tabs or a bad save too.
+- That the tower, the toy, the score, Fling and Rinse show without scrolling, in windows from 320 by
+  480 and 560 by 280 up. That the close view slides no pane behind a panel, and that the verdict
+  stands clear of the tower. That it dims nothing was only looked at.
 - That no drag flings from behind a dialog, and that the verdict waits for any that's open.
 - The rest of the page: gestures, keys, layout, and that the score, the gauges and the dirt on the
   canvas agree with the rules. The other drawing was only looked at, and nobody has listened to the
@@ -109,6 +131,7 @@ These are only tested.
 - A foot whose middle is on running water takes all that it covers and comes away clean, even if it
   arrived full.
 - A foot that swings past below the toy brushes the glass, and picks up dirt without sticking.
+- The forecast's pale patches show where the feet will brush, even a foot that's full.
 - A toy that loses its last hold can catch another, until it's dropping too fast.
 - A window lights up when three quarters of its dirt is gone. That doesn't affect the score.
 
@@ -118,7 +141,7 @@ It's all in site/src.
 
 | Part | Files |
 |-|-|
-| The rules, in whole numbers | tower, dirt, grip, washer, shift, jobs, records |
+| The rules, in whole numbers | tower, dirt, grip, washer, shift, jobs, records, poses |
 | The physics | plane, pose, fling, body, tumble, forecast |
 | State and input | game, aiming, slingshot, camera, sound |
 | The canvas | stage, paint, theme, scenery, facade, residents, grime, figure, toy, sights, effects |

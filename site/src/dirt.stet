@@ -1,6 +1,5 @@
 // Where every speck of dirt is. No other file can change that, and this one has only three ways
-// to: a foot picks specks up from the glass, a foot is rinsed, or a foot in water wipes specks
-// away.
+// to: a foot picks specks up, a foot is rinsed, or water carries off what a foot has wiped.
 import ./tower { Spot }
 
 pub const foot_count = 5
