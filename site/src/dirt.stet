@@ -101,6 +101,14 @@ pub fn Dirt.pick_up(edit self, foot: Foot, pad: Pad) {
   claim every other: Foot { other == foot or @on_feet[other] == old @on_feet[other] }
   claim @rinsed == old @rinsed and @total == old @total
 
+  // Searching for each speck in turn is slow, so it's only done when the foot has to choose.
+  covered = @on_glass.count(speck => pad.covers(speck.spot))
+  if covered <= foot_capacity - @on_feet[foot] {
+    if covered > 0 { @on_glass.retain(speck => not pad.covers(speck.spot)) }
+    @on_feet[foot] += covered
+    return
+  }
+
   for carried in @on_feet[foot]..foot_capacity {
     invariant @on_feet[foot] == carried
     invariant carried + @on_glass.count(speck => pad.covers(speck.spot))
