@@ -2,7 +2,8 @@
 
 A game in a web page. Fling a sticky toy at a glass tower, and it peels and cartwheels down, cleaning
 the panes as it goes. The dirt stays on its feet and weakens their grip, so a filthy route may end in
-a long fall. There are six towers, each with a few flings, a few rinses and three stars to earn.
+a long fall. There are six towers, each with a few flings, a few rinses and three stars to earn. You
+can also build towers of your own, and send them to friends.
 
     stet run --watch    # serves it at http://127.0.0.1:8080
     stet test           # most of the page's tests need Chromium
@@ -25,9 +26,49 @@ It's written in Stet, whose pages are experimental. It has only been tried in Ch
 
 Shift makes an arrow key's step small, and Help lists the other keys.
 
+## Building
+
+- **Build** opens the builder with a copy of the tower on show, name and all. Each of its 6 by 8 bays
+  is sky, wall, running water, or glass of filth 0 to 9, at 8 specks a step. The bays, the frame (4
+  to 13), the flings (1 to 9) and the rinses (0 to 9) are the tower's *design*.
+- **Paint** by picking a brush, and clicking or dragging over the bays. By keys, Tab to the tower,
+  move with the arrows and press Space. A digit, S, W or R picks that filth, sky, wall or running
+  water, and paints with it.
+- **Surprise me** gives a new design that can be saved, with at least 20 dirty panes. The name stays.
+- **Save** adds the tower to My towers, and takes that job. It's refused, with the reason, if:
+  - the name isn't 1 to 24 characters after trimming, or there's no speck;
+  - a bay that isn't sky has no path to the lowest floor through such bays, side by side or one
+    above another. The builder marks those bays;
+  - another of My towers has that design, or there would be more than 20.
+- **Edit** opens one of My towers, and its Save replaces it. **Delete** asks first, and so does
+  closing the builder with unsaved changes.
+- None of this changes a shift that's under way. Taking any tower asks before it drops a half-done
+  shift, and if you decline after Save, the tower is still saved.
+
+Every rule of play holds on every design. Where its specks lie depends only on its bays and its frame,
+so a copy of one of the six has them elsewhere. Stars come at 40%, 55% and 70%, reachable or not, and
+the verdict has no "Next job".
+
+A best score belongs to a design. Renaming keeps it, a changed design has its own, and the old score
+comes back with the old design, even after Delete. The six jobs' scores are separate.
+
+## Sharing
+
+- **Share** copies and shows a link that holds the design, the name and your best score, if any. It's
+  all after the `#`, so no server sees it.
+- Opening the link starts a shift on that tower, with the sender's best as the score to beat. The
+  verdict says whether you beat it, and a tie doesn't. It never becomes your own best.
+- **Keep** adds the tower to My towers, if there's room. If you have that design already, it keeps
+  your name and your best.
+- A link that's cut short or changed, or is beyond the rules above, says that it's damaged and opens
+  the usual game.
+
 ## What's saved
 
-- The best score at each tower is saved in the browser as soon as it's reached.
+- The best score at each of the six jobs, and at each design, is saved in the browser as soon as it's
+  reached.
+- My towers are saved one by one, apart from the scores and poses, and two tabs keep each other's.
+  One that can't be read is left out, and costs nothing else.
 - Mine and the pose in use are saved too. With two tabs, the last to change a pose decides what a
   reload brings, and neither changes the other's toy. There's one Mine for all tabs, which is the
   pose that was last bent by hand in any of them.
