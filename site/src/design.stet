@@ -1,0 +1,151 @@
+// What a player can make of a tower, and which of those towers can be played.
+import json { Json }
+import unicode
+import ./tower { Tower, columns, floors }
+
+pub const bay_count = columns * floors
+pub const specks_per_filth = 8
+
+// `mark` is what stands for the bay in a plan. Links and scores know a bay by its place in this
+// table, so a new one has to go at the end.
+pub table Bay | mark: Str | filth: Size | label: Str {
+  glass0      | "0"       | 0           | "Clean glass"
+  glass1      | "1"       | 1           | "Filth 1"
+  glass2      | "2"       | 2           | "Filth 2"
+  glass3      | "3"       | 3           | "Filth 3"
+  glass4      | "4"       | 4           | "Filth 4"
+  glass5      | "5"       | 5           | "Filth 5"
+  glass6      | "6"       | 6           | "Filth 6"
+  glass7      | "7"       | 7           | "Filth 7"
+  glass8      | "8"       | 8           | "Filth 8"
+  glass9      | "9"       | 9           | "Filth 9"
+  sky         | "."       | 0           | "Sky"
+  wall        | "#"       | 0           | "Wall"
+  water       | "~"       | 0           | "Running water"
+}
+
+// The bays go from left to right along each floor, from the top floor down.
+pub type Bays = [Bay; bay_count]
+pub type Place = Int where 0 <= it < bay_count
+
+pub type Frame = Int where 4 <= it <= 13
+pub type Flings = Int where 1 <= it <= 9
+pub type Rinses = Int where 0 <= it <= 9
+
+// Whatever is in the builder, whether or not it can be played.
+pub data Draft { bays: Bays, frame: Frame, flings: Flings, rinses: Rinses }
+
+// Nothing but a Design is played, saved or shared.
+pub type Design = Draft where has_dirt(it.bays) and floating(it.bays).is_empty()
+
+pub const longest_name = 24
+pub type Name = Text where unicode.trim(it) == it and 1 <= it.char_count() <= longest_name
+
+// A tower that a player has built.
+pub data Custom { name: Name, design: Design }
+
+pub Bay is Json
+pub Draft is Json
+pub Custom is Json
+
+pub type Flaw = bad_name | no_speck | floating_bay
+
+// Makes a tower of what's in the builder, or says why it isn't one.
+pub fn Custom.new(typed_name: Str, draft: Draft) -> Custom {
+  claim if succeeds {
+    result.name == unicode.trim(typed_name) and result.design == draft
+  }
+
+  claim if succeeds {
+    1 <= result.name.char_count() <= 24 and draft.speck_count() > 0
+  }
+
+  name = Name.of(unicode.trim(typed_name)) else fail Flaw.bad_name
+  if not has_dirt(draft.bays) { fail Flaw.no_speck }
+  Custom { name, design: Design.of(draft) else fail Flaw.floating_bay }
+}
+
+fn has_dirt(bays: Bays) -> Bool { bays.any(bay => bay.filth > 0) }
+
+pub fn Draft.speck_count(self) -> Int { @bays.sum(bay => bay.filth) * specks_per_filth }
+
+// The bays that aren't sky, but have no path to the lowest floor through such bays.
+pub fn floating(bays: Bays) -> List<Place> {
+  turns = join_to_ground(bays)
+  var found = List<Place>()
+  for place in 0..bay_count {
+    if bays[place] != :sky and turns[place] is none { found.push(place) }
+  }
+
+  found
+}
+
+// When each bay was joined to the ground, if it has been.
+type Turns = [Int?; bay_count]
+
+spec fn share_a_side(a: Place, b: Place) -> Bool {
+  (a / 6 - b / 6).abs() + (a % 6 - b % 6).abs() == 1
+}
+
+// Works outward from the lowest floor, a bay at a time.
+fn join_to_ground(bays: Bays) -> Turns {
+  // A joined bay has a path: each step goes to one that was joined sooner, until the lowest floor.
+  claim every place: Place {
+    if result[place] is some(turn) {
+      bays[place] != :sky
+        and (place / 6 == 7 or any next: Place {
+          share_a_side(place, next) and result[next] is some(sooner) and sooner < turn
+        })
+    }
+  }
+
+  // Any other has none, since it's neither on the lowest floor nor next to one that's joined.
+  claim every place: Place {
+    if result[place] is none and bays[place] != :sky {
+      place / 6 != 7 and every next: Place { not share_a_side(place, next) or result[next] is none }
+    }
+  }
+
+  var turns: Turns = [none; bay_count]
+  var turn = 0
+  while next_to_join(bays, turns) is some(place) {
+    turns[place] = turn
+    turn += 1
+  }
+
+  turns
+}
+
+fn next_to_join(bays: Bays, turns: Turns) -> Place? {
+  for place in reverse 0..bay_count {
+    if bays[place] == :sky or turns[place] is not none { continue }
+    if place >= bay_count - columns
+        or turns[place + columns] is not none
+        or (place >= columns and turns[place - columns] is not none)
+        or (place % columns > 0 and turns[place - 1] is not none)
+        or (place % columns < columns - 1 and turns[place + 1] is not none) {
+      return place
+    }
+  }
+
+  none
+}
+
+// The plan that Tower.new reads.
+pub fn Draft.plan(self) -> List<Text> {
+  List.filled_by(floors, floor => {
+    @bays[floor * columns..(floor + 1) * columns].map(bay => bay.mark).join("")
+  })
+}
+
+pub fn Draft.tower(self) -> Tower { Tower(@plan(), @frame) }
+
+pub fn bays_of(plan: [Text]) -> Bays {
+  var bays: Bays = [:sky; bay_count]
+  for place, edit bay in bays {
+    mark = plan[place / columns][place % columns]
+    bay = Bay.all.first_where(it => it.mark[0] == mark) else panic("a plan has an unknown mark")
+  }
+
+  bays
+}
