@@ -3,7 +3,7 @@ import ./helpers {
   after_first_fling, fling_and_wait, is_on_screen, open_game, pixel_at, click_on_tower, text_of,
   tower_box, wait_for_landing,
 }
-import ./jobs { Job }
+import ./jobs { Landmark }
 
 with test_tabs
 
@@ -97,9 +97,9 @@ test "on a phone on its side, each tower can be flung at and watched without scr
   expect_play_in_view(tab, width, height)
   expect tower_box(tab).height > 0.9 * F64(height)
   tab.click("Fast")
-  for job in Job.all {
-    tab.click(css(".job-title", text: job.brief.title))
-    if job != :dewdrop { tab.click("Leave") }
+  for landmark in Landmark.all {
+    tab.click(css(".job-title", text: landmark.brief.title))
+    if landmark != :dewdrop { tab.click("Leave") }
     expect_play_in_view(tab, width, height)
     tab.click(css("#fling"))
     wait(1s)

@@ -1,17 +1,17 @@
 import random
 import ./fling { Force, Spin }
-import ./jobs { Job }
+import ./jobs { Landmark }
 import ./shift { Shift }
 import ./throws { Throw, ticks_in_a_minute }
 
 test "the real fling goes just where the forecast said" (
-  job: Job,
+  landmark: Landmark,
   pose: Pose,
   force: Force,
   spin: Spin,
 ) {
   fling = Fling { target: plane.at(230.0, 140.0), force, spin }
-  var shift = Shift(job)
+  var shift = Shift(:landmark(landmark))
   forecast = Forecast(shift.washer, pose, fling)
   expect shift.fling(pose, fling)
 
@@ -30,7 +30,7 @@ test "the real fling goes just where the forecast said" (
 }
 
 test "a forecast marks the feet that will miss, and warns of a fall" {
-  washer = Shift(:dewdrop).washer
+  washer = Shift(:landmark(:dewdrop)).washer
   at_the_edge = Forecast(washer, Pose {}, Fling { target: plane.at(100.0, 260.0) })
   expect at_the_edge.splat.map(print => print.sticks) == [true, true, true, false, false]
   expect Forecast(washer, Pose {}, Fling { target: plane.at(0.0, 100.0) }).falls
@@ -74,9 +74,9 @@ test "on every tower, each fling of a shift begins as forecast and lands within 
   turns: [Turn; 7],
 ) {
   set_time_limit(2m)
-  for job in Job.all {
-    var shift = Shift(job)
-    for turn in turns[..job.brief.flings] {
+  for landmark in Landmark.all {
+    var shift = Shift(:landmark(landmark))
+    for turn in turns[..landmark.brief.flings] {
       if turn.rinses_first { _ = shift.rinse() }
       expect_as_forecast(edit shift, turn.throw)
     }
@@ -87,19 +87,19 @@ test "on every tower, each fling of a shift begins as forecast and lands within 
 test "the same goes for flings that are spread evenly over the towers" (seed: Int) {
   set_time_limit(2m)
   var rng = random.new(seed)
-  for job in Job.all {
-    var shift = Shift(job)
+  for landmark in Landmark.all {
+    var shift = Shift(:landmark(landmark))
     while shift.can_fling() { expect_as_forecast(edit shift, throws.at_random(edit rng)) }
   }
 }
 
 test "a fling that comes to a standstill on the way is forecast like any other" {
-  var shift = Shift(:pigeon)
+  var shift = Shift(:landmark(:pigeon))
   for throw in throws.to_a_standstill() { expect_as_forecast(edit shift, throw) }
 }
 
 test "a forecast that runs out of ticks shows the route so far" {
-  (washer, fling) = (Shift(:dewdrop).washer, Fling { target: plane.at(200.0, 150.0) })
+  (washer, fling) = (Shift(:landmark(:dewdrop)).washer, Fling { target: plane.at(200.0, 150.0) })
   whole = Forecast(washer, Pose {}, fling)
   cut_short = Forecast(washer, Pose {}, fling, most_ticks: 240)
   expect 1 < cut_short.route.size < whole.route.size and not cut_short.falls

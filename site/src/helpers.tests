@@ -52,7 +52,7 @@ pub fn point_at(tab: BrowserTab, pixel: Vector) { tab.point_at(stage(), pixel.x,
 
 // What the rules make of the fling that the page opens with, to compare with what the page shows.
 pub fn at_first_fling() -> Shift {
-  var shift = Shift(:dewdrop)
+  var shift = Shift(:landmark(:dewdrop))
   expect shift.fling(Pose {}, Fling { target: plane.at(220.0, 165.0) })
   shift
 }

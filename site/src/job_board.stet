@@ -2,14 +2,15 @@
 import router
 import widgets/dialog
 import ./game
-import ./jobs { Job }
+import ./jobs { Job, Landmark }
 
 pub view JobBoard() {
   <nav class="jobs" aria-label="Jobs">
-    for job in Job.all {
+    for landmark in Landmark.all {
+      job = Job.landmark(landmark)
       best = game.records.value.best_at(job)
       <button aria-pressed={job == game.shift.job} on.click={take_job(job)}>
-        <span class="job-title">{job.brief.title}</span>
+        <span class="job-title">{job.brief().title}</span>
         <small>
           if best > 0 { "{best}%" }
         </small>
@@ -72,10 +73,10 @@ pub view Verdict() {
       <Stars count={game.shift.stars()}/>
       <h2>{headline(game.shift.stars())}</h2>
       <p id="summary">
-        "{@job.brief.title} is {@percent}% clean, with "
+        "{@job.brief().title} is {@percent}% clean, with "
         "{game.shift.lit_panes().size.with_noun("window", "windows")} lit. "
         if game.score_to_beat > 0 and @percent > game.score_to_beat { "That's a new best. " }
-        if @job.brief.goals.first_where(goal => goal > @percent) is some(goal) {
+        if @job.brief().goals.first_where(goal => goal > @percent) is some(goal) {
           "The next star is at {goal}%."
         }
       </p>

@@ -1,9 +1,8 @@
 // The towers that the toy has been hired to clean. Tower.new says how to read a plan.
 import random
+import ./design { specks_per_filth }
 import ./dirt { Speck }
 import ./tower { Area, Spot, Tower }
-
-pub const specks_per_filth = 8
 
 pub data Brief {
   title: Text,
@@ -17,14 +16,17 @@ pub data Brief {
   goals: [Int; 3],
 }
 
-pub table Job | brief: Brief {
-  dewdrop     | dewdrop_house
-  pigeon      | pigeon_plaza
-  leaky       | leaky_arms
-  ledger      | ledger_and_ledge
-  zigzag      | zigzag_studios
-  soot        | soot_spire
+// The six towers that come with the game.
+pub table Landmark | brief: Brief {
+  dewdrop          | dewdrop_house
+  pigeon           | pigeon_plaza
+  leaky            | leaky_arms
+  ledger           | ledger_and_ledge
+  zigzag           | zigzag_studios
+  soot             | soot_spire
 }
+
+pub type Job = landmark(Landmark)
 
 const dewdrop_house = Brief {
   title: "Dewdrop House",
@@ -140,11 +142,18 @@ const soot_spire = Brief {
   goals: [52, 66, 78],
 }
 
-pub fn Job.tower(self) -> Tower { Tower(@brief.plan, @brief.frame) }
+pub fn Job.brief(self) -> Brief {
+  match self {
+    :landmark(landmark) => landmark.brief
+  }
+}
+
+pub fn Job.tower(self) -> Tower { Tower(@brief().plan, @brief().frame) }
 
 // A job's dirt is the same every time, so that scores can be compared.
 pub fn Job.specks(self) -> List<Speck> {
-  var rng = random.new(Int(self) + 1)
+  :landmark(landmark) = self
+  var rng = random.new(Int(landmark) + 1)
   var specks = List<Speck>()
   for index, pane in @tower().panes {
     blotches = List.filled_by(1 + pane.filth / 3, _ => blotch_in(pane.glass, edit rng))
@@ -172,6 +181,9 @@ fn scatter(blotch: (Int, Int), glass: Area, edit rng: random.Rng) -> Spot {
   }
 }
 
-pub fn Job.stars_for(self, percent: Int) -> Int { @brief.goals.count(goal => percent >= goal) }
+pub fn Job.stars_for(self, percent: Int) -> Int { @brief().goals.count(goal => percent >= goal) }
 
-pub fn Job.next(self) -> Job? { Job.all.get(Int(self) + 1) }
+pub fn Job.next(self) -> Job? {
+  :landmark(landmark) = self
+  :landmark(try Landmark.all.get(Int(landmark) + 1))
+}

@@ -1,7 +1,7 @@
 // The best that the player has done at each job.
 import json { Json }
 import ./grip { Percent }
-import ./jobs { Job }
+import ./jobs { Job, Landmark }
 
 // Jobs are saved by name, so that adding one doesn't move the others' scores.
 pub type Records { best: Map<Text, Percent> = Map() }
@@ -14,16 +14,23 @@ pub Records is Json
 
 pub fn Records.new() -> Records { Records {} }
 
-pub fn Records.best_at(self, job: Job) -> Percent { @best.get(job.name) else 0 }
+fn key_of(job: Job) -> Text {
+  match job {
+    :landmark(landmark) => landmark.name
+  }
+}
+
+pub fn Records.best_at(self, job: Job) -> Percent { @best.get(key_of(job)) else 0 }
 
 pub fn Records.note(edit self, job: Job, percent: Percent) {
   claim @best_at(job) == max(percent, old @best_at(job))
-  claim every name, score in old @best { name == job.name or @best.get(name) == score }
+  claim every name, score in old @best { name == key_of(job) or @best.get(name) == score }
 
-  if percent > @best_at(job) { @best[job.name] = percent }
+  if percent > @best_at(job) { @best[key_of(job)] = percent }
 }
 
 // The first job that has no star yet.
 pub fn Records.next_job(self) -> Job {
-  Job.all.first_where(job => job.stars_for(@best_at(job)) == 0) else :dewdrop
+  jobs = Landmark.all.map(landmark => Job.landmark(landmark))
+  jobs.first_where(job => job.stars_for(@best_at(job)) == 0) else :landmark(:dewdrop)
 }

@@ -3,7 +3,7 @@ import ./game
 import ./shift { Report, Shift }
 
 pub view Scoreboard() {
-  live brief = game.shift.job.brief
+  live brief = game.shift.job.brief()
   live percent = game.shift.percent_clean()
   live cleaned = game.shift.washer.dirt.cleaned()
 

@@ -1,4 +1,5 @@
 // One attempt at one job: so many flings and so many rinses, to clean as much as can be.
+import ./design
 import ./dirt { Foot, Speck }
 import ./fling { Fling }
 import ./grip { Load }
@@ -49,10 +50,10 @@ pub type Shift {
 
 pub fn Shift.new(job: Job) -> Shift {
   claim result.job == job and result.phase is :in_hand and result.washer.dirt.cleaned() == 0
-  claim result.flings_left == job.brief.flings and result.rinses_left == job.brief.rinses
+  claim result.flings_left == job.brief().flings and result.rinses_left == job.brief().rinses
 
   washer = Washer(job.tower(), job.specks())
-  Shift { job, washer, flings_left: job.brief.flings, rinses_left: job.brief.rinses }
+  Shift { job, washer, flings_left: job.brief().flings, rinses_left: job.brief().rinses }
 }
 
 pub fn Shift.is_over(self) -> Bool {
@@ -62,9 +63,9 @@ pub fn Shift.is_over(self) -> Bool {
 // Whether starting afresh would throw any work away.
 pub fn Shift.is_half_done(self) -> Bool {
   spec can_go_on = @phase is not :in_hand or (@flings_left > 0 and @washer.dirt.on_glass.size > 0)
-  claim result == (@flings_left < @job.brief.flings and can_go_on)
+  claim result == (@flings_left < @job.brief().flings and can_go_on)
 
-  @flings_left < @job.brief.flings and not @is_over()
+  @flings_left < @job.brief().flings and not @is_over()
 }
 
 pub fn Shift.can_fling(self) -> Bool { @phase is :in_hand and not @is_over() }
@@ -219,7 +220,7 @@ pub fn Shift.specks_by_pane(self) -> List<Int> {
 pub fn Shift.lit_panes(self) -> List<Int> {
   var lit = List<Int>()
   for index, left in @specks_by_pane() {
-    at_first = @washer.tower.panes[index].filth * jobs.specks_per_filth
+    at_first = @washer.tower.panes[index].filth * design.specks_per_filth
     if at_first > 0 and left * 4 <= at_first { lit.push(index) }
   }
 

@@ -1,4 +1,5 @@
 import ./fling { Force, Spin }
+import ./jobs { Landmark }
 import ./plane
 import ./pose { Preset }
 import ./throws
@@ -11,7 +12,7 @@ fn play(edit shift: Shift, fling: Fling, pose: Pose = Pose {}) {
 }
 
 test "a fling is counted once, and another can't begin until it has landed" {
-  var shift = Shift(:dewdrop)
+  var shift = Shift(:landmark(:dewdrop))
   expect shift.fling(Pose {}, at_column(200.0))
   expect not shift.fling(Pose {}, at_column(200.0))
   for _ in 0..200 { _ = shift.advance() }
@@ -20,7 +21,7 @@ test "a fling is counted once, and another can't begin until it has landed" {
 }
 
 test "dirt stays on the feet from one fling to the next, until a rinse" {
-  var shift = Shift(:dewdrop)
+  var shift = Shift(:landmark(:dewdrop))
   expect not shift.rinse()
   play(edit shift, at_column(200.0))
   first = shift.report?.specks else 0
@@ -32,7 +33,7 @@ test "dirt stays on the feet from one fling to the next, until a rinse" {
 }
 
 test "the shift is over when the last fling lands, and not before" {
-  var shift = Shift(:dewdrop)
+  var shift = Shift(:landmark(:dewdrop))
   for _ in 0..4 { play(edit shift, at_column(200.0)) }
   expect shift.fling(Pose {}, at_column(280.0)) and not shift.is_over()
   while shift.phase is not :in_hand { _ = shift.advance() }
@@ -40,7 +41,7 @@ test "the shift is over when the last fling lands, and not before" {
 }
 
 test "each foot that holds on reports its own load, and the others have none" {
-  var shift = Shift(:dewdrop)
+  var shift = Shift(:landmark(:dewdrop))
   expect shift.fling(Pose {}, Fling { target: plane.at(220.0, 165.0) })
   for _ in 0..flight_ticks + 90 { _ = shift.advance() }
   :tumbling(trip) = shift.phase else panic("the toy should be on the tower")
@@ -51,7 +52,7 @@ test "each foot that holds on reports its own load, and the others have none" {
 }
 
 test "a filthy foot that carries nothing doesn't leave the toy hanging for ever" {
-  var shift = Shift(:pigeon)
+  var shift = Shift(:landmark(:pigeon))
   for throw in throws.to_a_standstill()[..3] { throw.play_out(edit shift) }
   expect shift.washer.dirt.on_feet == [100, 0, 100, 100, 100]
   throws.to_a_standstill()[3].play_out(edit shift)
@@ -60,7 +61,7 @@ test "a filthy foot that carries nothing doesn't leave the toy hanging for ever"
 const opening_fling = Fling { target: plane.at(220.0, 165.0) }
 
 test "at Soot Spire, a foot fills in the opening fling and cleans no more" {
-  var shift = Shift(:soot)
+  var shift = Shift(:landmark(:soot))
   play(edit shift, opening_fling)
   expect shift.washer.dirt.cleaned() == 308 and shift.washer.dirt.on_feet == [42, 13, 22, 100, 90]
   play(edit shift, opening_fling)
@@ -68,40 +69,40 @@ test "at Soot Spire, a foot fills in the opening fling and cleans no more" {
 }
 
 test "at Dewdrop House, five opening flings fill no foot" {
-  var shift = Shift(:dewdrop)
+  var shift = Shift(:landmark(:dewdrop))
   for _ in 0..5 { play(edit shift, opening_fling) }
   expect shift.washer.dirt.on_feet.all(specks => specks < 100)
   expect shift.washer.dirt.cleaned() == 192 and shift.percent_clean() == 27
 }
 
 test "running water rinses feet where there's no bucket" {
-  var shift = Shift(:leaky)
+  var shift = Shift(:landmark(:leaky))
   play(edit shift, at_column(120.0))
   expect shift.washer.dirt.rinsed > 0 and not shift.can_rinse()
 }
 
 test "the counts by pane start as the plan says, and add up to what's left" {
-  var shift = Shift(:dewdrop)
+  var shift = Shift(:landmark(:dewdrop))
   expect shift.specks_by_pane()[..5] == [16, 24, 24, 16, 24]
   play(edit shift, at_column(200.0))
   expect shift.specks_by_pane().sum() == shift.washer.dirt.on_glass.size
 }
 
 test "a window lights up when its last quarter of dirt is all that's left" {
-  var shift = Shift(:pigeon)
+  var shift = Shift(:landmark(:pigeon))
   expect shift.lit_panes().is_empty()
 
   // The first pane begins with 48 specks.
-  specks = Job.pigeon.specks()
-  shift.washer = Washer(Job.pigeon.tower(), specks[35..].list())
+  specks = Job.landmark(:pigeon).specks()
+  shift.washer = Washer(Job.landmark(:pigeon).tower(), specks[35..].list())
   expect shift.lit_panes().is_empty()
-  shift.washer = Washer(Job.pigeon.tower(), specks[36..].list())
+  shift.washer = Washer(Job.landmark(:pigeon).tower(), specks[36..].list())
   expect shift.lit_panes() == [0]
 }
 
 // These were found by a random search. Each is a pose, a target, a force and a spin.
-fn good_flings(job: Job) -> List<(Preset, Int, Int, Force, Spin)> {
-  match job {
+fn good_flings(landmark: Landmark) -> List<(Preset, Int, Int, Force, Spin)> {
+  match landmark {
     :dewdrop => [
       (:tuck, 190, 140, 100, -10),
       (:tuck, 270, 140, 100, 0),
@@ -151,9 +152,9 @@ fn good_flings(job: Job) -> List<(Preset, Int, Int, Force, Spin)> {
   }
 }
 
-test "every job can be done well enough for three stars" (job: Job) {
-  var shift = Shift(job)
-  for (preset, x, y, force, spin) in good_flings(job) {
+test "every job can be done well enough for three stars" (landmark: Landmark) {
+  var shift = Shift(:landmark(landmark))
+  for (preset, x, y, force, spin) in good_flings(landmark) {
     if shift.washer.dirt.on_feet.sum() > 150 or shift.rinses_left >= shift.flings_left {
       _ = shift.rinse()
     }
@@ -164,8 +165,8 @@ test "every job can be done well enough for three stars" (job: Job) {
   expect shift.is_over() and shift.stars() == 3
 }
 
-test "flinging at the same place every time earns no star" (job: Job) {
-  var shift = Shift(job)
+test "flinging at the same place every time earns no star" (landmark: Landmark) {
+  var shift = Shift(:landmark(landmark))
   while shift.can_fling() { play(edit shift, at_column(240.0)) }
   expect shift.stars() == 0
 }

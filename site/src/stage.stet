@@ -76,7 +76,7 @@ fn draw(pen: Pen, edit grime: Grime, time: F64) {
 
   colors = theme.theme_of(game.shift.job)
   scenery.draw(pen, colors, from, @camera.to_world(@camera.size), time)
-  facade.draw_walls(pen, game.shift.washer.tower, colors, game.shift.job.brief.title)
+  facade.draw_walls(pen, game.shift.washer.tower, colors, game.shift.job.brief().title)
   facade.draw_glass(pen, game.shift.washer.tower, colors, time)
   for pane, seconds in game.lit_for {
     glass = game.shift.washer.tower.panes[pane].glass

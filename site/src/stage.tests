@@ -59,13 +59,13 @@ test "nothing of one job is left on the canvas in the next" {
   clear_the_view(tab)
 
   // Dewdrop House had dirt in this bay, where Soot Spire has only the night sky.
-  for speck in Job.dewdrop.specks()[..16] {
+  for speck in Job.landmark(:dewdrop).specks()[..16] {
     color = color_at(tab, plane.point_of(speck.spot))
     expect color.b > color.r
   }
 
   // No window is lit.
-  for pane in Job.soot.tower().panes {
+  for pane in Job.landmark(:soot).tower().panes {
     color = color_at(tab, plane.at(F64(pane.glass.left + 1), F64(pane.glass.top + 10)))
     expect color.r < 220
   }

@@ -1,5 +1,5 @@
 // Each job is done at its own time of day, on a tower of its own colors.
-import ./jobs { Job }
+import ./jobs { Job, Landmark }
 
 // A pair of colors is for the top and the bottom of a blend.
 pub data Theme {
@@ -16,6 +16,12 @@ pub data Theme {
 
 pub fn theme_of(job: Job) -> Theme {
   match job {
+    :landmark(landmark) => landmark_theme(landmark)
+  }
+}
+
+fn landmark_theme(landmark: Landmark) -> Theme {
+  match landmark {
     :dewdrop => Theme {
       sky: ("#74c3ee", "#ffeccb"),
       glass: ("#8fdcf7", "#c9f1f4"),
