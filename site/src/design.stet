@@ -1,4 +1,5 @@
 // What a player can make of a tower, and which of those towers can be played.
+import codec
 import json { Json }
 import unicode
 import ./tower { Tower, columns, floors }
@@ -87,16 +88,18 @@ spec fn share_a_side(a: Place, b: Place) -> Bool {
   (a / 6 - b / 6).abs() + (a % 6 - b % 6).abs() == 1
 }
 
+spec fn has_way_down(bays: Bays, turns: Turns, place: Place, turn: Int) -> Bool {
+  bays[place] != :sky
+    and (place / 6 == 7 or any next: Place {
+      share_a_side(place, next) and turns[next] is some(sooner) and sooner < turn
+    })
+}
+
 // Works outward from the lowest floor, a bay at a time.
 fn join_to_ground(bays: Bays) -> Turns {
   // A joined bay has a path: each step goes to one that was joined sooner, until the lowest floor.
   claim every place: Place {
-    if result[place] is some(turn) {
-      bays[place] != :sky
-        and (place / 6 == 7 or any next: Place {
-          share_a_side(place, next) and result[next] is some(sooner) and sooner < turn
-        })
-    }
+    if result[place] is some(turn) { has_way_down(bays, result, place, turn) }
   }
 
   // Any other has none, since it's neither on the lowest floor nor next to one that's joined.
@@ -109,6 +112,10 @@ fn join_to_ground(bays: Bays) -> Turns {
   var turns: Turns = [none; bay_count]
   var turn = 0
   while next_to_join(bays, turns) is some(place) {
+    invariant every joined: Place {
+      if turns[joined] is some(when) { when < turn and has_way_down(bays, turns, joined, when) }
+    }
+
     turns[place] = turn
     turn += 1
   }
@@ -148,4 +155,21 @@ pub fn bays_of(plan: [Text]) -> Bays {
   }
 
   bays
+}
+
+pub const code_size = bay_count + 3
+
+// A byte for each bay, and then the frame, the flings and the rinses.
+pub fn Draft.code(self) -> List<u8> {
+  claim result.size == code_size
+
+  @bays.map(bay => u8(Int(bay))) + [u8(@frame), u8(@flings), u8(@rinses)]
+}
+
+// What a design is saved under. No other has the same key.
+pub fn Draft.key(self) -> Text {
+  claim result.size == 2 * code_size
+  claim every other: Draft { other == self or codec.hex(other.code()) != result }
+
+  codec.hex(@code())
 }

@@ -1,5 +1,6 @@
 // The tower itself: its stone, its frames, its glass and its lobby.
 import browser
+import unicode
 import ./paint { Pen, box, noise }
 import ./plane { at }
 import ./theme { Theme }
@@ -48,8 +49,11 @@ fn draw_masonry(pen: Pen, bay: Area) {
 
 fn draw_lobby(pen: Pen, building: Tower, theme: Theme, name: Str) {
   ground_floor = building.bays.filter(bay => bay.bottom == tower.lobby_top)
-  left = F64(ground_floor.map(bay => bay.left).min() else 0) - 9.0
-  width = F64(ground_floor.map(bay => bay.right).max() else tower.width) + 9.0 - left
+
+  // However narrow the tower, its lobby has room for the sign and the door.
+  (least_left, least_right) = (tower.bay_width, tower.width - tower.bay_width)
+  left = F64(min(ground_floor.first()?.left else least_left, least_left)) - 9.0
+  width = F64(max(ground_floor.last()?.right else least_right, least_right)) + 9.0 - left
   box(pen, left, lobby_top + 1.0, width, street - lobby_top - 3.0, theme.stone)
   box(pen, left - 6.0, lobby_top + 1.0, width + 12.0, 10.0, theme.stone, radius: 2.0)
   box(pen, left, lobby_top + 11.0, width, 4.0, "#00000024")
@@ -58,7 +62,7 @@ fn draw_lobby(pen: Pen, building: Tower, theme: Theme, name: Str) {
   box(pen, middle - 112.0, lobby_top + 22.0, 224.0, 28.0, theme.frame, radius: 5.0)
   paint.load_font(pen, 16.0)
   pen.fill_style = "#fff4d6"
-  pen.fill_text(name.upper_ascii(), middle, lobby_top + 37.0, 208.0)
+  pen.fill_text(unicode.upper(name), middle, lobby_top + 37.0, 208.0)
 
   box(pen, middle - 128.0, street - 68.0, 56.0, 66.0, theme.frame, radius: 3.0)
   for x in [middle - 123.0, middle - 98.0] { box(pen, x, street - 63.0, 21.0, 36.0, "#ffe6a1") }

@@ -1,4 +1,6 @@
 import random
+import ./design { Custom }
+import ./drafts
 import ./fling { Force, Spin }
 import ./jobs { Landmark }
 import ./shift { Shift }
@@ -89,6 +91,15 @@ test "the same goes for flings that are spread evenly over the towers" (seed: In
   var rng = random.new(seed)
   for landmark in Landmark.all {
     var shift = Shift(:landmark(landmark))
+    while shift.can_fling() { expect_as_forecast(edit shift, throws.at_random(edit rng)) }
+  }
+}
+
+test "the same goes for towers that players build" (seed: Int) {
+  set_time_limit(2m)
+  var rng = random.new(seed)
+  for _ in 0..3 {
+    var shift = Shift(:own(Custom("Any", drafts.at_random(edit rng))))
     while shift.can_fling() { expect_as_forecast(edit shift, throws.at_random(edit rng)) }
   }
 }

@@ -1,8 +1,8 @@
 // The towers that the toy has been hired to clean. Tower.new says how to read a plan.
 import random
-import ./design { specks_per_filth }
+import ./design { Custom, specks_per_filth }
 import ./dirt { Speck }
-import ./tower { Area, Spot, Tower }
+import ./tower { Area, Pane, Spot, Tower }
 
 pub data Brief {
   title: Text,
@@ -26,7 +26,7 @@ pub table Landmark | brief: Brief {
   soot             | soot_spire
 }
 
-pub type Job = landmark(Landmark)
+pub type Job = landmark(Landmark) | own(Custom)
 
 const dewdrop_house = Brief {
   title: "Dewdrop House",
@@ -145,6 +145,19 @@ const soot_spire = Brief {
 pub fn Job.brief(self) -> Brief {
   match self {
     :landmark(landmark) => landmark.brief
+    :own(custom) => brief_for(custom, "A tower of your own.")
+  }
+}
+
+fn brief_for(custom: Custom, note: Str) -> Brief {
+  Brief {
+    title: custom.name,
+    note,
+    plan: custom.design.plan(),
+    frame: custom.design.frame,
+    flings: custom.design.flings,
+    rinses: custom.design.rinses,
+    goals: [40, 55, 70],
   }
 }
 
@@ -152,18 +165,35 @@ pub fn Job.tower(self) -> Tower { Tower(@brief().plan, @brief().frame) }
 
 // A job's dirt is the same every time, so that scores can be compared.
 pub fn Job.specks(self) -> List<Speck> {
-  :landmark(landmark) = self
-  var rng = random.new(Int(landmark) + 1)
-  var specks = List<Speck>()
-  for index, pane in @tower().panes {
-    blotches = List.filled_by(1 + pane.filth / 3, _ => blotch_in(pane.glass, edit rng))
-    for n in 0..pane.filth * specks_per_filth {
-      spot = scatter(blotches[n % blotches.size], pane.glass, edit rng)
-      specks.push(Speck { spot, pane: index })
+  match self {
+    :landmark(landmark) => {
+      var rng = random.new(Int(landmark) + 1)
+      var specks = List<Speck>()
+      for index, pane in @tower().panes { specks.append(soil(pane, index, edit rng)) }
+      specks
     }
+    :own(custom) => specks_on(custom.design.tower())
+  }
+}
+
+// The dirt on a tower that a player has built. Each pane has its own seed, so that painting one bay
+// moves no speck on another. Links and saved scores rely on this staying just as it is.
+pub fn specks_on(building: Tower) -> List<Speck> {
+  var specks = List<Speck>()
+  for index, pane in building.panes {
+    var rng = random.new(pane.glass.top * tower.width + pane.glass.left)
+    specks.append(soil(pane, index, edit rng))
   }
 
   specks
+}
+
+fn soil(pane: Pane, index: Int, edit rng: random.Rng) -> List<Speck> {
+  blotches = List.filled_by(1 + pane.filth / 3, _ => blotch_in(pane.glass, edit rng))
+  List.filled_by(pane.filth * specks_per_filth, n => Speck {
+    spot: scatter(blotches[n % blotches.size], pane.glass, edit rng),
+    pane: index,
+  })
 }
 
 fn blotch_in(glass: Area, edit rng: random.Rng) -> (Int, Int) {
@@ -184,6 +214,6 @@ fn scatter(blotch: (Int, Int), glass: Area, edit rng: random.Rng) -> Spot {
 pub fn Job.stars_for(self, percent: Int) -> Int { @brief().goals.count(goal => percent >= goal) }
 
 pub fn Job.next(self) -> Job? {
-  :landmark(landmark) = self
+  :landmark(landmark) = self else return none
   :landmark(try Landmark.all.get(Int(landmark) + 1))
 }

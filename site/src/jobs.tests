@@ -1,3 +1,6 @@
+import ./design { Bay, Draft }
+import ./drafts { filled_with, home }
+
 test "every plan fills the grid, with marks that mean something" (landmark: Landmark) {
   expect landmark.brief.plan.size == tower.floors
   for row in landmark.brief.plan {
@@ -27,3 +30,39 @@ test "each goal earns one more star, from the moment that it's reached" (landmar
 
 expect Job.landmark(:dewdrop).next() == Job.landmark(:pigeon)
 expect Job.landmark(:soot).next() is none
+expect Job.own(home()).next() is none
+
+test "a player's tower has its design's flings and rinses, and stars at 40%, 55% and 70%" {
+  job = Job.own(Custom("Flat", Draft { ..home().design, flings: 9, rinses: 0 }))
+  expect (job.brief().title, job.brief().flings, job.brief().rinses) == ("Flat", 9, 0)
+  expect [39, 40, 54, 55, 69, 70].map(percent => job.stars_for(percent)) == [0, 1, 1, 2, 2, 3]
+}
+
+// A pane's dirt depends only on its place, its filth and its frame, so this tries every pane.
+test "on any design, each pane has eight specks for each step of filth, all on its glass" {
+  (bay, frame) = (Bay.all[each(0..10)], each(4..14))
+  building = Draft { ..filled_with(bay), frame }.tower()
+  specks = specks_on(building)
+  for index in 0..48 {
+    expect specks.count(speck => speck.pane == index) == Int(bay) * 8
+  }
+
+  for speck in specks {
+    expect building.panes[speck.pane].glass.surrounds(speck.spot)
+  }
+}
+
+test "a tower's name, flings and rinses don't move its specks" (
+  flings: design.Flings,
+  rinses: design.Rinses,
+) {
+  other = Custom("Flat", Draft { ..home().design, flings, rinses })
+  expect Job.own(other).specks() == Job.own(home()).specks()
+}
+
+// If this fails, links that have been sent no longer give the tower that was shared.
+test "a design's specks lie where they always have" {
+  specks = Job.own(home()).specks()
+  expect specks.size == 760
+  expect (specks.sum(it => Int(it.spot.x)), specks.sum(it => Int(it.spot.y))) == (169_042, 294_981)
+}

@@ -3,7 +3,8 @@ import json { Json }
 import ./grip { Percent }
 import ./jobs { Job, Landmark }
 
-// Jobs are saved by name, so that adding one doesn't move the others' scores.
+// Landmarks are saved by name, so that adding one doesn't move the others' scores. A player's tower
+// is saved by its design, so its score outlasts a new name, an edit and Delete.
 pub type Records { best: Map<Text, Percent> = Map() }
   // No score is ever lowered or dropped, even one for a job that this version doesn't have.
   claim every method {
@@ -17,6 +18,7 @@ pub fn Records.new() -> Records { Records {} }
 fn key_of(job: Job) -> Text {
   match job {
     :landmark(landmark) => landmark.name
+    :own(custom) => custom.design.key()
   }
 }
 
@@ -26,7 +28,20 @@ pub fn Records.note(edit self, job: Job, percent: Percent) {
   claim @best_at(job) == max(percent, old @best_at(job))
   claim every name, score in old @best { name == key_of(job) or @best.get(name) == score }
 
+  // A score counts for the design that it was earned on, whatever its name, and for nothing else.
+  claim every other: Job {
+    @best_at(other) == if are_alike(job, other) { @best_at(job) } else { old @best_at(other) }
+  }
+
   if percent > @best_at(job) { @best[key_of(job)] = percent }
+}
+
+// Whether a score at one of these jobs is a score at the other.
+spec fn are_alike(a: Job, b: Job) -> Bool {
+  match (a, b) {
+    (:own(one), :own(other)) => one.design == other.design
+    else => a == b
+  }
 }
 
 // The first job that has no star yet.

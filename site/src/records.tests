@@ -1,3 +1,6 @@
+import ./design { Custom, Draft }
+import ./drafts { home }
+
 test "a record only ever goes up, and leaves the others alone" {
   var records = Records {}
   records.note(:landmark(:pigeon), 50)
@@ -11,4 +14,23 @@ test "the next job is the first one without a star" {
   records.note(:landmark(:pigeon), 34)
   records.note(:landmark(:leaky), 90)
   expect records.next_job() == :landmark(:pigeon)
+}
+
+test "a score belongs to a design, and not to its name" {
+  var records = Records {}
+  records.note(:own(home()), 30)
+  expect records.best_at(:own(Custom("dewdrop", home().design))) == 30
+  expect records.best_at(:landmark(:dewdrop)) == 0
+
+  draft: Draft = home().design
+  var repainted = draft
+  repainted.bays[47] = :wall
+  for changed in [
+    repainted,
+    Draft { ..draft, frame: 5 },
+    Draft { ..draft, flings: 4 },
+    Draft { ..draft, rinses: 2 },
+  ] {
+    expect records.best_at(:own(Custom("Home", changed))) == 0
+  }
 }

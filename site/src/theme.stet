@@ -17,7 +17,20 @@ pub data Theme {
 pub fn theme_of(job: Job) -> Theme {
   match job {
     :landmark(landmark) => landmark_theme(landmark)
+    else => custom_theme
   }
+}
+
+// This is for every tower that a player has built.
+pub const custom_theme = Theme {
+  sky: ("#58b6e8", "#ffdfe0"),
+  glass: ("#93dcf5", "#cdf3ee"),
+  sun: "#fff6cf",
+  cloud: "#ffffffd9",
+  far_city: "#c5cbe4",
+  near_city: "#9fabd0",
+  frame: "#5a3468",
+  stone: "#f2d3b3",
 }
 
 fn landmark_theme(landmark: Landmark) -> Theme {
