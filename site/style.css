@@ -323,3 +323,135 @@ dialog { background: var(--paper) }
 @media (max-width: 30rem) {
   .help .shortcuts { display: none }
 }
+
+/* The builder fills the window. In an upright one, its panels are above and below the tower. */
+.builder {
+  display: flex;
+  flex-direction: column;
+  gap: 0;
+  inset: 0;
+  width: 100%;
+  max-width: none;
+  height: 100dvh;
+  max-height: none;
+  margin: 0;
+  padding: 0;
+  border: 0;
+  border-radius: 0;
+  overflow-y: auto;
+}
+
+.builder > * { margin: 0 }
+.builder .panel { gap: 0.3rem; width: min(100%, 32rem); margin-inline: auto; padding-block: 0.5rem }
+.builder h2 { font-size: 1.05rem; font-weight: 800; outline: none }
+.builder header { display: flex; align-items: baseline; justify-content: space-between }
+.builder header h2 { color: var(--primary); font-size: 1.2rem }
+#speck-count { font-weight: 800; font-variant-numeric: tabular-nums; white-space: nowrap }
+.builder .dial { grid-template-columns: 3.4rem minmax(0, 1fr) 1.3rem }
+.builder .dial span { color: inherit; font-weight: 700 }
+.builder .name input { grid-column: span 2; min-width: 0 }
+.builder footer { display: flex; gap: 0.4rem; margin: 0.2rem 0 0 }
+.builder footer button { flex: 1 1 auto; font-weight: 700 }
+.paintbox > :is(h2, .hint) { display: none }
+
+/* The grid is 480 by 768 of the world's units. With the lobby and some sky, that's 520 by 950. */
+.plot { position: relative; flex: 1 0 18rem; container-type: size }
+#preview { position: absolute; inset: 0; width: 100%; height: 100% }
+
+#bays {
+  --unit: min(100cqw / 520, 100cqh / 950);
+
+  position: relative;
+  top: calc(50% - 450 * var(--unit));
+  display: grid;
+  grid-template: repeat(8, minmax(0, 1fr)) / repeat(6, minmax(0, 1fr));
+  width: calc(480 * var(--unit));
+  height: calc(768 * var(--unit));
+  margin-inline: auto;
+  touch-action: none;
+  user-select: none;
+}
+
+#bays button {
+  position: relative;
+  width: 100%;
+  height: 100%;
+  min-height: 0;
+  border-radius: 0;
+  background: none;
+  cursor: crosshair;
+}
+
+#bays .sky { box-shadow: inset 0 0 0 0.75px #ffffffb3 }
+#bays :focus-visible { z-index: 1; outline: 3px solid var(--ink); box-shadow: inset 0 0 0 2px #fff }
+#bays .floating { background: #e0313140; box-shadow: inset 0 0 0 3px #e03131 }
+
+#bays small {
+  position: absolute;
+  right: 14%;
+  bottom: 12%;
+  padding: 0.1em 0.35em;
+  border-radius: 0.6em;
+  background: #ffffffd9;
+  color: var(--ink);
+  font-size: max(8px, 15 * var(--unit));
+  font-weight: 800;
+  line-height: 1;
+}
+
+@media (hover: hover) {
+  #bays button:not(.floating):hover { box-shadow: inset 0 0 0 3px #fff }
+}
+
+.brushes { display: grid; grid-template-columns: repeat(30, minmax(0, 1fr)); margin-inline: -2px }
+
+.brushes button {
+  display: grid;
+  grid-column: span 3;
+  place-content: center;
+  width: auto;
+  height: 2.2rem;
+  min-height: 0;
+  margin: 2px;
+  border-radius: 8px;
+  background: color-mix(in srgb, #a97c42 calc(var(--filth) * 11%), #b4e8f4);
+  color: var(--ink);
+  font-weight: 800;
+}
+
+.brushes :is(.brush-sky, .brush-wall, .brush-water) { grid-column: span 10 }
+.brushes .brush-sky { background: linear-gradient(#8fcdef, #ffe9ea) }
+.brushes .brush-wall { background: #f2d3b3 }
+.brushes .brush-water { background: #1573c4; color: #fff }
+.brushes [aria-pressed="true"] { box-shadow: inset 0 0 0 3px var(--ink), inset 0 0 0 5px #fff }
+
+/* In a window that's wider than it's high, they float over the city, as the game's do. */
+@media (min-width: 560px) and (min-aspect-ratio: 5 / 4) {
+  .builder { flex-direction: row; gap: 0.4rem; justify-content: center; padding-inline: 0.4rem }
+  .plot { position: static; flex: 0 1 80vh; min-width: 55vh }
+  #preview { position: fixed; z-index: -1 }
+
+  .builder .panel {
+    flex: 0 1 19.5rem;
+    gap: 0.7rem;
+    min-width: 0;
+    max-height: calc(100% - 0.8rem);
+    margin: auto 0;
+    padding: 1rem;
+    overflow-y: auto;
+    border-radius: 18px;
+    background: var(--paper);
+    box-shadow: 0 3px 10px #1b234033;
+  }
+
+  .builder :is(header, footer) { flex-wrap: wrap }
+  .paintbox > :is(h2, .hint) { display: block }
+  .brushes button { grid-column: span 6; height: 2.7rem }
+
+  @media (max-height: 567.9px) {
+    .builder .panel { gap: 0.4rem; padding: 0.6rem; border-radius: 12px }
+    .builder :is(.paintbox h2, button, .dial) { font-size: 0.75rem }
+    .paintbox > .hint { display: none }
+    .brushes button { height: 2.2rem }
+  }
+}

@@ -2,6 +2,7 @@
 import widgets/dialog
 import ./toolbar { Toolbar }
 import ./bench { Bench }
+import ./builder { Builder }
 import ./controls { Controls }
 import ./dirt { Dirt }
 import ./game
@@ -70,6 +71,7 @@ view Page() {
     </div>
     if game.shift.is_over() { <Verdict/> }
     <Help/>
+    <Builder/>
     <dialog.ConfirmDialog/>
   </main>
 }

@@ -4,8 +4,8 @@ import browser
 import ./dirt { Speck }
 import ./paint { Pen, noise }
 import ./plane
-import ./shift { Shift }
 import ./tower { Area }
+import ./washer { Washer }
 
 // Pixels of the picture for each unit of the world, which is enough for the close view.
 const sharpness = 2
@@ -20,17 +20,19 @@ pub fn Grime.new() -> Grime {
   Grime { canvas }
 }
 
-pub fn Grime.draw(edit self, pen: Pen, shift: Shift) {
-  counts = shift.specks_by_pane()
+// Starts afresh, for a tower whose panes have changed.
+pub fn Grime.clear(edit self) {
+  @painted = []
+  if @canvas.get_context("2d") is some(pen) { pen.clear_rect(0, 0, tower.width, tower.lobby_top) }
+}
+
+pub fn Grime.draw(edit self, pen: Pen, washer: Washer) {
+  counts = washer.specks_by_pane()
   if counts != @painted and @canvas.get_context("2d") is some(own_pen) {
     own_pen.set_transform(sharpness, 0, 0, sharpness, 0, 0)
-    for index, pane in shift.washer.tower.panes {
+    for index, pane in washer.tower.panes {
       if @painted.get(index) == counts[index] { continue }
-      paint_pane(
-        own_pen,
-        pane.glass,
-        shift.washer.dirt.on_glass.filter(speck => speck.pane == index),
-      )
+      paint_pane(own_pen, pane.glass, washer.dirt.on_glass.filter(speck => speck.pane == index))
     }
 
     @painted = counts

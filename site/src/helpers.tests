@@ -1,4 +1,5 @@
 import test_tabs { BoundingBox, BrowserTab, css, open_tab, wait }
+import ./design { Bay }
 import ./fling { Fling }
 import ./pose { Pose }
 import ./shift { Shift }
@@ -68,4 +69,20 @@ pub fn click_on_tower(tab: BrowserTab, x: F64, y: F64) {
   point_at(tab, pixel_at(tab, x, y))
   tab.pointer_down()
   tab.pointer_up()
+}
+
+pub fn paint_bay(tab: BrowserTab, place: Int, bay: Bay) {
+  tab.click(bay.label)
+  tab.click(css("#bay-{place}"))
+}
+
+// The bays that the builder shows, read from their labels.
+pub fn plan_in_builder(tab: BrowserTab) -> List<Text> {
+  var plan = List.filled(8, Text())
+  for place in 0..48 {
+    label = tab.attribute(css("#bay-{place}"), "aria-label") else ""
+    plan[place / 6].add(Bay.all.first_where(bay => label.ends_with(": {bay.label}"))?.mark else "?")
+  }
+
+  plan
 }

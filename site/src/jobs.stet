@@ -1,6 +1,6 @@
 // The towers that the toy has been hired to clean. Tower.new says how to read a plan.
 import random
-import ./design { Custom, specks_per_filth }
+import ./design { Custom, Draft, specks_per_filth }
 import ./dirt { Speck }
 import ./tower { Area, Pane, Spot, Tower }
 
@@ -159,6 +159,13 @@ fn brief_for(custom: Custom, note: Str) -> Brief {
     rinses: custom.design.rinses,
     goals: [40, 55, 70],
   }
+}
+
+// A copy of the job's tower, to build on.
+pub fn Job.draft(self) -> Draft {
+  brief = @brief()
+  bays = design.bays_of(brief.plan)
+  Draft { bays, frame: brief.frame, flings: brief.flings, rinses: brief.rinses }
 }
 
 pub fn Job.tower(self) -> Tower { Tower(@brief().plan, @brief().frame) }

@@ -209,17 +209,10 @@ pub fn Shift.load_on(self, foot: Foot) -> Load? {
   @washer.holds[foot].map(_ => tumble.loads[foot])
 }
 
-// How many specks are left on each pane.
-pub fn Shift.specks_by_pane(self) -> List<Int> {
-  var counts = List.filled(@washer.tower.panes.size, 0)
-  for speck in @washer.dirt.on_glass { counts[speck.pane] += 1 }
-  counts
-}
-
 // A window lights up once three quarters of its dirt has gone. One that had none stays as it was.
 pub fn Shift.lit_panes(self) -> List<Int> {
   var lit = List<Int>()
-  for index, left in @specks_by_pane() {
+  for index, left in @washer.specks_by_pane() {
     at_first = @washer.tower.panes[index].filth * design.specks_per_filth
     if at_first > 0 and left * 4 <= at_first { lit.push(index) }
   }

@@ -83,9 +83,9 @@ test "running water rinses feet where there's no bucket" {
 
 test "the counts by pane start as the plan says, and add up to what's left" {
   var shift = Shift(:landmark(:dewdrop))
-  expect shift.specks_by_pane()[..5] == [16, 24, 24, 16, 24]
+  expect shift.washer.specks_by_pane()[..5] == [16, 24, 24, 16, 24]
   play(edit shift, at_column(200.0))
-  expect shift.specks_by_pane().sum() == shift.washer.dirt.on_glass.size
+  expect shift.washer.specks_by_pane().sum() == shift.washer.dirt.on_glass.size
 }
 
 test "a window lights up when its last quarter of dirt is all that's left" {

@@ -83,7 +83,7 @@ fn draw(pen: Pen, edit grime: Grime, time: F64) {
     residents.draw_room(pen, glass, pane, min(1.0, seconds * 2.0), time)
   }
 
-  grime.draw(pen, game.shift)
+  grime.draw(pen, game.shift.washer)
   game.marks.draw_streaks(pen)
   if game.forecast is some(forecast) { sights.draw(pen, forecast, time) }
   toy.draw(pen, carried_toy() else game.toy_figure())

@@ -194,3 +194,10 @@ pub fn Washer.dunk(edit self) {
 
   for foot in 0..foot_count { @dirt.rinse(foot) }
 }
+
+// How many specks are left on each pane.
+pub fn Washer.specks_by_pane(self) -> List<Int> {
+  var counts = List.filled(@tower.panes.size, 0)
+  for speck in @dirt.on_glass { counts[speck.pane] += 1 }
+  counts
+}

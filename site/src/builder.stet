@@ -1,0 +1,112 @@
+// The builder, where the player makes a tower. It works on a copy, so the shift behind it goes on.
+import router
+import widgets/dialog
+import ./design { Bay, Draft }
+import ./jobs { Job }
+import ./plot { Plot }
+
+// What the builder was opened with.
+data Original { name: Text, draft: Draft }
+
+var original: Original? = none
+
+pub fn open_copy(job: Job) {
+  @original = Original { name: job.brief().title, draft: job.draft() }
+}
+
+pub view Builder() {
+  if @original is some(start) { <Editor start={start}/> }
+}
+
+view Editor(start: Original) {
+  var name = copy start.name
+  var draft = copy start.draft
+  var brush = Bay.glass5
+
+  live has_changes = @name != start.name or @draft != start.draft
+
+  action close() {
+    skip if running
+
+    if @has_changes {
+      is_sure = await dialog.confirm(
+        "Close without saving?",
+        detail: "Your changes to this tower will be lost.",
+        accept: "Discard",
+        decline: "Keep building",
+        is_destructive: true,
+      )
+      if not is_sure { return }
+    }
+
+    @original = none
+  }
+
+  task ask_before_leaving {
+    run while @has_changes
+
+    await router.ask_before_leaving("Leave without saving the tower?")
+  }
+
+  <dialog.AlertDialog
+    class="builder light"
+    role="dialog"
+    aria-label="The builder"
+    on.close={close()}
+  >
+    <section class="panel particulars">
+      <header>
+        <h2 tabindex="-1" autofocus>"Build a tower"</h2>
+        <output id="speck-count">"{@draft.speck_count().with_commas()} specks"</output>
+      </header>
+      <label class="dial name">"Name" <input autocomplete="off" value={edit @name}/></label>
+      <label class="dial">
+        "Frame"
+        <input type="range" aria-label="Frame" min="4" max="13" value={edit @draft.frame}/>
+        <span>"{@draft.frame}"</span>
+      </label>
+      <label class="dial">
+        "Flings"
+        <input type="range" aria-label="Flings" min="1" max="9" value={edit @draft.flings}/>
+        <span>"{@draft.flings}"</span>
+      </label>
+      <label class="dial">
+        "Rinses"
+        <input type="range" aria-label="Rinses" min="0" max="9" value={edit @draft.rinses}/>
+        <span>"{@draft.rinses}"</span>
+      </label>
+    </section>
+    <Plot name={@name} draft={edit @draft} brush={edit @brush}/>
+    <section class="panel paintbox">
+      <Brushes brush={edit @brush}/>
+      <footer>
+        <button on.click={close()}>"Close"</button>
+      </footer>
+    </section>
+  </dialog.AlertDialog>
+}
+
+view Brushes(edit brush: Bay) {
+  <h2>"Pick a brush, and paint the bays"</h2>
+  <div class="brushes" role="group" aria-label="Brushes">
+    for bay in Bay.all {
+      <button
+        class="plain brush-{bay.name}"
+        style.--filth={bay.filth}
+        aria-label={bay.label}
+        aria-pressed={bay == @brush}
+        on.click={@brush = bay}
+      >
+        match bay {
+          :sky | :wall => "{bay.label}"
+          :water => "Water"
+          else => "{bay.mark}"
+        }
+      </button>
+    }
+  </div>
+  <p class="hint">
+    "A number is glass of that filth, with {design.specks_per_filth} specks for each step. On the "
+    "tower, arrow keys move and Space paints. So do 0 to 9, S for sky, W for wall and R for water."
+  </p>
+}

@@ -1,0 +1,92 @@
+import test_tabs { BrowserTab, css, wait }
+import ./helpers {
+  after_first_fling, is_on_screen, open_game, paint_bay, plan_in_builder, text_of, wait_for_landing,
+}
+import ./jobs { Landmark }
+
+with test_tabs
+
+fn settings(tab: BrowserTab) -> List<Text> {
+  ["Name", "Frame", "Flings", "Rinses"].map(label => tab.value(label))
+}
+
+test "Build opens a copy of the tower on show" {
+  set_time_limit(2m)
+  tab = open_game()
+  for landmark in Landmark.all {
+    brief = landmark.brief
+    tab.click(css(".job-title", text: brief.title))
+    specks = text_of(tab, "#specks")
+    tab.click("Build")
+    expect plan_in_builder(tab) == brief.plan and tab.count(css(".floating")) == 0
+    expect settings(tab) == [brief.title, "{brief.frame}", "{brief.flings}", "{brief.rinses}"]
+    expect "0 of {text_of(tab, "#speck-count")}" == specks
+    tab.click("Close")
+  }
+}
+
+test "closing asks first if anything has changed, and not if it's been changed back" {
+  (label, before, after) = each(("Name", "Dewdrop House", "Home"), ("Rinses", "3", "0"))
+  tab = open_game()
+  tab.click("Build")
+  tab.type(label, after)
+  tab.click("Close")
+  tab.click("Keep building")
+  expect tab.value(label) == after
+  tab.type(label, before)
+  tab.click("Close")
+  expect tab.count(css("dialog")) == 0
+}
+
+test "however often Escape is pressed, only Discard drops the work" {
+  tab = open_game()
+  tab.click("Build")
+  paint_bay(tab, 6, :glass9)
+  for _ in 0..5 { tab.press("escape") }
+  expect text_of(tab, ".builder[open] #speck-count") == "760 specks"
+  tab.click("Discard")
+  expect tab.count(css("dialog")) == 0
+  tab.click("Build")
+  expect text_of(tab, "#speck-count") == "688 specks"
+}
+
+test "the browser asks before a reload drops unsaved changes" {
+  tab = open_game()
+  tab.click("Build")
+  tab.type("Frame", "13")
+  tab.reload()
+  expect tab.browser_messages() == ["Leave site?"]
+}
+
+test "a fling goes on unchanged behind the builder" {
+  tab = open_game()
+  tab.click("Fast")
+  tab.click(css("#fling"))
+  tab.click("Build")
+  paint_bay(tab, 8, :sky)
+  tab.type("Flings", "9")
+  wait_for_landing(tab)
+  tab.click("Close")
+  tab.click("Discard")
+  cleaned = after_first_fling().washer.dirt.cleaned()
+  expect text_of(tab, "#specks, #fling small") == "{cleaned} of 688 specks | 4 left"
+}
+
+test "on a phone either way up, or a monitor, the whole builder shows without scrolling" {
+  set_time_limit(2m)
+  tab = open_game()
+  tab.click("Build")
+  wait(1s)
+  for (width, height) in [
+    (390, 800), (360, 640), (844, 390), (568, 320), (768, 1024), (1280, 800),
+  ] {
+    tab.resize(width, height)
+    grid = tab.bounding_box(css("#bays"))
+    expect grid.width / 6.0 >= 24.0
+    expect tab.bounding_boxes(css(".builder .panel")).all(panel => not panel.overlaps(grid))
+    expect not tab.overflows_horizontally(css(".builder, .builder .panel, .builder footer button"))
+    for box in tab.bounding_boxes(css(".builder :is(button, input, output)")) {
+      expect is_on_screen(box, width, height)
+    }
+  }
+}
