@@ -239,6 +239,15 @@ h2 { font-size: 1.05rem; font-weight: 800 }
 [aria-pressed="true"] .stars { color: #6b6084 }
 .stars .earned { color: var(--gold) }
 
+.my-towers { display: grid; gap: 0.3rem }
+.my-towers header { display: flex; align-items: center; justify-content: space-between }
+.my-towers header button { font-weight: 700 }
+.my-towers ul { margin: 0; padding: 0; list-style: none }
+.my-towers li { display: grid; margin: 0 }
+
+/* A name can be one long word. */
+.job-title, .job-brief h2, #summary, .refusal { overflow-wrap: anywhere }
+
 dialog { background: var(--paper) }
 .verdict { text-align: center }
 .verdict h2 { margin-block: 0.2rem 0.6rem; font-size: 1.5rem }
@@ -352,7 +361,22 @@ dialog { background: var(--paper) }
 .builder .name input { grid-column: span 2; min-width: 0 }
 .builder footer { display: flex; gap: 0.4rem; margin: 0.2rem 0 0 }
 .builder footer button { flex: 1 1 auto; font-weight: 700 }
+.paintbox { position: relative }
 .paintbox > :is(h2, .hint) { display: none }
+
+/* This lies over the lobby, so that the bays don't move under a finger when it goes. */
+.refusal {
+  position: absolute;
+  inset: auto 0.5rem 100%;
+  padding: 0.4rem 0.6rem;
+  border-radius: 10px;
+  background: #ffe3e3;
+  color: #9c1414;
+  font-size: 0.8rem;
+  font-weight: 700;
+  line-height: 1.25;
+  pointer-events: none;
+}
 
 /* The grid is 480 by 768 of the world's units. With the lobby and some sky, that's 520 by 950. */
 .plot { position: relative; flex: 1 0 18rem; container-type: size }
@@ -446,6 +470,7 @@ dialog { background: var(--paper) }
 
   .builder :is(header, footer) { flex-wrap: wrap }
   .paintbox > :is(h2, .hint) { display: block }
+  .refusal { position: static }
   .brushes button { grid-column: span 6; height: 2.7rem }
 
   @media (max-height: 567.9px) {

@@ -15,6 +15,7 @@ import ./scoreboard { Scoreboard }
 import ./shift { Shift }
 import ./sound
 import ./stage { Stage }
+import ./tower_list { TowerList }
 import ./tumble { Tumble }
 import ./washer { Washer }
 
@@ -40,12 +41,14 @@ claim never uses Shift.new except [game.start, game.opening_shift]
 claim never uses Poses.reshape except [game.reshape_pose]
 claim never uses game.reshape_pose except [bench.bend, bench.nudge]
 
-// Scores are saved in one place, and nothing else but a pose or the sound button writes to storage.
+// Scores are saved in one place, and nothing else but a pose or the sound button writes text to
+// storage. My towers are kept as files, and package.stet lets no other module write those.
 claim never uses Storage.set except [
   game.save_score,
   game.choose_pose,
   game.reshape_pose,
   sound.toggle,
+  Storage.set_file,
 ]
 
 claim never uses Records.note except [game.save_score]
@@ -57,6 +60,7 @@ view Page() {
       <Scoreboard/>
       <div class="panel office">
         <JobBoard/>
+        <TowerList/>
         <Toolbar/>
       </div>
     </div>

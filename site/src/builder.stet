@@ -1,8 +1,10 @@
 // The builder, where the player makes a tower. It works on a copy, so the shift behind it goes on.
 import router
 import widgets/dialog
-import ./design { Bay, Draft }
+import ./design { Bay, Custom, Draft }
+import ./job_board
 import ./jobs { Job }
+import ./my_towers
 import ./plot { Plot }
 
 // What the builder was opened with.
@@ -23,7 +25,25 @@ view Editor(start: Original) {
   var draft = copy start.draft
   var brush = Bay.glass5
 
+  // Why the tower wasn't saved, until it's next changed.
+  var refusal: Text? = none
+
   live has_changes = @name != start.name or @draft != start.draft
+
+  fn save() {
+    tower = Custom(@name, @draft) catch flaw { return refuse(flaw.reason) }
+    my_towers.save(tower) catch no_room { return refuse(no_room.reason()) }
+    @original = none
+    job_board.take_job(:own(tower))
+  }
+
+  fn refuse(reason: Str) { @refusal = reason }
+
+  task forget_refusal {
+    restart on @name, @draft
+
+    @refusal = none
+  }
 
   action close() {
     skip if running
@@ -79,8 +99,10 @@ view Editor(start: Original) {
     <Plot name={@name} draft={edit @draft} brush={edit @brush}/>
     <section class="panel paintbox">
       <Brushes brush={edit @brush}/>
+      if @refusal is some(reason) { <p class="refusal" role="alert">{reason}</p> }
       <footer>
         <button on.click={close()}>"Close"</button>
+        <button class="primary" disabled={my_towers.is_loading} on.click={save()}>"Save"</button>
       </footer>
     </section>
   </dialog.AlertDialog>

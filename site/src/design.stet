@@ -49,7 +49,11 @@ pub Bay is Json
 pub Draft is Json
 pub Custom is Json
 
-pub type Flaw = bad_name | no_speck | floating_bay
+pub table Flaw | reason: Str {
+  bad_name | "The name needs 1 to 24 characters."
+  no_speck | "There's nothing to clean. Paint some glass of filth 1 or more."
+  floating_bay | "The bays marked in red have no path to the lowest floor. Corners don't count."
+}
 
 // Makes a tower of what's in the builder, or says why it isn't one.
 pub fn Custom.new(typed_name: Str, draft: Draft) -> Custom {

@@ -1,7 +1,10 @@
 import test_tabs { BoundingBox, BrowserTab, css, open_tab, wait }
-import ./design { Bay }
+import json
+import ./design { Bay, Custom, Draft }
+import ./drafts
 import ./fling { Fling }
 import ./pose { Pose }
+import ./shelf { Kept }
 import ./shift { Shift }
 import ./camera { Camera }
 import ./plane { Vector }
@@ -85,4 +88,41 @@ pub fn plan_in_builder(tab: BrowserTab) -> List<Text> {
   }
 
   plan
+}
+
+// Paints the ticket's Home on a copy of Dewdrop House, and leaves it in the builder.
+pub fn paint_home(tab: BrowserTab, name: Str = "Home") {
+  tab.click("Build")
+  tab.type("Name", name)
+  paint_bay(tab, 0, :glass9)
+  paint_bay(tab, 6, :wall)
+}
+
+pub fn build_home(tab: BrowserTab) {
+  paint_home(tab)
+  tab.click("Save")
+  wait(1s)
+}
+
+// Saves a tower as another tab would.
+pub fn store_tower(tab: BrowserTab, tower: Custom, second: Int = 0) {
+  kept = Kept { tower, added: Moment.checked_from_ms(second * 1000) else panic("a bad time") }
+  tab.store_file("towers/{tower.design.key()}", json.encode(kept).bytes)
+}
+
+// These are all as filthy as can be, and have names as wide as can be.
+pub fn store_towers(tab: BrowserTab, count: Int) {
+  for n in 0..count {
+    draft = Draft { ..drafts.filled_with(:glass9), frame: 4 + n % 10, rinses: n / 10 }
+    store_tower(tab, Custom("W".repeat(24), draft), second: n)
+  }
+
+  wait(1s)
+}
+
+// Each of My towers, as its name and then its best, if it has one.
+pub fn my_towers_in(tab: BrowserTab) -> List<Text> {
+  bests = tab.texts(css(".my-towers small"))
+  names = tab.texts(css(".my-towers .job-title"))
+  List.filled_by(names.size, row => Text("{names[row]} {bests[row]}".trim()))
 }

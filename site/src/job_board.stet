@@ -6,18 +6,20 @@ import ./jobs { Job, Landmark }
 
 pub view JobBoard() {
   <nav class="jobs" aria-label="Jobs">
-    for landmark in Landmark.all {
-      job = Job.landmark(landmark)
-      best = game.records.value.best_at(job)
-      <button aria-pressed={job == game.shift.job} on.click={take_job(job)}>
-        <span class="job-title">{job.brief().title}</span>
-        <small>
-          if best > 0 { "{best}%" }
-        </small>
-        <Stars count={job.stars_for(best)}/>
-      </button>
-    }
+    for landmark in Landmark.all { <JobButton job={:landmark(landmark)}/> }
   </nav>
+}
+
+pub view JobButton(job: Job) {
+  live best = game.records.value.best_at(job)
+
+  <button aria-pressed={job.is_like(game.shift.job)} on.click={take_job(job)}>
+    <span class="job-title">{job.brief().title}</span>
+    <small>
+      if @best > 0 { "{@best}%" }
+    </small>
+    <Stars count={job.stars_for(@best)}/>
+  </button>
 }
 
 view Stars(count: Int) {
@@ -31,7 +33,7 @@ pub action take_job(job: Job) {
   skip if running
 
   if game.shift.is_half_done() {
-    verb = if job == game.shift.job { "Start over" } else { "Leave" }
+    verb = if job.is_like(game.shift.job) { "Start over" } else { "Leave" }
     detail = "The dirt will come back. Your best score is kept."
     if not await dialog.confirm("{verb} with the job half done?", detail: detail, accept: verb) {
       return

@@ -161,6 +161,14 @@ fn brief_for(custom: Custom, note: Str) -> Brief {
   }
 }
 
+// Whether two jobs are the same landmark, or the same design under any name.
+pub fn Job.is_like(self, other: Job) -> Bool {
+  match (self, other) {
+    (:own(one), :own(another)) => one.design == another.design
+    else => self == other
+  }
+}
+
 // A copy of the job's tower, to build on.
 pub fn Job.draft(self) -> Draft {
   brief = @brief()

@@ -30,18 +30,10 @@ pub fn Records.note(edit self, job: Job, percent: Percent) {
 
   // A score counts for the design that it was earned on, whatever its name, and for nothing else.
   claim every other: Job {
-    @best_at(other) == if are_alike(job, other) { @best_at(job) } else { old @best_at(other) }
+    @best_at(other) == if job.is_like(other) { @best_at(job) } else { old @best_at(other) }
   }
 
   if percent > @best_at(job) { @best[key_of(job)] = percent }
-}
-
-// Whether a score at one of these jobs is a score at the other.
-spec fn are_alike(a: Job, b: Job) -> Bool {
-  match (a, b) {
-    (:own(one), :own(other)) => one.design == other.design
-    else => a == b
-  }
 }
 
 // The first job that has no star yet.

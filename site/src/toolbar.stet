@@ -1,6 +1,5 @@
 // The buttons that aren't part of a fling.
 import icons { Icon }
-import ./builder
 import ./game
 import ./help
 import ./job_board
@@ -11,10 +10,6 @@ pub view Toolbar() {
     <button class="ghost" on.click={job_board.take_job(game.shift.job)}>
       <Icon name={icons.rotate_ccw}/>
       "Restart"
-    </button>
-    <button class="ghost" on.click={builder.open_copy(game.shift.job)}>
-      <Icon name={icons.hammer}/>
-      "Build"
     </button>
     <button class="ghost" aria-pressed={game.is_fast} on.click={game.toggle_speed()}>
       <Icon name={icons.fast_forward}/>
