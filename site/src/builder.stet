@@ -11,6 +11,7 @@ import ./plot { Plot }
 data Original { name: Text, draft: Draft }
 
 var original: Original? = none
+pub live is_open = @original is not none
 
 pub fn open_copy(job: Job) {
   @original = Original { name: job.brief().title, draft: job.draft() }

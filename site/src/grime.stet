@@ -1,5 +1,5 @@
-// The dirt on the glass. There can be two thousand specks, so they're kept in a picture of their
-// own, and a pane is only painted again when it has lost some.
+// The dirt on the glass. There can be thousands of specks, so they're kept in a picture of their
+// own, and a pane is only painted again when it has lost some, or the builder has changed it.
 import browser
 import ./dirt { Speck }
 import ./paint { Pen, noise }
@@ -10,8 +10,8 @@ import ./washer { Washer }
 // Pixels of the picture for each unit of the world, which is enough for the close view.
 const sharpness = 2
 
-// `painted` is how many specks the picture shows on each pane.
-pub type Grime { canvas: HTMLCanvasElement, painted: List<Int> = [] }
+// `painted` is the panes that the picture shows, and how many specks it shows on each.
+pub type Grime { canvas: HTMLCanvasElement, painted: List<(Area, Int)> = [] }
 
 pub fn Grime.new() -> Grime {
   canvas = document.create_element("canvas")
@@ -20,22 +20,22 @@ pub fn Grime.new() -> Grime {
   Grime { canvas }
 }
 
-// Starts afresh, for a tower whose panes have changed.
-pub fn Grime.clear(edit self) {
-  @painted = []
-  if @canvas.get_context("2d") is some(pen) { pen.clear_rect(0, 0, tower.width, tower.lobby_top) }
-}
-
 pub fn Grime.draw(edit self, pen: Pen, washer: Washer) {
   counts = washer.specks_by_pane()
-  if counts != @painted and @canvas.get_context("2d") is some(own_pen) {
+  panes = List.filled_by(counts.size, index => (washer.tower.panes[index].glass, counts[index]))
+  if panes != @painted and @canvas.get_context("2d") is some(own_pen) {
     own_pen.set_transform(sharpness, 0, 0, sharpness, 0, 0)
-    for index, pane in washer.tower.panes {
-      if @painted.get(index) == counts[index] { continue }
-      paint_pane(own_pen, pane.glass, washer.dirt.on_glass.filter(speck => speck.pane == index))
+    for (glass, count) in @painted {
+      if panes.has((glass, count)) { continue }
+      own_pen.clear_rect(glass.left, glass.top, glass.right - glass.left, glass.bottom - glass.top)
     }
 
-    @painted = counts
+    for index, pane in panes {
+      if @painted.has(pane) { continue }
+      paint_pane(own_pen, pane.0, washer.dirt.on_glass.filter(speck => speck.pane == index))
+    }
+
+    @painted = panes
   }
 
   pen.draw_image(@canvas, 0, 0, tower.width, tower.lobby_top)
@@ -45,7 +45,6 @@ pub fn Grime.draw(edit self, pen: Pen, washer: Washer) {
 fn paint_pane(pen: Pen, glass: Area, specks: [Speck]) {
   pen.save()
   paint.clip_to(pen, glass)
-  pen.clear_rect(0, 0, tower.width, tower.lobby_top)
   for speck in specks {
     paint.disc(pen, plane.point_of(speck.spot), 14.0, "#7a5c2e0f")
     paint.disc(pen, plane.point_of(speck.spot), 7.0, "#6e50281c")

@@ -63,7 +63,6 @@ pub view Plot(name: Str, edit draft: Draft, edit brush: Bay) {
       if shown != @draft {
         shown = @draft
         washer = washer_on(shown)
-        grime.clear()
       }
 
       draw(canvas, name, washer, edit grime, now / 1000.0)

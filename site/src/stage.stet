@@ -1,6 +1,7 @@
 // The main canvas, and the loop that runs the game and draws it.
 import browser
 import ./aiming
+import ./builder
 import ./camera { Camera }
 import ./facade
 import ./figure { Figure }
@@ -53,7 +54,9 @@ fn run(canvas: HTMLCanvasElement) {
     @camera.clear_width = clear_width()
     @camera.follow(subject(), seconds)
     if replace(edit grime_shift, game.shift_number) != game.shift_number { grime = Grime() }
-    draw(pen, edit grime, now / 1000.0)
+
+    // The builder covers the whole window.
+    if not builder.is_open { draw(pen, edit grime, now / 1000.0) }
   }
 }
 
