@@ -244,9 +244,11 @@ h2 { font-size: 1.05rem; font-weight: 800 }
 .my-towers header button { font-weight: 700 }
 .my-towers ul { margin: 0; padding: 0; list-style: none }
 .my-towers li { display: grid; margin: 0 }
+.tower-tools { display: grid; grid-auto-flow: column }
+.jobs .tower-tools button { gap: 0.3rem; height: 2rem; min-height: 0; padding: 0; font-size: 0.75rem }
 
 /* A name can be one long word. */
-.job-title, .job-brief h2, #summary, .refusal { overflow-wrap: anywhere }
+.job-title, .job-brief h2, #summary, .refusal, .confirm { overflow-wrap: anywhere }
 
 dialog { background: var(--paper) }
 .verdict { text-align: center }

@@ -9,6 +9,7 @@ import ./game
 import ./gauges { Gauges }
 import ./help { Help }
 import ./job_board { JobBoard, Verdict }
+import ./my_towers
 import ./poses { Poses }
 import ./records { Records }
 import ./scoreboard { Scoreboard }
@@ -52,6 +53,9 @@ claim never uses Storage.set except [
 ]
 
 claim never uses Records.note except [game.save_score]
+
+// A tower is only deleted after the player has said yes.
+claim before my_towers.delete(_) { dialog.confirm returned true }
 
 view Page() {
   <main class="game light" on.keydown={help.press_key(event)}>

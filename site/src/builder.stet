@@ -1,20 +1,24 @@
 // The builder, where the player makes a tower. It works on a copy, so the shift behind it goes on.
 import router
 import widgets/dialog
-import ./design { Bay, Custom, Draft }
+import ./design { Bay, Custom, Design, Draft }
 import ./job_board
 import ./jobs { Job }
 import ./my_towers
 import ./plot { Plot }
 
-// What the builder was opened with.
-data Original { name: Text, draft: Draft }
+// What the builder was opened with. `replaces` is the one of My towers that's being edited.
+data Original { name: Text, draft: Draft, replaces: Design? = none }
 
 var original: Original? = none
 pub live is_open = @original is not none
 
 pub fn open_copy(job: Job) {
   @original = Original { name: job.brief().title, draft: job.draft() }
+}
+
+pub fn open_to_edit(tower: Custom) {
+  @original = Original { name: tower.name, draft: tower.design, replaces: tower.design }
 }
 
 pub view Builder() {
@@ -33,7 +37,7 @@ view Editor(start: Original) {
 
   fn save() {
     tower = Custom(@name, @draft) catch flaw { return refuse(flaw.reason) }
-    my_towers.save(tower) catch no_room { return refuse(no_room.reason()) }
+    my_towers.save(tower, replaced: start.replaces) catch no_room { return refuse(no_room.reason()) }
     @original = none
     job_board.take_job(:own(tower))
   }
@@ -77,7 +81,9 @@ view Editor(start: Original) {
   >
     <section class="panel particulars">
       <header>
-        <h2 tabindex="-1" autofocus>"Build a tower"</h2>
+        <h2 tabindex="-1" autofocus>
+          if start.replaces is none { "Build a tower" } else { "Edit a tower" }
+        </h2>
         <output id="speck-count">"{@draft.speck_count().with_commas()} specks"</output>
       </header>
       <label class="dial name">"Name" <input autocomplete="off" value={edit @name}/></label>

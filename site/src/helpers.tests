@@ -126,3 +126,11 @@ pub fn my_towers_in(tab: BrowserTab) -> List<Text> {
   names = tab.texts(css(".my-towers .job-title"))
   List.filled_by(names.size, row => Text("{names[row]} {bests[row]}".trim()))
 }
+
+// Plays the rest of a shift with the aim that it has, and waits for the verdict.
+pub fn play_to_verdict(tab: BrowserTab) {
+  while tab.is_enabled(css("#fling")) { fling_and_wait(tab) }
+  wait(2s)
+}
+
+pub fn percent_shown(tab: BrowserTab) -> Text { text_of(tab, "#percent").replace(" clean", "") }

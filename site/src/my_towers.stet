@@ -23,3 +23,6 @@ pub fn save(tower: Custom, replaced: Design? = none) {
 
   @saved.set(tower.design.key(), Kept { tower, added })
 }
+
+// The design's best score stays on record.
+pub fn delete(design: Design) { @saved.remove(design.key()) }

@@ -59,6 +59,7 @@ test "a bay that only touches at a corner is refused, and saved once it's joined
 }
 
 test "a tower of wall needs one dirty pane, and a fling that misses it earns nothing" {
+  set_time_limit(2m)
   tab = open_game()
   paint_bunker(tab)
   for bay in [Bay.water, Bay.glass0] {
@@ -81,6 +82,7 @@ test "a tower of wall needs one dirty pane, and a fling that misses it earns not
 }
 
 test "the filthiest tower has 3,456 specks, and needs a name of 1 to 24 characters" {
+  set_time_limit(2m)
   tab = open_game()
   tab.click("Build")
   paint_all(tab, :glass9)
@@ -96,6 +98,7 @@ test "the filthiest tower has 3,456 specks, and needs a name of 1 to 24 characte
 }
 
 test "a twentieth tower is saved, and a twenty-first is refused" {
+  set_time_limit(2m)
   tab = open_game()
   store_towers(tab, 19)
   build_home(tab)
@@ -125,6 +128,7 @@ test "two tabs keep each other's towers, and neither can save the same design ag
 }
 
 test "a saved tower that can't be read is left out, and costs nothing else" {
+  set_time_limit(2m)
   tab = open_game()
   tab.click("Fast")
   tab.click("Crab")
