@@ -1,4 +1,6 @@
 // The builder, where the player makes a tower. It works on a copy, so the shift behind it goes on.
+import icons { Icon }
+import random
 import router
 import widgets/dialog
 import ./design { Bay, Custom, Design, Draft }
@@ -6,6 +8,7 @@ import ./job_board
 import ./jobs { Job }
 import ./my_towers
 import ./plot { Plot }
+import ./surprise
 
 // What the builder was opened with. `replaces` is the one of My towers that's being edited.
 data Original { name: Text, draft: Draft, replaces: Design? = none }
@@ -35,9 +38,19 @@ view Editor(start: Original) {
 
   live has_changes = @name != start.name or @draft != start.draft
 
+  fn surprise_me() {
+    var rng = random.new(Random.bytes(8).load_le64(0))
+    var known: List<Draft> = [@draft]
+    for tower in my_towers.all { known.push(tower.design) }
+    @draft = surprise.new_design(edit rng, known)
+  }
+
   fn save() {
     tower = Custom(@name, @draft) catch flaw { return refuse(flaw.reason) }
-    my_towers.save(tower, replaced: start.replaces) catch no_room { return refuse(no_room.reason()) }
+    my_towers.save(tower, replaced: start.replaces) catch no_room {
+      return refuse(no_room.reason())
+    }
+
     @original = none
     job_board.take_job(:own(tower))
   }
@@ -108,6 +121,7 @@ view Editor(start: Original) {
       <Brushes brush={edit @brush}/>
       if @refusal is some(reason) { <p class="refusal" role="alert">{reason}</p> }
       <footer>
+        <button on.click={surprise_me()}><Icon name={icons.dices}/>"Surprise me"</button>
         <button on.click={close()}>"Close"</button>
         <button class="primary" disabled={my_towers.is_loading} on.click={save()}>"Save"</button>
       </footer>

@@ -1,6 +1,7 @@
 import test_tabs { BrowserTab, css, wait }
 import ./helpers {
-  after_first_fling, is_on_screen, open_game, paint_bay, plan_in_builder, text_of, wait_for_landing,
+  after_first_fling, is_on_screen, my_towers_in, open_game, paint_bay, plan_in_builder, text_of,
+  wait_for_landing,
 }
 import ./jobs { Landmark }
 
@@ -56,6 +57,24 @@ test "the browser asks before a reload drops unsaved changes" {
   tab.type("Frame", "13")
   tab.reload()
   expect tab.browser_messages() == ["Leave site?"]
+}
+
+test "Surprise me gives a new design each time, which is saved as it's shown" {
+  set_time_limit(2m)
+  tab = open_game()
+  var plans = Set<List<Text>>()
+  for _ in 0..3 {
+    tab.click("Build")
+    tab.click("Surprise me")
+    plan = plan_in_builder(tab)
+    plans.add(plan)
+    expect plan.join("").bytes.count(mark => mark is '1'..='9') >= 20
+    shown = "0 of {text_of(tab, "#speck-count")} | {tab.value("Flings")} left"
+    tab.click("Save")
+    expect text_of(tab, "#specks, #fling small") == shown
+  }
+
+  expect plans.size == 3 and my_towers_in(tab).size == 3
 }
 
 test "a fling goes on unchanged behind the builder" {
