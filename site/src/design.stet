@@ -165,9 +165,21 @@ pub const code_size = bay_count + 3
 
 // A byte for each bay, and then the frame, the flings and the rinses.
 pub fn Draft.code(self) -> List<u8> {
-  claim result.size == code_size
+  claim result.size == code_size and from_code(result) == self
 
   @bays.map(bay => u8(Int(bay))) + [u8(@frame), u8(@flings), u8(@rinses)]
+}
+
+pub fn from_code(code: [u8]) -> Draft? {
+  if code.size != code_size { return none }
+  var bays: Bays = [:sky; bay_count]
+  for place in 0..bay_count { bays[place] = try Bay.all.get(code[place]) }
+  Draft {
+    bays,
+    frame: try Frame.of(code[bay_count]),
+    flings: try Flings.of(code[bay_count + 1]),
+    rinses: try Rinses.of(code[bay_count + 2]),
+  }
 }
 
 // What a design is saved under. No other has the same key.
