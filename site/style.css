@@ -248,7 +248,12 @@ h2 { font-size: 1.05rem; font-weight: 800 }
 .jobs .tower-tools button { gap: 0.3rem; height: 2rem; min-height: 0; padding: 0; font-size: 0.75rem }
 
 /* A name can be one long word. */
-.job-title, .job-brief h2, #summary, .refusal, .confirm { overflow-wrap: anywhere }
+.job-title, .job-brief h2, #summary, .refusal, .confirm, .share, .toast { overflow-wrap: anywhere }
+
+/* A toast goes over the game's title or the sky, where it hides no button. */
+.toasts { --toasts-inset: 0.3rem 0 auto; margin-inline: auto }
+
+.share input { width: 100%; margin-top: 0.6rem }
 
 dialog { background: var(--paper) }
 .verdict { text-align: center }

@@ -1,5 +1,6 @@
 // A game in which the player flings a sticky toy at a glass tower, to clean it on the way down.
 import widgets/dialog
+import widgets/toasts
 import ./toolbar { Toolbar }
 import ./bench { Bench }
 import ./builder { Builder }
@@ -13,6 +14,7 @@ import ./my_towers
 import ./poses { Poses }
 import ./records { Records }
 import ./scoreboard { Scoreboard }
+import ./sharing { ShareDialog }
 import ./shift { Shift }
 import ./sound
 import ./stage { Stage }
@@ -80,6 +82,8 @@ view Page() {
     if game.shift.is_over() { <Verdict/> }
     <Help/>
     <Builder/>
+    <ShareDialog/>
     <dialog.ConfirmDialog/>
+    <toasts.ToastList/>
   </main>
 }

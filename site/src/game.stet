@@ -24,8 +24,8 @@ pub var shift = opening_shift(@records.value)
 // it.
 tested claim @records.value.best_at(@shift.job) >= @shift.percent_clean()
 
-// The best score at this job, apart from this shift's own.
-pub var score_to_beat = @records.value.best_at(@shift.job)
+// The player's best score at this job, apart from this shift's own.
+pub var earlier_best = @records.value.best_at(@shift.job)
 
 // This counts the shifts, so that whatever belongs to one can start over with the next.
 pub var shift_number = 0
@@ -63,7 +63,7 @@ fn opening_shift(saved: Records) -> Shift { Shift(saved.next_job()) }
 pub fn start(job: Job) {
   @shift = Shift(job)
   @shift_number += 1
-  @score_to_beat = @records.value.best_at(job)
+  @earlier_best = @records.value.best_at(job)
   @aim = first_fling
   @lit_for = Map()
   @marks = Effects()
@@ -156,7 +156,7 @@ fn save_score() {
 // Another tab may have beaten this shift's score, or saved over it at the same moment.
 fn hear_other_tab() {
   record = @records.value.best_at(@shift.job)
-  if record > @shift.percent_clean() { @score_to_beat = record }
+  if record > @shift.percent_clean() { @earlier_best = record }
   save_if_best()
 }
 

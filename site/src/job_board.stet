@@ -3,6 +3,7 @@ import router
 import widgets/dialog
 import ./game
 import ./jobs { Job, Landmark }
+import ./sharing
 
 pub view JobBoard() {
   <nav class="jobs" aria-label="Jobs">
@@ -30,17 +31,19 @@ view Stars(count: Int) {
 
 // Asks first, if that would throw away a shift that's half done.
 pub action take_job(job: Job) {
-  skip if running
+  // A link can be opened while the question about another job is showing.
+  restart if running
 
   if game.shift.is_half_done() {
     verb = if job.is_like(game.shift.job) { "Start over" } else { "Leave" }
     detail = "The dirt will come back. Your best score is kept."
     if not await dialog.confirm("{verb} with the job half done?", detail: detail, accept: verb) {
-      return
+      return sharing.update_address()
     }
   }
 
   game.start(job)
+  sharing.update_address()
 
   // On a phone, this also scrolls back up to the tower.
   Window.focus("stage")
@@ -75,9 +78,11 @@ pub view Verdict() {
       <Stars count={game.shift.stars()}/>
       <h2>{headline(game.shift.stars())}</h2>
       <p id="summary">
-        "{@job.brief().title} is {@percent}% clean, with "
+        <bdi>{@job.brief().title}</bdi>
+        " is {@percent}% clean, with "
         "{game.shift.lit_panes().size.with_noun("window", "windows")} lit. "
-        if game.score_to_beat > 0 and @percent > game.score_to_beat { "That's a new best. " }
+        if @job is :shared(sent) and sent.best > 0 { "{contest(@percent, sent.best)} " }
+        if game.earlier_best > 0 and @percent > game.earlier_best { "That's a new best. " }
         if @job.brief().goals.first_where(goal => goal > @percent) is some(goal) {
           "The next star is at {goal}%."
         }
@@ -94,6 +99,16 @@ pub view Verdict() {
         }
       </footer>
     </dialog.Dialog>
+  }
+}
+
+fn contest(percent: Int, to_beat: Int) -> Text {
+  if percent > to_beat {
+    "You beat your friend's {to_beat}%!"
+  } else if percent == to_beat {
+    "A tie doesn't beat your friend's {to_beat}%."
+  } else {
+    "You didn't beat your friend's {to_beat}%."
   }
 }
 

@@ -1,7 +1,8 @@
 // The towers that the toy has been hired to clean. Tower.new says how to read a plan.
 import random
-import ./design { Custom, Draft, specks_per_filth }
+import ./design { Custom, Design, Draft, specks_per_filth }
 import ./dirt { Speck }
+import ./link { Challenge }
 import ./tower { Area, Pane, Spot, Tower }
 
 pub data Brief {
@@ -26,7 +27,7 @@ pub table Landmark | brief: Brief {
   soot             | soot_spire
 }
 
-pub type Job = landmark(Landmark) | own(Custom)
+pub type Job = landmark(Landmark) | own(Custom) | shared(Challenge)
 
 const dewdrop_house = Brief {
   title: "Dewdrop House",
@@ -146,6 +147,8 @@ pub fn Job.brief(self) -> Brief {
   match self {
     :landmark(landmark) => landmark.brief
     :own(custom) => brief_for(custom, "A tower of your own.")
+    :shared(sent) if sent.best > 0 => brief_for(sent.tower, "Score to beat: {sent.best}%.")
+    :shared(sent) => brief_for(sent.tower, "A friend's tower.")
   }
 }
 
@@ -161,12 +164,18 @@ fn brief_for(custom: Custom, note: Str) -> Brief {
   }
 }
 
+// None for a landmark.
+pub fn Job.design(self) -> Design? {
+  match self {
+    :landmark(_) => none
+    :own(custom) => custom.design
+    :shared(sent) => sent.tower.design
+  }
+}
+
 // Whether two jobs are the same landmark, or the same design under any name.
 pub fn Job.is_like(self, other: Job) -> Bool {
-  match (self, other) {
-    (:own(one), :own(another)) => one.design == another.design
-    else => self == other
-  }
+  if @design() is none { self == other } else { @design() == other.design() }
 }
 
 // A copy of the job's tower, to build on.
@@ -187,7 +196,7 @@ pub fn Job.specks(self) -> List<Speck> {
       for index, pane in @tower().panes { specks.append(soil(pane, index, edit rng)) }
       specks
     }
-    :own(custom) => specks_on(custom.design.tower())
+    :own(_) | :shared(_) => specks_on(@tower())
   }
 }
 

@@ -19,6 +19,7 @@ fn key_of(job: Job) -> Text {
   match job {
     :landmark(landmark) => landmark.name
     :own(custom) => custom.design.key()
+    :shared(sent) => sent.tower.design.key()
   }
 }
 

@@ -6,6 +6,7 @@ import ./design { Custom }
 import ./game
 import ./job_board { JobButton }
 import ./my_towers
+import ./sharing
 
 pub view TowerList() {
   <section class="my-towers" aria-label="My towers">
@@ -35,6 +36,10 @@ view Row(tower: Custom) {
       <button class="ghost" aria-label="Edit {tower.name}" on.click={builder.open_to_edit(tower)}>
         <Icon name={icons.pencil}/>
         "Edit"
+      </button>
+      <button class="ghost" aria-label="Share {tower.name}" on.click={sharing.share(tower)}>
+        <Icon name={icons.share_2}/>
+        "Share"
       </button>
       <button class="ghost" aria-label="Delete {tower.name}" on.click={ask_to_delete(tower)}>
         <Icon name={icons.trash_2}/>

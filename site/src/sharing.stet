@@ -1,0 +1,76 @@
+// Sending a tower as a link, and opening one that has been sent.
+import browser
+import router
+import widgets/dialog
+import widgets/toasts
+import ./design { Custom }
+import ./game
+import ./job_board
+import ./link { Challenge }
+
+// `is_copied` is none until the browser has answered.
+data Outgoing { challenge: Challenge, address: Text, is_copied: Bool? = none }
+
+var outgoing: Outgoing? = none
+
+pub action share(tower: Custom) {
+  restart if running
+
+  challenge = Challenge { tower, best: game.records.value.best_at(:own(tower)) }
+  address = "{window.origin}/#{link.write(challenge)}"
+  @outgoing = Outgoing { challenge, address }
+  is_copied = await Clipboard.write(address)
+  if edit @outgoing is some(shown) { shown.is_copied = is_copied }
+}
+
+pub view ShareDialog() {
+  if @outgoing is some(shown) {
+    <dialog.Dialog class="share light" aria-label="Share" on.close={@outgoing = none}>
+      <h2>"Share “" <bdi>{shown.challenge.tower.name}</bdi> "”"</h2>
+      <p role="status">
+        match shown.is_copied {
+          some(true) => "The link is copied. "
+          some(false) => "This browser wouldn't copy the link, so copy it from here. "
+          none => {}
+        }
+        if shown.challenge.best > 0 {
+          "Your friend will have your {shown.challenge.best}% to beat."
+        } else {
+          "You have no score here yet, so there's none to beat."
+        }
+      </p>
+      <input
+        id="link"
+        aria-label="Link"
+        readonly
+        autofocus
+        value={shown.address}
+        on.focus={document.element("input#link").select()}
+      />
+      <footer><button class="primary" on.click={@outgoing = none}>"Done"</button></footer>
+    </dialog.Dialog>
+  }
+}
+
+// This runs as the page opens, and again if a link is pasted over its address.
+task open_link {
+  restart on router.fragment()
+
+  sent = router.fragment()
+  if sent.is_empty() or sent == link_on_show() { return }
+  if link.read(sent) is some(challenge) { return job_board.take_job(:shared(challenge)) }
+  toasts.show("That link is damaged. Ask for it again.", kind: :error, duration: 0s)
+  update_address()
+}
+
+fn link_on_show() -> Text {
+  if game.shift.job is :shared(challenge) { link.write(challenge) } else { "" }
+}
+
+// The address holds a link only while its tower is on show. So a reload comes back to that tower,
+// and a link that was turned down can be opened again.
+pub fn update_address() {
+  shown = link_on_show()
+  if router.fragment() == shown { return }
+  if shown.is_empty() { router.replace("/") } else { router.replace("/#{shown}") }
+}
