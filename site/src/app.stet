@@ -56,6 +56,9 @@ claim never uses Storage.set except [
 
 claim never uses Records.note except [game.save_score]
 
+// Opening a link adds nothing to My towers. Only Save and Keep do.
+claim never uses my_towers.save except [builder.save, sharing.keep]
+
 // A tower is only deleted after the player has said yes.
 claim before my_towers.delete(_) { dialog.confirm returned true }
 

@@ -24,6 +24,15 @@ pub fn open_to_edit(tower: Custom) {
   @original = Original { name: tower.name, draft: tower.design, replaces: tower.design }
 }
 
+// Saves a tower, closes the builder and takes that job. If it's refused, this returns the reason.
+fn save(name: Str, draft: Draft, replaces: Design?) -> Text? {
+  tower = Custom(name, draft) catch flaw { return flaw.reason }
+  my_towers.save(tower, replaced: replaces) catch refusal { return refusal.reason() }
+  @original = none
+  job_board.take_job(:own(tower))
+  none
+}
+
 pub view Builder() {
   if @original is some(start) { <Editor start={start}/> }
 }
@@ -44,18 +53,6 @@ view Editor(start: Original) {
     for tower in my_towers.all { known.push(tower.design) }
     @draft = surprise.new_design(edit rng, known)
   }
-
-  fn save() {
-    tower = Custom(@name, @draft) catch flaw { return refuse(flaw.reason) }
-    my_towers.save(tower, replaced: start.replaces) catch no_room {
-      return refuse(no_room.reason())
-    }
-
-    @original = none
-    job_board.take_job(:own(tower))
-  }
-
-  fn refuse(reason: Str) { @refusal = reason }
 
   task forget_refusal {
     restart on @name, @draft
@@ -123,7 +120,7 @@ view Editor(start: Original) {
       <footer>
         <button on.click={surprise_me()}><Icon name={icons.dices}/>"Surprise me"</button>
         <button on.click={close()}>"Close"</button>
-        <button class="primary" disabled={my_towers.is_loading} on.click={save()}>"Save"</button>
+        <button class="primary" disabled={my_towers.is_loading} on.click={@refusal = save(@name, @draft, start.replaces)}>"Save"</button>
       </footer>
     </section>
   </dialog.AlertDialog>

@@ -3,7 +3,7 @@ import router
 import widgets/dialog
 import ./game
 import ./jobs { Job, Landmark }
-import ./sharing
+import ./sharing { KeepButton }
 
 pub view JobBoard() {
   <nav class="jobs" aria-label="Jobs">
@@ -89,6 +89,7 @@ pub view Verdict() {
       </p>
       <footer>
         <button on.click={@is_open = false}>"Look at it"</button>
+        <KeepButton/>
         <button class.primary={game.shift.stars() == 0} on.click={take_job(@job)}>
           "Try again"
         </button>

@@ -1,5 +1,6 @@
 // How the shift is going.
 import ./game
+import ./sharing { KeepButton }
 import ./shift { Report, Shift }
 
 pub view Scoreboard() {
@@ -12,6 +13,7 @@ pub view Scoreboard() {
     <div class="job-brief">
       <h2>{@brief.title}</h2>
       <p>{@brief.note}</p>
+      <KeepButton/>
     </div>
     <p class="tally">
       <strong id="percent">"{@percent}% clean"</strong>

@@ -7,6 +7,7 @@ import ./design { Custom }
 import ./game
 import ./job_board
 import ./link { Challenge }
+import ./my_towers
 
 // `is_copied` is none until the browser has answered.
 data Outgoing { challenge: Challenge, address: Text, is_copied: Bool? = none }
@@ -73,4 +74,20 @@ pub fn update_address() {
   shown = link_on_show()
   if router.fragment() == shown { return }
   if shown.is_empty() { router.replace("/") } else { router.replace("/#{shown}") }
+}
+
+// This is only drawn for a friend's tower.
+pub view KeepButton() {
+  if game.shift.job is :shared(sent) {
+    <button class="keep" disabled={my_towers.is_loading} on.click={keep(sent.tower)}>"Keep"</button>
+  }
+}
+
+// A design that's there already is left as it is, under the name that the player gave it.
+fn keep(tower: Custom) {
+  my_towers.save(tower) catch refusal {
+    return toasts.show(refusal.reason(), kind: if refusal is :full { :error } else { :info })
+  }
+
+  toasts.show("It's now in My towers.", kind: :success)
 }

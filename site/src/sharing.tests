@@ -2,7 +2,7 @@ import test_tabs { BrowserTab, css, open_tab, wait }
 import ./drafts { home }
 import ./helpers {
   build_home, click_on_tower, fling_and_wait, my_towers_in, open_game, percent_shown,
-  play_to_verdict, store_tower, text_of,
+  play_to_verdict, store_tower, store_towers, text_of,
 }
 
 with test_tabs
@@ -58,6 +58,13 @@ test "a friend gets the same tower, and the same flings tie with the sender's be
   expect text_of(friend, "#specks, .specks") == outcome
   expect friend.has_text(css("#summary"), "A tie doesn't beat your friend's {best}.")
   expect friend.count(css(".verdict button", text: "Next job")) == 0
+    and my_towers_in(friend).is_empty()
+
+  friend.click(css(".verdict .keep"))
+  wait(1s)
+  friend.reload()
+  wait(1s)
+  expect my_towers_in(friend) == ["{cafe} {best}"]
 }
 
 test "the verdict says whether the sender's best was beaten, and only the player's own is saved" {
@@ -125,4 +132,34 @@ test "a tower with no best is shared without one" {
   tab.click("Share {cafe}")
   expect tab.has_text(css(".share p"), "there's none to beat")
   expect tab.value("Link").ends_with(address_of(0)) and tab.is_focused("Link")
+}
+
+test "Keep adds a friend's tower without their best, and doesn't stop the shift" {
+  tab = open_as_friend(address_of(34))
+  click_on_tower(tab, 0.0, 700.0)
+  fling_and_wait(tab)
+  tab.click("Keep")
+  expect tab.is_visible("It's now in My towers.") and my_towers_in(tab) == [cafe]
+  expect text_of(tab, ".job-brief p, #fling small") == "Score to beat: 34%. | 4 left"
+}
+
+test "Keep leaves a design that's there already with its own name and best" {
+  tab = open_as_friend(address_of(34))
+  tab.store(:local, "records", "\{\"best\":\{\"{home().design.key()}\":20\}\}")
+  store_tower(tab, home())
+  wait(1s)
+  tab.click("Keep")
+  expect tab.is_visible("My towers already has this design, as “Home”.")
+  tab.reload()
+  wait(1s)
+  expect my_towers_in(tab) == ["Home 20%"]
+}
+
+test "Keep refuses a twenty-first tower" {
+  set_time_limit(2m)
+  tab = open_as_friend(address_of(34))
+  store_towers(tab, 20)
+  tab.click("Keep")
+  expect tab.is_visible("My towers is full, at 20. Delete one to make room.")
+  expect my_towers_in(tab) == List.filled(20, "W".repeat(24))
 }
