@@ -45,9 +45,16 @@ body { background: var(--paper); color: var(--ink) }
   user-select: none;
 }
 
+/* The Keep button is higher than a line of the job's note. */
+.game:has(.keep) { --panels-height: 14.25rem }
+
+/* A toast goes over the top of the canvas, where it hides neither the score nor a button. */
+.toasts { --toasts-inset: 10.2rem 0 auto; margin-inline: auto }
+
 /* The job's note takes another line here. */
 @media (max-width: 23rem) {
   .game { --panels-height: 14.5rem }
+  .game:has(.keep) { --panels-height: 15.25rem }
 }
 
 /* On a wide screen, or a phone on its side, the city fills the window and the panels float on
@@ -65,6 +72,7 @@ body { background: var(--paper); color: var(--ink) }
   }
 
   #stage { position: fixed; inset: 0; height: 100% }
+  .toasts { --toasts-inset: 0.3rem 0 auto; max-width: 60vh }
 
   /* The camera keeps the tower within this, which has to be wide enough for all of it. */
   #clearing { display: block; flex: 1 0 50vh }
@@ -247,14 +255,12 @@ h2 { font-size: 1.05rem; font-weight: 800 }
 .my-towers header button { font-weight: 700 }
 .my-towers ul { margin: 0; padding: 0; list-style: none }
 .my-towers li { display: grid; margin: 0 }
+.my-towers li > button { height: auto; padding-block: 0.5rem }
 .tower-tools { display: grid; grid-auto-flow: column }
 .jobs .tower-tools button { gap: 0.3rem; height: 2rem; min-height: 0; padding: 0; font-size: 0.75rem }
 
 /* A name can be one long word. */
 .job-title, .job-brief h2, #summary, .refusal, .confirm, .share, .toast { overflow-wrap: anywhere }
-
-/* A toast goes over the game's title or the sky, where it hides no button. */
-.toasts { --toasts-inset: 0.3rem 0 auto; margin-inline: auto }
 
 .share input { width: 100%; margin-top: 0.6rem }
 
@@ -282,6 +288,12 @@ dialog { background: var(--paper) }
   .game:has(.verdict) :is(.workshop, .controls) { opacity: 0 }
 }
 
+/* The toolbar stays in view below a long list of My towers, if there's room. */
+@media (min-width: 1000px) and (min-aspect-ratio: 5 / 4) and (min-height: 700px) {
+  .office { padding-bottom: 0; scroll-padding-bottom: 4.5rem }
+  .toolbar { position: sticky; bottom: 0; padding-block: 0.3rem 0.7rem; background: var(--paper) }
+}
+
 /* The toolbar, and the help. */
 .toolbar { display: grid; grid-auto-columns: 1fr; grid-auto-flow: column; gap: 0.25rem }
 
@@ -307,6 +319,7 @@ dialog { background: var(--paper) }
   h1, .tally strong { font-size: 1.1rem }
   .job-brief :is(h2, p) { display: inline; font-size: 0.8rem }
   .job-brief h2::after { content: ". " }
+  .job-brief.custom h2::after { content: " · " }
   .job-brief { line-height: 1.15 }
   .news { font-size: 0.8rem }
   .actions { order: -1 }
@@ -332,6 +345,9 @@ dialog { background: var(--paper) }
   .bench { grid-template-columns: minmax(0, 11rem) 3.4rem; gap: 0.3rem }
   .presets { gap: 0.2rem }
   :is(.presets, .jobs) button { gap: 0.2rem; height: 1.9rem; min-height: 0; padding: 0 0.4rem }
+  .my-towers header :is(h2, button) { font-size: 0.75rem }
+  .my-towers header button { height: 1.9rem; min-height: 0 }
+  .jobs .tower-tools svg { display: none }
   .verdict { padding: 0.6rem; font-size: 0.75rem }
   .verdict .stars { font-size: 2rem }
   .verdict h2 { font-size: 1rem }

@@ -1,7 +1,10 @@
 import test_tabs { BrowserTab, css, open_blank_tab, wait }
+import ./design { Custom }
+import ./drafts
+import ./link { Challenge }
 import ./helpers {
-  after_first_fling, fling_and_wait, is_on_screen, open_game, pixel_at, click_on_tower, text_of,
-  tower_box, wait_for_landing,
+  after_first_fling, fling_and_wait, is_on_screen, open_game, pixel_at, store_towers,
+  click_on_tower, text_of, tower_box, wait_for_landing,
 }
 import ./jobs { Landmark }
 
@@ -129,6 +132,30 @@ test "in a window of any shape, the tower, the toy, the score and both buttons a
       if width < 560 and height < 480 { continue }
       tab.resize(width, height)
       expect_play_in_view(tab, width, height)
+    }
+  }
+}
+
+test "with twenty towers and the widest name, the tower, the score and both buttons are in view" {
+  set_time_limit(5m)
+  tab = open_blank_tab()
+  if each(false, true) { tab.add_touch_screen() }
+  tower = Custom("W".repeat(24), drafts.filled_with(:glass9))
+  tab.visit("/#{link.write(Challenge { tower, best: 100 })}")
+  tab.set_frame_rate(4)
+  store_towers(tab, 20)
+  for is_own in [false, true] {
+    if is_own { tab.click(css(".my-towers li:last-child .job-title")) }
+    wait(1s)
+    expect text_of(tab, ".job-brief h2, #specks") == "{tower.name} | 0 of 3,456 specks"
+    for (width, height) in [
+      (1280, 800), (844, 390), (390, 800), (1000, 568), (667, 375), (560, 280), (375, 667),
+      (320, 480),
+    ] {
+      tab.resize(width, height)
+      expect_play_in_view(tab, width, height)
+      expect not tab.overflows_horizontally(css(".my-towers button"))
+      if not is_own { expect is_on_screen(tab.bounding_box("Keep"), width, height) }
     }
   }
 }

@@ -10,7 +10,7 @@ pub view Scoreboard() {
 
   <section class="panel score" aria-label="Score">
     <h1>"The Sticky Window Washer"</h1>
-    <div class="job-brief">
+    <div class="job-brief" class.custom={game.shift.job is not :landmark(_)}>
       <h2>{@brief.title}</h2>
       <p>{@brief.note}</p>
       <KeepButton/>

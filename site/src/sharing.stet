@@ -60,7 +60,7 @@ task open_link {
   sent = router.fragment()
   if sent.is_empty() or sent == link_on_show() { return }
   if link.read(sent) is some(challenge) { return job_board.take_job(:shared(challenge)) }
-  toasts.show("That link is damaged. Ask for it again.", kind: :error, duration: 0s)
+  toasts.show("That link is damaged. Ask for it again.", kind: :error, duration: 15s)
   update_address()
 }
 
