@@ -387,6 +387,7 @@ dialog { background: var(--paper) }
 .builder .name input { grid-column: span 2; min-width: 0 }
 .builder footer { display: flex; gap: 0.4rem; margin: 0.2rem 0 0 }
 .builder footer button { flex: 1 1 auto; font-weight: 700 }
+.particulars .hint { color: var(--destructive); font-weight: 700 }
 .paintbox { position: relative }
 .paintbox > :is(h2, .hint) { display: none }
 

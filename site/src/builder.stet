@@ -8,6 +8,7 @@ import ./job_board
 import ./jobs { Job }
 import ./my_towers
 import ./plot { Plot }
+import ./shelf
 import ./surprise
 
 // What the builder was opened with. `replaces` is the one of My towers that's being edited.
@@ -96,6 +97,9 @@ view Editor(start: Original) {
         </h2>
         <output id="speck-count">"{@draft.speck_count().with_commas()} specks"</output>
       </header>
+      if start.replaces is none and my_towers.all.size >= shelf.most_towers {
+        <p class="hint">"My towers is full. Delete one before you build another."</p>
+      }
       <label class="dial name">"Name" <input autocomplete="off" value={edit @name}/></label>
       <label class="dial">
         "Frame"

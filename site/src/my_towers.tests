@@ -101,8 +101,11 @@ test "a twentieth tower is saved, and a twenty-first is refused" {
   set_time_limit(2m)
   tab = open_game()
   store_towers(tab, 19)
-  build_home(tab)
+  paint_home(tab)
+  expect tab.count(css(".particulars .hint")) == 0
+  tab.click("Save")
   tab.click("Build")
+  expect text_of(tab, ".particulars .hint").starts_with("My towers is full.")
   tab.type("Frame", "5")
   expect refusal_of_save(tab) == "My towers is full, at 20. Delete one to make room."
   expect my_towers_in(tab).size == 20 and my_towers_in(tab)[19] == "Home"
