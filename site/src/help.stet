@@ -2,8 +2,10 @@
 import widgets/dialog
 import widgets/shortcuts { Command }
 import ./aiming
+import ./design
 import ./dirt
 import ./game
+import ./shelf
 import ./sound
 
 type Shortcut = fling | rinse | speed | sound | give_up | help
@@ -71,6 +73,25 @@ pub view Help() {
           <strong>"Earn stars "</strong>
           "by cleaning as much as you can before the flings run out. A window lights up when three "
           "quarters of its dirt is gone."
+        </li>
+        <li>
+          <strong>"Build "</strong>
+          "a tower of your own from a copy of the one on show, or let Surprise me draw one. Pick a "
+          "brush and click or drag over the bays, or use the arrow keys and Space. Set its frame, "
+          "flings and rinses, and give it a name of up to {design.longest_name} characters. It needs "
+          "some dirt, and every bay but sky needs a path to the lowest floor. Corners don't count."
+        </li>
+        <li>
+          <strong>"My towers "</strong>
+          "holds up to {shelf.most_towers} different designs in this browser, each with Edit, Share "
+          "and Delete. Their stars come at 40%, 55% and 70%. A best score belongs to a design, so it "
+          "outlasts a new name, and comes back with the design after an edit or Delete."
+        </li>
+        <li>
+          <strong>"Share "</strong>
+          "copies a link to your tower, with your best as the score to beat. A tie doesn't beat it. "
+          "A friend's tower only joins My towers if you press Keep, and their score never becomes "
+          "yours."
         </li>
       </ul>
       <shortcuts.Sheet commands={commands}/>

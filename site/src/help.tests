@@ -28,3 +28,11 @@ test "the help explains a full foot" {
   tab.click("Help")
   expect tab.has_text(css(".help"), "A foot that carries 100 specks is full")
 }
+
+test "the help explains building and sharing" {
+  tab = open_game()
+  tab.click("Help")
+  for words in ["a path to the lowest floor", "up to 20 different designs", "if you press Keep"] {
+    expect tab.has_text(css(".help"), words)
+  }
+}
