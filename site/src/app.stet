@@ -56,11 +56,10 @@ claim never uses Storage.set except [
 
 claim never uses Records.note except [game.save_score]
 
-// Opening a link adds nothing to My towers. Only Save and Keep do.
+// Opening a link adds nothing to My towers. Only Save and Keep do, and only Delete takes one out.
 claim never uses my_towers.save except [builder.save, sharing.keep]
 
-// A tower is only deleted after the player has said yes.
-claim before my_towers.delete(_) { dialog.confirm returned true }
+claim never uses my_towers.delete except [tower_list.ask_to_delete]
 
 view Page() {
   <main class="game light" on.keydown={help.press_key(event)}>

@@ -124,7 +124,13 @@ view Editor(start: Original) {
       <footer>
         <button on.click={surprise_me()}><Icon name={icons.dices}/>"Surprise me"</button>
         <button on.click={close()}>"Close"</button>
-        <button class="primary" disabled={my_towers.is_loading} on.click={@refusal = save(@name, @draft, start.replaces)}>"Save"</button>
+        <button
+          class="primary"
+          disabled={my_towers.is_loading}
+          on.click={@refusal = save(@name, @draft, start.replaces)}
+        >
+          "Save"
+        </button>
       </footer>
     </section>
   </dialog.AlertDialog>

@@ -50,8 +50,8 @@ pub Draft is Json
 pub Custom is Json
 
 pub table Flaw | reason: Str {
-  bad_name | "The name needs 1 to 24 characters."
-  no_speck | "There's nothing to clean. Paint some glass of filth 1 or more."
+  bad_name     | "The name needs 1 to 24 characters."
+  no_speck     | "There's nothing to clean. Paint some glass of filth 1 or more."
   floating_bay | "The bays marked in red have no path to the lowest floor. Corners don't count."
 }
 
@@ -61,9 +61,10 @@ pub fn Custom.new(typed_name: Str, draft: Draft) -> Custom {
     result.name == unicode.trim(typed_name) and result.design == draft
   }
 
-  claim if succeeds {
-    1 <= result.name.char_count() <= 24 and draft.speck_count() > 0
-  }
+  claim succeeds
+    == (1 <= unicode.trim(typed_name).char_count() <= 24
+      and draft.speck_count() > 0
+      and floating(draft.bays).is_empty())
 
   name = Name.of(unicode.trim(typed_name)) else fail Flaw.bad_name
   if not has_dirt(draft.bays) { fail Flaw.no_speck }
@@ -76,6 +77,10 @@ pub fn Draft.speck_count(self) -> Int { @bays.sum(bay => bay.filth) * specks_per
 
 // The bays that aren't sky, but have no path to the lowest floor through such bays.
 pub fn floating(bays: Bays) -> List<Place> {
+  claim every place: Place {
+    result.has(place) == (bays[place] != :sky and join_to_ground(bays)[place] is none)
+  }
+
   turns = join_to_ground(bays)
   var found = List<Place>()
   for place in 0..bay_count {
@@ -120,6 +125,8 @@ fn join_to_ground(bays: Bays) -> Turns {
       if turns[joined] is some(when) { when < turn and has_way_down(bays, turns, joined, when) }
     }
 
+    prove place / 6 == 7
+      or any next: Place { share_a_side(place, next) and turns[next] is not none }
     turns[place] = turn
     turn += 1
   }
@@ -128,6 +135,10 @@ fn join_to_ground(bays: Bays) -> Turns {
 }
 
 fn next_to_join(bays: Bays, turns: Turns) -> Place? {
+  claim if result is some(place) and place / 6 != 7 {
+    any next: Place { share_a_side(place, next) and turns[next] is not none }
+  }
+
   for place in reverse 0..bay_count {
     if bays[place] == :sky or turns[place] is not none { continue }
     if place >= bay_count - columns

@@ -1,5 +1,5 @@
-import test_tabs { BoundingBox, BrowserTab, css, open_tab, wait }
 import json
+import test_tabs { BoundingBox, BrowserTab, css, open_tab, wait }
 import ./design { Bay, Custom, Draft }
 import ./drafts
 import ./fling { Fling }

@@ -56,6 +56,23 @@ fn unseal(link: Str) -> List<u8>? {
 }
 
 // However much of its end is lost, a link gives no tower.
-pub proof fn cut_links_are_refused(challenge: Challenge, size: Size) {
-  claim if size < write(challenge).size { read(write(challenge).first_bytes(size)) is none }
+pub proof fn cut_links_are_refused(challenge: Challenge, start: Str) {
+  spec whole = write(challenge)
+
+  require start.size < whole.size and whole.starts_with(start)
+
+  claim read(start) is none
+
+  if codec.from_hex(whole) is some(all) { cut_hex_gives_first_bytes(all, start) }
+}
+
+proof fn cut_hex_gives_first_bytes(bytes: [u8], start: [u8]) {
+  require codec.hex(bytes).bytes.starts_with(start)
+  claim if codec.from_hex(start) is some(part) { part == bytes[..start.size / 2] }
+
+  if start.size % 2 == 0 {
+    codec.hex_digits_match_bytes(bytes)
+    codec.hex_digits_match_bytes(bytes[..start.size / 2])
+    prove codec.hex(bytes[..start.size / 2]).bytes == start
+  }
 }

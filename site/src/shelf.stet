@@ -12,11 +12,9 @@ pub Kept is Json
 
 // The oldest comes first. One that's under another design's key has been damaged, and is left out.
 pub fn towers_in(saved: Map<Text, Kept>) -> List<Custom> {
-  var whole = List<Kept>()
-  for key, kept in saved {
-    if key == kept.tower.design.key() { whole.push(kept) }
-  }
+  claim every key, kept in saved { key != kept.tower.design.key() or result.has(kept.tower) }
 
+  whole = saved.filter((key, kept) => key == kept.tower.design.key()).values()
   whole.sorted_by(kept => kept.added).map(kept => kept.tower)
 }
 
