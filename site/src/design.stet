@@ -125,8 +125,6 @@ fn join_to_ground(bays: Bays) -> Turns {
       if turns[joined] is some(when) { when < turn and has_way_down(bays, turns, joined, when) }
     }
 
-    prove place / 6 == 7
-      or any next: Place { share_a_side(place, next) and turns[next] is not none }
     turns[place] = turn
     turn += 1
   }

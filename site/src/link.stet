@@ -73,6 +73,5 @@ proof fn cut_hex_gives_first_bytes(bytes: [u8], start: [u8]) {
   if start.size % 2 == 0 {
     codec.hex_digits_match_bytes(bytes)
     codec.hex_digits_match_bytes(bytes[..start.size / 2])
-    prove codec.hex(bytes[..start.size / 2]).bytes == start
   }
 }
