@@ -109,3 +109,21 @@ test "on a phone either way up, or a monitor, the whole builder shows without sc
     }
   }
 }
+
+test "after a click on the builder's sky, no key flings from behind it" {
+  tab = open_game()
+  tab.click("Build")
+  wait(1s)
+  tab.point_at(css("#preview"), 20.0, 20.0)
+  tab.pointer_down()
+  tab.pointer_up()
+  tab.press("f")
+  expect tab.is_visible("Build a tower") and text_of(tab, "#fling small") == "5 left"
+}
+
+test "random clicking never breaks the builder" {
+  set_time_limit(2m)
+  tab = open_game()
+  tab.click("Build")
+  tab.run_random_steps(40)
+}

@@ -168,3 +168,18 @@ test "a tower that the browser can't store can still be played, and the player i
   expect text_of(tab, ".job-brief h2") == "Home" and my_towers_in(tab) == ["Home"]
   expect tab.is_visible("Your changes couldn't be saved on this device.")
 }
+
+test "a verdict that comes due while the builder is open waits for it to close" {
+  tab = open_game()
+  store_tower(tab, Custom("Bunker", bunker(:glass1)))
+  wait(1s)
+  tab.click(css(".job-title", text: "Bunker"))
+  tab.click(css("#fling"))
+  tab.click("Edit Bunker")
+  wait_for_landing(tab)
+  wait(2s)
+  expect tab.count(css(".verdict")) == 0
+  tab.click("Close")
+  wait(1s)
+  expect tab.count(css(".verdict")) == 1
+}

@@ -163,3 +163,13 @@ test "Keep refuses a twenty-first tower" {
   expect tab.is_visible("My towers is full, at 20. Delete one to make room.")
   expect my_towers_in(tab) == List.filled(20, "W".repeat(24))
 }
+
+test "a link that's opened while the builder is open leaves the work in it" {
+  tab = open_game()
+  tab.click("Build")
+  tab.type("Name", "Half built")
+  paste_over_address(tab, address_of(34))
+  expect tab.value("Name") == "Half built" and tab.count(css("dialog[open]")) == 1
+  tab.click("Save")
+  expect text_of(tab, ".job-brief h2") == "Half built" and tab.address() == "/"
+}
