@@ -83,6 +83,9 @@ On a wide screen or a phone on its side, the panels float beside the tower, and 
 scroll by themselves if they have to. During a fling, the camera closes in only as far as keeps every
 column between the panels. Otherwise the panels are stacked above and below the tower.
 
+The builder fills the window. Its panels float beside the tower if the window is wide, and otherwise
+stand above and below it.
+
 The verdict stands beside the tower and dims nothing if the panels float, or if the window is at least
 1280 wide. In any other it covers the tower, and "Look at it" puts it away.
 
@@ -127,6 +130,22 @@ are said to be, and whatever loads they're said to carry. None says that a call 
 - **Choosing a pose never changes Mine,** and a change by hand makes the whole pose Mine. That's
   proved of the value that's saved. Telling whether a drag or a key moved a limb is only tested.
   (poses.stet)
+- **Only a design that keeps the rules is played.** A job that isn't one of the six can only hold a
+  design with a speck, settings within their limits, and a path to the lowest floor from every bay
+  that isn't sky, under a name of 1 to 24 characters. That's checked each time that one is made, from
+  the builder, a save or a link. The search for paths is proved to find just those that there are,
+  and the builder's check to accept every tower that keeps the rules. (design.stet)
+- **A link gives back exactly the design, the name and the best that were put in it,** and one that
+  has lost any of its end is refused. That a changed character is refused, and that a design's specks
+  always lie in the same places, are only tested. (link.stet)
+- **A score counts only for its own design.** Recording one changes the best for that design under
+  any name, to the higher of the two, and for no other design or job. That the page records the
+  shift's own score, and never the sender's, is only tested. (records.stet, design.stet)
+- **There's room for a tower** just when no other has its design, and it replaces one or there are
+  fewer than 20. Of the saved towers that were read, each that's under its own design's key is listed,
+  whatever the others hold. Storing and reading them is only tested. (shelf.stet)
+- A surprise keeps the rules, has at least 20 dirty panes and isn't a design that it's told of. That's
+  checked on every call, and that the search ends is only tested. (surprise.stet)
 
 The compiler checks these of the whole page, including any handler that's added later (app.stet).
 They limit who may make a call, and say nothing of when or with what.
@@ -134,8 +153,9 @@ They limit who may make a call, and say nothing of when or with what.
 - Dirt moves, and holds are taken and loosened, only through the functions that are proved above.
 - Only the game's tick moves a shift on. A new shift comes only from `opening_shift` or `take_job`.
 - Only a drag or a key on the bench makes a pose Mine.
-- Only `save_score` records a score. Only that, a change of pose and the sound's switch write to
-  storage.
+- Only `save_score` records a score. Only that, a change of pose, the sound's switch and
+  my_towers.stet write to storage. The last is a line in package.stet.
+- Only Save and Keep call `my_towers.save`, and only Delete calls `my_towers.delete`.
 
 Those checks, and the claims about which calls a tick or a forecast makes, assume that the page's
 runtime keeps to them too.
@@ -144,11 +164,16 @@ These are only tested.
 
 - The physics, which works out where the feet touch and what load each has. The tests show that a
   clean toy cartwheels all the way down by peeling its top foot, that a filthy route ends in a fall,
-  and that each fling of a generated shift reaches the street within a minute, on all six towers.
+  and that each fling of a generated shift reaches the street within a minute, on all six towers
+  and on random designs.
 - That a pad is round, and that a tower's panes, water and specks are where its plan says.
 - That the forecast matches each of those flings, and that every tower can be done for three stars.
 - That the page asks before it drops a shift that's half done, that the score that's showing is on
   record at every moment, and that two tabs keep each other's scores.
+- Painting by click, drag, touch and keys, and that the builder shows whole on a phone either way up.
+  That it asks before it drops changes, that Delete asks, and that neither touches a shift.
+- That My towers come back after a reload, with two tabs or a damaged one too, and that a friend who
+  repeats the sender's flings gets the same score. A browser that refuses to copy a link wasn't tried.
 - That Mine and the pose in use come back after a reload, with two tabs or a bad save too.
 - That the tower, the toy, the score, Fling and Rinse show without scrolling, in windows from 320 by
   480 and 560 by 280 up. That the close view slides no pane behind a panel, and that the verdict
@@ -175,6 +200,17 @@ These are only tested.
 - The forecast's pale patches show where the feet will brush, even a foot that's full.
 - A toy that loses its last hold can catch another, until it's dropping too fast.
 - A window lights up when three quarters of its dirt is gone. That doesn't affect the score.
+- A name's characters are Unicode code points, so an emoji that's made of several counts as several.
+  Two of My towers may have the same name.
+- My towers are listed from the oldest, and an edit keeps its tower's place. If another tab has
+  deleted or changed the design that's being edited, Save adds a tower.
+- If two tabs each add a twentieth tower at the same instant, both are kept, and no more can be added
+  until there are fewer than 20.
+- A score of 0% is no best, as at the six jobs, so a link doesn't offer it to beat.
+- A link stays in the address while its tower is on show, so a reload comes back to it. One that's
+  pasted in during a shift asks first, and a damaged one leaves that shift as it is.
+- The score to beat lasts through Restart and Try again, but isn't saved by Keep.
+- A lobby is at least four bays wide, to have room for its sign.
 
 ## The code
 
@@ -183,12 +219,16 @@ It's all in site/src.
 | Part | Files |
 |-|-|
 | The rules, in whole numbers | tower, dirt, grip, washer, shift, jobs, records, poses |
+| The rules of players' towers | design, shelf, link, surprise |
 | The physics | plane, pose, fling, body, tumble, forecast |
-| State and input | game, aiming, slingshot, camera, sound |
+| State and input | game, my_towers, sharing, aiming, slingshot, camera, sound |
 | The canvas | stage, paint, theme, scenery, facade, residents, grime, figure, toy, sights, effects |
-| The panels | app, scoreboard, job_board, toolbar, bench, gauges, controls, help |
+| The panels | app, scoreboard, job_board, tower_list, toolbar, bench, gauges, controls, help |
+| The builder | builder, plot |
 
-It uses Stet's look, icons, dialogs and shortcuts. It leaves out extra/gestures, which is for panning
-and zooming, since a pull needs only its two ends and the camera moves by itself. It leaves out
-widgets/tabs for the jobs, since an arrow key there would abandon a shift, and widgets/toasts, since
-the one status line stays clear of the tower.
+It uses Stet's look, icons, dialogs, shortcuts and toasts, and extra/data_table's keys for moving
+among the bays. It leaves out that package's table and grid, since the bays are painted over a picture
+and My towers is a short list of buttons. It leaves out extra/gestures, which is for panning and
+zooming, since a pull needs only its two ends and the camera moves by itself. It leaves out
+widgets/tabs for the jobs, since an arrow key there would abandon a shift. Toasts are only for links
+and Keep, since a fling's news goes in the status line, which stays clear of the tower.
