@@ -107,7 +107,8 @@ h1 { color: var(--primary); font-size: 1.6rem; font-weight: 800; line-height: 1.
 h2 { font-size: 1.05rem; font-weight: 800 }
 .job-brief p, #specks { color: var(--muted-foreground) }
 
-.job-brief .keep { height: 1.6rem; min-height: 0; margin-left: 0.5rem; padding: 0 0.8rem; font-weight: 700 }
+/* A friend's tower has a score to beat, and a Keep button beside it. */
+.job-brief .keep { height: 1.6rem; min-height: 0; margin-left: 0.5rem; font-weight: 700 }
 .job-brief:has(.keep) p { display: inline; color: var(--primary-text); font-weight: 800 }
 
 .tally { display: flex; align-items: baseline; justify-content: space-between }
