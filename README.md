@@ -11,6 +11,14 @@ can also build towers of your own, and send them to friends.
 
 It's written in Stet, whose pages are experimental. It has only been tried in Chromium.
 
+## A question for the owner
+
+Should a score be a tower's best if it took more flings or rinses than that tower has? Say that you
+fling four times, and then edit the tower down to one fling. The ticket has the edited tower's best
+follow the score. But a score counts only for its own design, and this one would stand for good as a
+one-fling best, and go out in links as the score to beat. So the shift carries on as the ticket asks,
+and just that score isn't recorded. To record it, use `percent_clean` wherever `fair_score` is used.
+
 ## Playing
 
 - **Aim** by clicking the tower, or with the arrow keys when it has the focus. The dots show the
@@ -42,8 +50,8 @@ Shift makes an arrow key's step small, and Help lists the other keys.
   - another of My towers has that design, or there would be more than 20.
 - **Edit** opens one of My towers, and its Save replaces it. **Delete** asks first, and so does
   closing the builder with unsaved changes.
-- None of this changes a shift that's under way. Taking any tower asks before it drops a half-done
-  shift, and if you decline after Save, the tower is still saved.
+- Apart from carrying on, as below, none of this changes a shift that's under way. Taking any tower
+  asks before it drops a half-done shift, and if you decline after Save, the tower is still saved.
 
 Every rule of play holds on every design. Where its specks lie depends only on its bays and its frame,
 so a copy of one of the six has them elsewhere. Stars come at 40%, 55% and 70%, reachable or not, and
@@ -51,6 +59,24 @@ the verdict has no "Next job".
 
 A best score belongs to a design. Renaming keeps it, a changed design has its own, and the old score
 comes back with the old design, even after Delete. The six jobs' scores are separate.
+
+## Carrying on after an edit
+
+If you Edit the tower that you're playing while the shift is half done, and change nothing but its
+name, its flings or its rinses, Save asks nothing and the shift carries on.
+
+- The specks, the feet, the lit windows, the aim and the pose stay as they were, and a fling that's
+  under way goes on by the same route. The new name shows at once.
+- The flings and rinses that you've used stay used, through any number of edits, and you have what's
+  left of the new numbers. If that's no fling, the shift ends once the toy is down.
+- From then on you're playing the edited tower. My towers marks it, its best follows the score, and
+  Restart and Try again use the new numbers. The old design keeps the best that it had.
+- A score that took more flings or rinses than the edited tower has isn't its best, and the panel
+  says so. It counts again if another edit in that shift allows them. A fling or a rinse since the
+  last speck was picked up has added nothing to the score, so it isn't held against it.
+- Any other Save takes the tower as a new job: after a change to the bays or the frame, for a shift
+  that's over, hasn't begun or came from a link, for some other tower, or from Build. A Save that's
+  refused changes nothing in the shift.
 
 ## Sharing
 
