@@ -1,5 +1,5 @@
 // One attempt at one job: so many flings and so many rinses, to clean as much as can be.
-import ./design
+import ./design { Custom, Design }
 import ./dirt { Foot, Speck }
 import ./fling { Fling }
 import ./grip { Load }
@@ -16,12 +16,17 @@ pub type Phase = in_hand | flying(Flight) | tumbling(Tumble)
 // How the latest fling went.
 pub data Report { specks: Int = 0, floors_fallen: Int = 0 }
 
+pub data Usage { flings: Size = 0, rinses: Size = 0 }
+
 pub type Shift {
   pub readonly job: Job,
   pub readonly washer: Washer,
   pub readonly phase: Phase = :in_hand,
   pub readonly flings_left: Size,
   pub readonly rinses_left: Size,
+
+  // After an edit, this can be more than the job allows.
+  pub readonly used: Usage = Usage {},
   pub readonly report: Report? = none,
   cleaned_before_fling: Int = 0,
 }
@@ -29,19 +34,24 @@ pub type Shift {
   claim (@phase is :tumbling(trip) and trip.stage == :climbing) or @washer.is_loose()
   claim is_clean_underfoot(@washer)
   claim if @phase is :tumbling(trip) { trip.stage != :landed }
-  // Whatever the page calls, it can't swap the job, get a fling or a rinse back, or undo any
-  // cleaning.
+  claim @flings_left == max(0, @job.brief().flings - @used.flings)
+  claim @rinses_left == max(0, @job.brief().rinses - @used.rinses)
+  // Whatever the page calls, it can't swap the tower, take back a fling or a rinse that was used,
+  // or undo any cleaning.
   claim every pub method {
-    @job == old @job
-      and @washer.tower == old @washer.tower
-      and @flings_left <= old @flings_left
-      and @rinses_left <= old @rinses_left
+    @washer.tower == old @washer.tower
+      and @used.flings >= old @used.flings
+      and @used.rinses >= old @used.rinses
       and @washer.dirt.total == old @washer.dirt.total
       and @washer.dirt.on_glass.size <= old @washer.dirt.on_glass.size
   }
+  // Only an edit changes the job, or gives more flings or rinses.
+  claim every pub method except [carry_on] {
+    @job == old @job and @flings_left <= old @flings_left and @rinses_left <= old @rinses_left
+  }
   // Only time cleans the glass or moves a toy that has been thrown, and neither a fling nor a rinse
   // is ever free.
-  claim every pub method except [advance] {
+  claim every pub method except [advance, carry_on] {
     @washer.dirt.on_glass == old @washer.dirt.on_glass
       and (old @phase is :in_hand or identical(self, old self))
       and (identical(@phase, old @phase) or @flings_left < old @flings_left)
@@ -104,6 +114,7 @@ pub fn Shift.fling(edit self, pose: Pose, fling: Fling) -> Bool {
 
   if not @can_fling() { return false }
   @flings_left -= 1
+  @used.flings += 1
   @cleaned_before_fling = @washer.dirt.cleaned()
   @report = none
   @phase = :flying(Flight { pose, fling })
@@ -127,7 +138,31 @@ pub fn Shift.rinse(edit self) -> Bool {
 
   if not @can_rinse() { return false }
   @rinses_left -= 1
+  @used.rinses += 1
   @washer.dunk()
+  true
+}
+
+// Goes on at `edited`, which has taken the place of `replaced` in My towers. Returns whether it
+// did.
+pub fn Shift.carry_on(edit self, replaced: Design, edited: Custom) -> Bool {
+  spec is_playing_it = old @job is :own(played) and played.design == replaced
+  spec looks_the_same =
+    edited.design.bays == replaced.bays and edited.design.frame == replaced.frame
+  claim result == (is_playing_it and looks_the_same and old @is_half_done())
+  claim if result { @job == :own(edited) } else { identical(self, old self) }
+
+  // No speck moves, no hold loosens, and a fling that's under way is just where it was.
+  claim identical(@washer, old @washer) and identical(@phase, old @phase)
+  claim @used == old @used and @report == old @report
+  claim @cleaned_before_fling == old @cleaned_before_fling
+
+  :own(playing) = @job else return false
+  if playing.design != replaced or not @is_half_done() { return false }
+  if edited.design.bays != replaced.bays or edited.design.frame != replaced.frame { return false }
+  @job = :own(edited)
+  @flings_left = max(0, edited.design.flings - @used.flings)
+  @rinses_left = max(0, edited.design.rinses - @used.rinses)
   true
 }
 

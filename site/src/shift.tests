@@ -1,8 +1,11 @@
+import ./design { Draft, Flings, Rinses }
+import ./drafts { home }
 import ./fling { Force, Spin }
 import ./jobs { Landmark }
 import ./plane
 import ./pose { Preset }
 import ./throws
+import ./link
 
 fn at_column(x: F64) -> Fling { Fling { target: plane.at(x, 150.0) } }
 
@@ -169,4 +172,61 @@ test "flinging at the same place every time earns no star" (landmark: Landmark) 
   var shift = Shift(:landmark(landmark))
   while shift.can_fling() { play(edit shift, at_column(240.0)) }
   expect shift.stars() == 0
+}
+
+fn home_with(flings: Flings, rinses: Rinses) -> Custom {
+  Custom("Flat", Draft { ..home().design, flings, rinses })
+}
+
+fn adjust(edit shift: Shift, flings: Flings, rinses: Rinses) {
+  played = shift.job.design() else panic("only a player's tower can be edited")
+  expect shift.carry_on(played, home_with(flings, rinses))
+}
+
+test "what's been used stays used, even through an edit that allows less" {
+  var shift = Shift(:own(home()))
+  for _ in 0..2 {
+    play(edit shift, opening_fling)
+    expect shift.rinse()
+  }
+
+  expect shift.fling(Pose {}, opening_fling)
+  adjust(edit shift, 1, 0)
+  expect (shift.flings_left, shift.rinses_left) == (0, 0) and shift.is_half_done()
+  adjust(edit shift, 5, 3)
+  expect (shift.flings_left, shift.rinses_left) == (2, 1)
+}
+
+test "a fling goes on by the same route after an edit, tick for tick" {
+  var plain = Shift(:own(home()))
+  expect plain.fling(Pose {}, opening_fling)
+  for _ in 0..each(0, flight_ticks - 1, flight_ticks, 500) { _ = plain.advance() }
+  var edited = copy plain
+  adjust(edit edited, 1, 0)
+  while plain.phase is not :in_hand {
+    expect not edited.is_over() and edited.advance() == plain.advance()
+  }
+
+  expect edited.is_over() and edited.washer == plain.washer and edited.report == plain.report
+}
+
+test "only a half-done shift at one's own tower carries on" {
+  sent = Job.shared(link.Challenge { tower: home(), best: 0 })
+  (job, flings) = each((Job.own(home()), 0), (Job.own(home()), 5), (sent, 1))
+  var shift = Shift(job)
+  for _ in 0..flings { play(edit shift, opening_fling) }
+  expect not shift.carry_on(home().design, home_with(7, 3)) and shift.job == job
+}
+
+test "a shift doesn't carry on to other bays, another frame, or an edit of another tower" {
+  var shift = Shift(:own(home()))
+  play(edit shift, opening_fling)
+  var repainted: Draft = home().design
+  repainted.bays[6] = :glass0
+  reframed = Custom("Home", Draft { ..home().design, frame: 5 })
+  expect not shift.carry_on(home().design, Custom("Home", repainted))
+  expect not shift.carry_on(home().design, reframed)
+  expect not shift.carry_on(reframed.design, home())
+  expect not shift.carry_on(home_with(6, 3).design, home_with(7, 3))
+  expect shift.carry_on(home().design, home())
 }
