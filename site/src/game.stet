@@ -21,8 +21,8 @@ pub live records = storage.slot("records", Records(), on.outside_change: hear_ot
 pub var shift = opening_shift(@records.value)
 
 // The score that's showing is already on record, so leaving at any moment, in any way, can't lose
-// it.
-tested claim @records.value.best_at(@shift.job) >= @shift.percent_clean()
+// it. The exception is one that took more flings or rinses than an edit has left the job with.
+tested claim @shift.is_overspent() or @records.value.best_at(@shift.job) >= @shift.percent_clean()
 
 // The player's best score at this job, apart from this shift's own.
 pub var earlier_best = @records.value.best_at(@shift.job)
@@ -145,11 +145,11 @@ fn land(place: Vector) {
 }
 
 fn save_if_best() {
-  if @shift.percent_clean() > @records.value.best_at(@shift.job) { save_score() }
+  if @shift.fair_score() > @records.value.best_at(@shift.job) { save_score() }
 }
 
 fn save_score() {
-  (job, percent) = (@shift.job, @shift.percent_clean())
+  (job, percent) = (@shift.job, @shift.fair_score())
   @records.change(it => it.note(job, percent))
 }
 

@@ -82,7 +82,7 @@ pub view Verdict() {
         " is {@percent}% clean, with "
         "{game.shift.lit_panes().size.with_noun("window", "windows")} lit. "
         if @job is :shared(sent) and sent.best > 0 { "{contest(@percent, sent.best)} " }
-        if game.earlier_best > 0 and @percent > game.earlier_best { "That's a new best. " }
+        if 0 < game.earlier_best < game.shift.fair_score() { "That's a new best. " }
         if @job.brief().goals.first_where(goal => goal > @percent) is some(goal) {
           "The next star is at {goal}%."
         }

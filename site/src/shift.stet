@@ -27,6 +27,9 @@ pub type Shift {
 
   // After an edit, this can be more than the job allows.
   pub readonly used: Usage = Usage {},
+
+  // What had been used when the latest speck was picked up.
+  used_for_score: Usage = Usage {},
   pub readonly report: Report? = none,
   cleaned_before_fling: Int = 0,
 }
@@ -44,6 +47,14 @@ pub type Shift {
       and @used.rinses >= old @used.rinses
       and @washer.dirt.total == old @washer.dirt.total
       and @washer.dirt.on_glass.size <= old @washer.dirt.on_glass.size
+  }
+  // Whenever the score rises, it's charged with all that has been used, and at no other time.
+  claim every pub method {
+    if @washer.dirt.on_glass.size < old @washer.dirt.on_glass.size {
+      @used_for_score == @used
+    } else {
+      @used_for_score == old @used_for_score
+    }
   }
   // Only an edit changes the job, or gives more flings or rinses.
   claim every pub method except [carry_on] {
@@ -96,6 +107,17 @@ pub fn Shift.percent_clean(self) -> Int {
 
   total = @washer.dirt.total
   if total == 0 { 100 } else { @washer.dirt.cleaned() * 100 / total }
+}
+
+// Whether an edit has left the job with fewer flings or rinses than the score took.
+pub fn Shift.is_overspent(self) -> Bool {
+  @used_for_score.flings > @job.brief().flings or @used_for_score.rinses > @job.brief().rinses
+}
+
+// The score that counts toward the job's best, where 0 is none. A best is never lowered and is sent
+// to friends to beat, so it has to be one that the job's own flings and rinses could earn.
+pub fn Shift.fair_score(self) -> Int {
+  if @is_overspent() { 0 } else { @percent_clean() }
 }
 
 pub fn Shift.stars(self) -> Int { @job.stars_for(@percent_clean()) }
@@ -214,6 +236,7 @@ pub fn Shift.advance(edit self) -> List<Happening> {
   claim if old @phase is :in_hand { identical(self, old self) }
   claim if @phase is :flying(_) { old @phase is :flying(_) and @washer == old @washer }
 
+  specks_before = @washer.dirt.on_glass.size
   if edit @phase is :flying(flight) {
     flight.ticks += 1
     if flight.ticks < flight_ticks { return [] }
@@ -222,6 +245,7 @@ pub fn Shift.advance(edit self) -> List<Happening> {
 
   if edit @phase is :tumbling(tumble) {
     tumble.advance(edit @washer)
+    if @washer.dirt.on_glass.size < specks_before { @used_for_score = @used }
     news = replace(edit tumble.news, [])
     if tumble.stage == :landed {
       specks = @washer.dirt.cleaned() - @cleaned_before_fling

@@ -1,3 +1,4 @@
+import random
 import ./design { Draft, Flings, Rinses }
 import ./drafts { home }
 import ./fling { Force, Spin }
@@ -229,4 +230,61 @@ test "a shift doesn't carry on to other bays, another frame, or an edit of anoth
   expect not shift.carry_on(reframed.design, home())
   expect not shift.carry_on(home_with(6, 3).design, home_with(7, 3))
   expect shift.carry_on(home().design, home())
+}
+
+test "a score doesn't count for a design with fewer flings or rinses than it took" {
+  var shift = Shift(:own(home()))
+  play(edit shift, opening_fling)
+  expect shift.rinse()
+
+  // Neither that rinse nor a fling that's still in the air has added to the score.
+  expect shift.fling(Pose {}, at_column(340.0))
+  adjust(edit shift, 1, 0)
+  expect shift.fair_score() == 20
+
+  for _ in 0..flight_ticks + 90 { _ = shift.advance() }
+  expect shift.percent_clean() > 20 and shift.phase is :tumbling(_)
+  for (flings, rinses, counts) in [(1, 0, false), (1, 9, false), (9, 0, false), (2, 1, true)] {
+    adjust(edit shift, flings, rinses)
+    expect shift.fair_score() == if counts { shift.percent_clean() } else { 0 }
+  }
+}
+
+type Move = fling(throws.Throw) | rinse
+
+// What the moves score in a shift that's never edited. Those that it has none left for are refused.
+fn score_of_replay(job: Job, moves: [Move]) -> Int {
+  var shift = Shift(job)
+  for move in moves {
+    match move {
+      :fling(throw) => if shift.can_fling() { throw.play_out(edit shift) }
+      :rinse => _ = shift.rinse()
+    }
+  }
+
+  shift.percent_clean()
+}
+
+test "through any edits, the counts add up, and a friend could repeat any score that counts" (
+  seed: Int,
+) {
+  set_time_limit(2m)
+  var rng = random.new(seed), shift = Shift(:own(home())), moves = List<Move>()
+  while not shift.is_over() {
+    if rng.below(2) == 0 and shift.rinse() { moves.push(:rinse) }
+    throw = throws.at_random(edit rng)
+    expect shift.fling(throw.pose, throw.fling())
+    moves.push(:fling(throw))
+    for _ in 0..rng.below(600) { _ = shift.advance() }
+    if shift.is_over() { return }
+
+    (flings, rinses) = (1 + rng.below(6), rng.below(3))
+    adjust(edit shift, flings, rinses)
+    while shift.phase is not :in_hand { _ = shift.advance() }
+    expect shift.flings_left == max(0, flings - moves.count(move => move is :fling(_)))
+    expect shift.rinses_left == max(0, rinses - moves.count(move => move is :rinse))
+    if shift.fair_score() > 0 {
+      expect shift.fair_score() == score_of_replay(shift.job, moves)
+    }
+  }
 }
