@@ -1,6 +1,7 @@
 // The state of play, and everything that changes it.
 import storage
 import ./body
+import ./design { Custom, Design }
 import ./effects { Effects }
 import ./figure { Errand, Figure }
 import ./fling { Fling }
@@ -68,6 +69,14 @@ pub fn start(job: Job) {
   @lit_for = Map()
   @marks = Effects()
   begin_errand(:waiting)
+}
+
+// Returns whether the shift goes on at a tower that has just been edited.
+pub fn carry_on(replaced: Design, edited: Custom) -> Bool {
+  if not @shift.carry_on(replaced, edited) { return false }
+  if edited.design != replaced { @earlier_best = @records.value.best_at(@shift.job) }
+  save_if_best()
+  true
 }
 
 pub fn choose_pose(next: Pose) {

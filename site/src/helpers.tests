@@ -104,6 +104,12 @@ pub fn build_home(tab: BrowserTab) {
   wait(1s)
 }
 
+pub fn edit_field(tab: BrowserTab, tower: Str, field: Str, value: Str) {
+  tab.click("Edit {tower}")
+  tab.type(field, value)
+  tab.click("Save")
+}
+
 // Saves a tower as another tab would.
 pub fn store_tower(tab: BrowserTab, tower: Custom, second: Int = 0) {
   kept = Kept { tower, added: Moment.checked_from_ms(second * 1000) else panic("a bad time") }

@@ -1,18 +1,12 @@
-import test_tabs { BrowserTab, css, wait }
+import test_tabs { css, wait }
 import ./design { Draft }
 import ./drafts { home }
 import ./helpers {
-  build_home, fling_and_wait, my_towers_in, open_game, paint_bay, percent_shown, plan_in_builder,
-  play_to_verdict, store_tower, store_towers, text_of,
+  build_home, edit_field, fling_and_wait, my_towers_in, open_game, paint_bay, percent_shown,
+  plan_in_builder, play_to_verdict, store_tower, store_towers, text_of,
 }
 
 with test_tabs
-
-fn edit_field(tab: BrowserTab, tower: Str, field: Str, value: Str) {
-  tab.click("Edit {tower}")
-  tab.type(field, value)
-  tab.click("Save")
-}
 
 test "a best follows its design through a new name, edits and Delete" {
   set_time_limit(2m)
@@ -25,6 +19,7 @@ test "a best follows its design through a new name, edits and Delete" {
   expect best != "0%" and my_towers_in(tab) == ["Home {best}"]
 
   edit_field(tab, "Home", "Name", "Flat")
+  tab.click("Restart")
   tab.click("Start over")
   expect my_towers_in(tab) == ["Flat {best}"]
 

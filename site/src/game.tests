@@ -1,0 +1,153 @@
+// Carrying on with a shift after an edit of its tower.
+import test_tabs { BrowserTab, css, wait }
+import ./helpers {
+  build_home, edit_field, fling_and_wait, my_towers_in, open_game, play_to_verdict, stage, text_of,
+  wait_for_landing,
+}
+
+with test_tabs
+
+fn open_home() -> BrowserTab {
+  tab = open_game()
+  tab.click("Fast")
+  build_home(tab)
+  tab
+}
+
+fn edit_counts(tab: BrowserTab, flings: Int, rinses: Int) {
+  tab.click("Edit Home")
+  tab.type("Flings", "{flings}")
+  tab.type("Rinses", "{rinses}")
+  tab.click("Save")
+}
+
+fn press_rinse(tab: BrowserTab) { tab.click(css("#rinse")) }
+
+// The specks that have been cleaned, and the flings and rinses that are left.
+fn standing(tab: BrowserTab) -> Text { text_of(tab, "#specks, .actions small") }
+
+fn feet(tab: BrowserTab) -> List<Int> {
+  tab.texts(css(".specks")).map(text => text.cut(' ').0.to_int() else panic("no count in {text}"))
+}
+
+fn marked(tab: BrowserTab) -> Text { text_of(tab, `.jobs [aria-pressed="true"] .job-title`) }
+
+test "a new name asks nothing, and the shift carries on under it" {
+  set_time_limit(2m)
+  tab = open_home()
+  fling_and_wait(tab)
+  expect text_of(tab, "#percent") == "20% clean" and feet(tab) == [31, 37, 25, 32, 34]
+  edit_field(tab, "Home", "Name", "Flat")
+  expect tab.count(css("dialog")) == 0 and tab.is_focused(stage())
+  expect text_of(tab, ".job-brief h2") == "Flat" and feet(tab) == [31, 37, 25, 32, 34]
+  expect standing(tab) == "159 of 760 specks | 4 left | 3 left"
+  fling_and_wait(tab)
+  expect standing(tab) == "169 of 760 specks | 3 left | 3 left"
+}
+
+test "more flings and rinses can be used at once, and the best follows the edited design" {
+  set_time_limit(2m)
+  tab = open_home()
+  fling_and_wait(tab)
+  press_rinse(tab)
+  fling_and_wait(tab)
+  edit_counts(tab, 7, 5)
+  expect standing(tab) == "169 of 760 specks | 5 left | 4 left" and tab.is_focused(stage())
+  expect marked(tab) == "Home" and my_towers_in(tab) == ["Home 22%"]
+
+  press_rinse(tab)
+  tab.click("Tuck")
+  fling_and_wait(tab)
+  expect standing(tab) == "219 of 760 specks | 4 left | 3 left"
+  expect my_towers_in(tab) == ["Home 28%"]
+
+  tab.click("Restart")
+  tab.click("Start over")
+  expect standing(tab) == "0 of 760 specks | 7 left | 5 left"
+  edit_counts(tab, 5, 3)
+  expect my_towers_in(tab) == ["Home 22%"]
+}
+
+test "a rinse that was used stays used" {
+  set_time_limit(2m)
+  tab = open_home()
+  fling_and_wait(tab)
+  press_rinse(tab)
+  edit_field(tab, "Home", "Rinses", "1")
+  expect standing(tab) == "159 of 760 specks | 4 left | 0 left"
+  fling_and_wait(tab)
+  expect standing(tab) == "169 of 760 specks | 3 left | 0 left" and feet(tab) == [2, 1, 7, 0, 0]
+  expect tab.is_disabled(css("#rinse"))
+}
+
+test "an edit that leaves no fling ends the shift, and Try again has the new numbers" {
+  set_time_limit(2m)
+  tab = open_home()
+  for _ in 0..2 { fling_and_wait(tab) }
+  edit_field(tab, "Home", "Flings", "2")
+  wait(2s)
+  expect text_of(tab, "#summary").starts_with("Home is 22% clean")
+  expect tab.count(css(".verdict .earned")) == 0 and my_towers_in(tab) == ["Home 22%"]
+  tab.click("Try again")
+  expect standing(tab) == "0 of 760 specks | 2 left | 3 left"
+}
+
+test "a toy that's in the air or on the glass lands as it would have" {
+  set_time_limit(2m)
+  is_on_glass = each(false, true)
+  tab = open_home()
+  tab.click("Fast")
+  tab.click(css("#fling"))
+  if is_on_glass { wait(3s) }
+  edit_field(tab, "Home", "Flings", "6")
+  expect text_of(tab, ".news") == "Cleaning…" and (feet(tab).sum() > 0) == is_on_glass
+  wait_for_landing(tab)
+  expect standing(tab) == "159 of 760 specks | 5 left | 3 left"
+  expect feet(tab) == [31, 37, 25, 32, 34] and text_of(tab, ".news") == "Picked up 159 specks."
+}
+
+test "a Save that's refused changes nothing in the shift, and a new frame asks first" {
+  set_time_limit(2m)
+  tab = open_home()
+  fling_and_wait(tab)
+  tab.click("Edit Home")
+  tab.type("Flings", "7")
+  tab.type("Name", "   ")
+  tab.click("Save")
+  expect text_of(tab, ".refusal") == "The name needs 1 to 24 characters."
+  expect standing(tab) == "159 of 760 specks | 4 left | 3 left"
+
+  tab.type("Name", "Home")
+  tab.type("Frame", "5")
+  tab.click("Save")
+  expect tab.is_visible("Leave with the job half done?")
+  tab.click("Cancel")
+  expect standing(tab) == "159 of 760 specks | 4 left | 3 left"
+  tab.click("Build")
+  expect tab.value("Frame") == "4"
+}
+
+test "an edit after the shift is over starts a new one" {
+  set_time_limit(2m)
+  tab = open_home()
+  play_to_verdict(tab)
+  expect text_of(tab, "#percent, #specks") == "32% clean | 245 of 760 specks"
+  tab.click("Look at it")
+  edit_field(tab, "Home", "Flings", "6")
+  expect standing(tab) == "0 of 760 specks | 6 left | 3 left" and my_towers_in(tab) == ["Home"]
+}
+
+test "a shift that came from a link doesn't carry on, even at one's own design" {
+  set_time_limit(2m)
+  tab = open_home()
+  tab.click("Share Home")
+  address = "/#{tab.value("Link").cut('#').1 else ""}"
+  tab.click("Done")
+  tab.visit(address)
+  wait(1s)
+  fling_and_wait(tab)
+  edit_field(tab, "Home", "Flings", "7")
+  expect tab.is_visible("Leave with the job half done?")
+  tab.click("Cancel")
+  expect standing(tab) == "159 of 760 specks | 4 left | 3 left"
+}
