@@ -3,7 +3,7 @@ import ./design { Custom }
 import ./drafts
 import ./link { Challenge }
 import ./helpers {
-  after_first_fling, fling_and_wait, is_on_screen, open_game, pixel_at, store_towers,
+  after_first_fling, edit_field, fling_and_wait, is_on_screen, open_game, pixel_at, store_towers,
   click_on_tower, text_of, tower_box, wait_for_landing,
 }
 import ./jobs { Landmark }
@@ -157,6 +157,25 @@ test "with twenty towers and the widest name, the tower, the score and both butt
       expect not tab.overflows_horizontally(css(".my-towers button"))
       if not is_own { expect is_on_screen(tab.bounding_box("Keep"), width, height) }
     }
+  }
+}
+
+test "with the widest name, the note on a score that sets no best leaves play in view" {
+  set_time_limit(2m)
+  tab = open_game()
+  store_towers(tab, 1)
+  tab.click("Fast")
+  tab.click(css(".my-towers .job-title"))
+  fling_and_wait(tab)
+  tab.click(css("#fling"))
+  edit_field(tab, "W".repeat(24), "Flings", "1")
+  wait_for_landing(tab)
+  wait(2s)
+  tab.click("Look at it")
+  expect text_of(tab, ".job-brief p") == "Too many flings or rinses for a best."
+  for (width, height) in [(1280, 800), (1000, 568), (560, 280), (375, 667), (320, 480)] {
+    tab.resize(width, height)
+    expect_play_in_view(tab, width, height)
   }
 }
 

@@ -151,3 +151,40 @@ test "a shift that came from a link doesn't carry on, even at one's own design" 
   tab.click("Cancel")
   expect standing(tab) == "159 of 760 specks | 4 left | 3 left"
 }
+
+const overspent_note = "Too many flings or rinses for a best."
+
+test "a score that took more flings than the edited tower has isn't its best, or shared" {
+  set_time_limit(2m)
+  tab = open_home()
+  for _ in 0..2 { fling_and_wait(tab) }
+  edit_field(tab, "Home", "Flings", "1")
+  expect standing(tab) == "169 of 760 specks | 0 left | 3 left"
+  wait(2s)
+  expect text_of(tab, "#summary").starts_with("Home is 22% clean")
+  expect text_of(tab, ".job-brief p") == overspent_note and my_towers_in(tab) == ["Home"]
+  tab.click("Look at it")
+  tab.click("Share Home")
+  expect tab.has_text(css(".share p"), "there's none to beat")
+  tab.click("Done")
+  edit_field(tab, "Home", "Flings", "5")
+  expect my_towers_in(tab) == ["Home 22%"]
+}
+
+test "a score that took too many rinses counts again once an edit allows them" {
+  set_time_limit(2m)
+  tab = open_home()
+  fling_and_wait(tab)
+  press_rinse(tab)
+  edit_field(tab, "Home", "Rinses", "0")
+  expect standing(tab) == "159 of 760 specks | 4 left | 0 left"
+  expect my_towers_in(tab) == ["Home 20%"]
+
+  fling_and_wait(tab)
+  expect text_of(tab, "#percent, .job-brief p") == "{overspent_note} | 22% clean"
+  expect my_towers_in(tab) == ["Home 20%"]
+  edit_field(tab, "Home", "Rinses", "2")
+  expect standing(tab) == "169 of 760 specks | 3 left | 1 left"
+  expect text_of(tab, ".job-brief p") == "A tower of your own."
+    and my_towers_in(tab) == ["Home 22%"]
+}

@@ -12,7 +12,9 @@ pub view Scoreboard() {
     <h1>"The Sticky Window Washer"</h1>
     <div class="job-brief" class.custom={game.shift.job is not :landmark(_)}>
       <h2>{@brief.title}</h2>
-      <p>{@brief.note}</p>
+      <p>
+        if game.shift.is_overspent() { "Too many flings or rinses for a best." } else { "{@brief.note}" }
+      </p>
       <KeepButton/>
     </div>
     <p class="tally">
