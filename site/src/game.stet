@@ -6,6 +6,7 @@ import ./effects { Effects }
 import ./figure { Errand, Figure }
 import ./fling { Fling }
 import ./forecast { Forecast }
+import ./grip { Percent }
 import ./jobs { Job }
 import ./plane { Vector }
 import ./pose { Pose }
@@ -27,6 +28,10 @@ tested claim @shift.is_overspent() or @records.value.best_at(@shift.job) >= @shi
 
 // The player's best score at this job, apart from this shift's own.
 pub var earlier_best = @records.value.best_at(@shift.job)
+
+// What `earlier_best` was when an edit left a design, by that design and its best at the time. If a
+// later edit comes back and finds the same best there, it may be this shift's own.
+var earlier_bests = Map<(Design, Percent), Percent>()
 
 // This counts the shifts, so that whatever belongs to one can start over with the next.
 pub var shift_number = 0
@@ -65,6 +70,7 @@ pub fn start(job: Job) {
   @shift = Shift(job)
   @shift_number += 1
   @earlier_best = @records.value.best_at(job)
+  @earlier_bests = Map()
   @aim = first_fling
   @lit_for = Map()
   @marks = Effects()
@@ -73,8 +79,11 @@ pub fn start(job: Job) {
 
 // Returns whether the shift goes on at a tower that has just been edited.
 pub fn carry_on(replaced: Design, edited: Custom) -> Bool {
+  best_before = @records.value.best_at(@shift.job)
   if not @shift.carry_on(replaced, edited) { return false }
-  if edited.design != replaced { @earlier_best = @records.value.best_at(@shift.job) }
+  @earlier_bests[(replaced, best_before)] = @earlier_best
+  best = @records.value.best_at(@shift.job)
+  @earlier_best = @earlier_bests.get((edited.design, best)) else best
   save_if_best()
   true
 }

@@ -1,8 +1,11 @@
 // Carrying on with a shift after an edit of its tower.
+import json
 import test_tabs { BrowserTab, css, wait }
+import ./design { Draft, Flings }
+import ./drafts { home }
 import ./helpers {
-  build_home, edit_field, fling_and_wait, my_towers_in, open_game, play_to_verdict, stage, text_of,
-  wait_for_landing,
+  build_home, click_on_tower, edit_field, fling_and_wait, my_towers_in, open_game, play_to_verdict,
+  stage, text_of, wait_for_landing,
 }
 
 with test_tabs
@@ -187,4 +190,56 @@ test "a score that took too many rinses counts again once an edit allows them" {
   expect standing(tab) == "169 of 760 specks | 3 left | 1 left"
   expect text_of(tab, ".job-brief p") == "A tower of your own."
     and my_towers_in(tab) == ["Home 22%"]
+}
+
+// Saves a best for Home with so many flings, as another tab would, and keeps the other scores.
+fn store_best(tab: BrowserTab, flings: Flings, percent: Percent) {
+  var saved = json.try_decode<Records>(tab.stored(:local, "records") else "") else Records()
+  saved.note(:own(Custom("Home", Draft { ..home().design, flings })), percent)
+  tab.store(:local, "records", json.encode(saved))
+}
+
+// Throws the rest of the flings wide, so that the score stays as it is.
+fn ends_with_new_best(tab: BrowserTab) -> Bool {
+  tab.click("Tuck")
+  click_on_tower(tab, 0.0, 700.0)
+  play_to_verdict(tab)
+  expect tab.has_text(css("#summary"), "is 20% clean")
+  tab.has_text(css("#summary"), "new best")
+}
+
+test "after an edit, a new best is one that beats the edited design's" {
+  set_time_limit(3m)
+  (old_best, edited_best) = each((10, 0), (50, 19), (10, 20), (10, 50))
+  tab = open_home()
+  store_best(tab, 5, old_best)
+  store_best(tab, 2, edited_best)
+  fling_and_wait(tab)
+  edit_field(tab, "Home", "Flings", "2")
+  expect my_towers_in(tab) == ["Home {max(edited_best, 20)}%"]
+  expect ends_with_new_best(tab) == (edited_best == 19)
+}
+
+test "a new name, or an edit there and back, doesn't make a shift compete with its own score" {
+  set_time_limit(3m)
+  (flings, rival) = each((5, 0), (7, 0), (7, 21))
+  tab = open_home()
+  store_best(tab, 5, 10)
+  fling_and_wait(tab)
+  edit_field(tab, "Home", "Flings", "{flings}")
+  store_best(tab, 5, rival)
+  edit_field(tab, "Home", "Flings", "5")
+  edit_field(tab, "Home", "Name", "Flat")
+  expect ends_with_new_best(tab) == (rival == 0)
+}
+
+test "a score that doesn't count isn't called a new best" {
+  set_time_limit(2m)
+  tab = open_home()
+  store_best(tab, 1, 10)
+  for _ in 0..2 { fling_and_wait(tab) }
+  edit_field(tab, "Home", "Flings", "1")
+  wait(2s)
+  expect tab.has_text(css("#summary"), "is 22% clean") and my_towers_in(tab) == ["Home 10%"]
+  expect not tab.has_text(css("#summary"), "new best")
 }
