@@ -5,7 +5,7 @@ import ./design { Draft, Flings }
 import ./drafts { home }
 import ./helpers {
   build_home, click_on_tower, edit_field, fling_and_wait, my_towers_in, open_game, play_to_verdict,
-  stage, text_of, wait_for_landing,
+  stage, store_tower, text_of, wait_for_landing,
 }
 
 with test_tabs
@@ -242,4 +242,80 @@ test "a score that doesn't count isn't called a new best" {
   wait(2s)
   expect tab.has_text(css("#summary"), "is 22% clean") and my_towers_in(tab) == ["Home 10%"]
   expect not tab.has_text(css("#summary"), "new best")
+}
+
+test "the aim and the pose stay as they were" {
+  set_time_limit(2m)
+  tab = open_home()
+  fling_and_wait(tab)
+  tab.click("Crab")
+  tab.press_in(stage(), "left")
+  tab.type("Force", "90")
+  tab.type("Spin", "-30")
+  edit_counts(tab, 9, 9)
+  expect tab.attribute(stage(), "aria-description") == "Aimed 210 across and 165 down."
+  expect text_of(tab, "#force, #spin") == "a splat | 30 left"
+  expect tab.attribute("Crab", "aria-pressed") == "true"
+}
+
+test "with no fling left, the verdict waits for the toy, and an edit before then can add one" {
+  set_time_limit(2m)
+  is_extended = each(false, true)
+  tab = open_home()
+  tab.click("Fast")
+  tab.click(css("#fling"))
+  edit_field(tab, "Home", "Flings", "1")
+  wait(3s)
+  expect text_of(tab, ".news, #fling small") == "Cleaning… | 0 left"
+  expect tab.count(css("dialog")) == 0
+  if is_extended { edit_field(tab, "Home", "Flings", "2") }
+  tab.click("Fast")
+  wait_for_landing(tab)
+  wait(2s)
+  expect my_towers_in(tab) == ["Home 20%"] and tab.is_enabled(css("#fling")) == is_extended
+  expect tab.count(css(".verdict")) == if is_extended { 0 } else { 1 }
+}
+
+test "a tower that differs only in its flings is another tower, to copy, edit or build" {
+  set_time_limit(2m)
+  tab = open_home()
+  store_tower(tab, Custom("Away", Draft { ..home().design, flings: 7 }))
+  fling_and_wait(tab)
+  edit_field(tab, "Home", "Flings", "7")
+  expect text_of(tab, ".refusal") == "My towers already has this design, as “Away”."
+  tab.click("Close")
+  tab.click("Discard")
+
+  edit_field(tab, "Away", "Flings", "8")
+  tab.click("Cancel")
+  tab.click("Build")
+  tab.type("Name", "Annex")
+  tab.type("Flings", "9")
+  tab.click("Save")
+  tab.click("Cancel")
+  expect standing(tab) == "159 of 760 specks | 4 left | 3 left" and marked(tab) == "Home"
+  expect my_towers_in(tab) == ["Away", "Home 20%", "Annex"]
+}
+
+test "two tabs that play one tower and edit it each carry on, and keep both edits" {
+  set_time_limit(2m)
+  (first, second) = (open_home(), open_game())
+  second.click("Fast")
+  second.click(css(".job-title", text: "Home"))
+  for (tab, flings) in [(first, "6"), (second, "7")] {
+    tab.click(css("#fling"))
+    tab.click("Edit Home")
+    tab.type("Flings", flings)
+  }
+
+  first.click("Save")
+  wait(1s)
+  expect text_of(second, "#fling small") == "4 left"
+  second.click("Save")
+  for (tab, left) in [(first, 5), (second, 6)] {
+    wait_for_landing(tab)
+    expect standing(tab) == "159 of 760 specks | {left} left | 3 left"
+  }
+
+  for tab in [first, second] { expect my_towers_in(tab) == ["Home 20%", "Home 20%"] }
 }

@@ -1,6 +1,11 @@
 import test_tabs { BrowserTab, TestColor, css, wait }
+import ./drafts
 import ./jobs { Job }
-import ./helpers { after_first_fling, fling_and_wait, open_game, pixel_at, click_on_tower, stage }
+import ./tower
+import ./helpers {
+  after_first_fling, build_home, edit_field, fling_and_wait, open_game, pixel_at, click_on_tower,
+  stage,
+}
 
 with test_tabs
 
@@ -69,6 +74,35 @@ test "nothing of one job is left on the canvas in the next" {
     color = color_at(tab, plane.at(F64(pane.glass.left + 1), F64(pane.glass.top + 10)))
     expect color.r < 220
   }
+}
+
+// Whether there's lettering near the left end of the lobby's sign, which only a long name reaches.
+fn has_long_sign(tab: BrowserTab) -> Bool {
+  List
+    .filled_by(12, step => plane.at(145.0 + F64(step), F64(tower.lobby_top + 37)))
+    .any(point => color_at(tab, point).g > 150)
+}
+
+fn lit_windows(tab: BrowserTab) -> List<Bool> {
+  Job.own(drafts.home()).tower().panes.map(pane => {
+    color = color_at(tab, plane.at(F64(pane.glass.left + 1), F64(pane.glass.top + 4)))
+    color.r > 200 and color.r > color.b + 30
+  })
+}
+
+test "a new name shows on the sign at once, and the same windows stay lit" {
+  set_time_limit(2m)
+  tab = open_game()
+  tab.resize(1600, 1300)
+  tab.click("Fast")
+  build_home(tab)
+  fling_and_wait(tab)
+  clear_the_view(tab)
+  lit = lit_windows(tab)
+  expect lit.has(true) and not has_long_sign(tab)
+  edit_field(tab, "Home", "Name", "W".repeat(24))
+  wait(250ms)
+  expect has_long_sign(tab) and lit_windows(tab) == lit
 }
 
 // At night, nothing but glass is this blue.
