@@ -88,6 +88,14 @@ pub view Help() {
           "outlasts a new name, and comes back with the design after an edit or Delete."
         </li>
         <li>
+          <strong>"Carry on. "</strong>
+          "Edit your own tower in the middle of a shift there, and change only its name, flings or "
+          "rinses. The shift carries on at the edited tower, even in mid-fling. What you've used "
+          "stays used, and with no fling left, it ends once the toy is down. A score that took more "
+          "flings or rinses than the tower now has isn't its best. Other bays or another frame need "
+          "a new shift, and so does a tower that was opened from a link."
+        </li>
+        <li>
           <strong>"Share "</strong>
           "copies a link to your tower, with your best as the score to beat. A tie doesn't beat it. "
           "A friend's tower only joins My towers if you press Keep, and their score never becomes "

@@ -36,3 +36,11 @@ test "the help explains building and sharing" {
     expect tab.has_text(css(".help"), words)
   }
 }
+
+test "the help explains carrying on after an edit" {
+  tab = open_game()
+  tab.click("Help")
+  for words in ["change only its name, flings or rinses", "stays used", "isn't its best"] {
+    expect tab.has_text(css(".help"), words)
+  }
+}
