@@ -40,6 +40,10 @@ claim never uses Shift.advance except [game.tick]
 claim never uses game.start except [job_board.take_job]
 claim never uses Shift.new except [game.start, game.opening_shift]
 
+// Only the builder's Save makes a shift carry on at another job.
+claim never uses game.carry_on except [builder.save]
+claim never uses Shift.carry_on except [game.carry_on]
+
 // Only a drag or a key on the bench changes Mine.
 claim never uses Poses.reshape except [game.reshape_pose]
 claim never uses game.reshape_pose except [bench.bend, bench.nudge]

@@ -26,14 +26,14 @@ pub fn open_to_edit(tower: Custom) {
   @original = Original { name: tower.name, draft: tower.design, replaces: tower.design }
 }
 
-// Saves a tower, closes the builder, and carries on or takes that job. If it's refused, this returns
-// the reason.
+// Saves a tower, closes the builder, and carries on or takes that job. If it's refused, this
+// returns the reason.
 fn save(name: Str, draft: Draft, replaces: Design?) -> Text? {
   tower = Custom(name, draft) catch flaw { return flaw.reason }
   my_towers.save(tower, replaced: replaces) catch refusal { return refusal.reason() }
   @original = none
   if replaces is some(replaced) and game.carry_on(replaced, tower) {
-    // The Edit button that had the focus may be gone. On a phone, this also scrolls up to the tower.
+    // The Edit button may be gone, so the focus can't go back there.
     Window.focus("stage")
   } else {
     job_board.take_job(:own(tower))

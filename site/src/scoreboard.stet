@@ -13,7 +13,11 @@ pub view Scoreboard() {
     <div class="job-brief" class.custom={game.shift.job is not :landmark(_)}>
       <h2>{@brief.title}</h2>
       <p>
-        if game.shift.is_overspent() { "Too many flings or rinses for a best." } else { "{@brief.note}" }
+        if game.shift.is_overspent() {
+          "Too many flings or rinses for a best."
+        } else {
+          "{@brief.note}"
+        }
       </p>
       <KeepButton/>
     </div>

@@ -39,6 +39,7 @@ pub type Shift {
   claim if @phase is :tumbling(trip) { trip.stage != :landed }
   claim @flings_left == max(0, @job.brief().flings - @used.flings)
   claim @rinses_left == max(0, @job.brief().rinses - @used.rinses)
+  claim @used_for_score.flings <= @used.flings and @used_for_score.rinses <= @used.rinses
   // Whatever the page calls, it can't swap the tower, take back a fling or a rinse that was used,
   // or undo any cleaning.
   claim every pub method {
@@ -72,6 +73,7 @@ pub type Shift {
 pub fn Shift.new(job: Job) -> Shift {
   claim result.job == job and result.phase is :in_hand and result.washer.dirt.cleaned() == 0
   claim result.flings_left == job.brief().flings and result.rinses_left == job.brief().rinses
+  claim result.used == Usage { flings: 0, rinses: 0 }
 
   washer = Washer(job.tower(), job.specks())
   Shift { job, washer, flings_left: job.brief().flings, rinses_left: job.brief().rinses }
@@ -111,12 +113,20 @@ pub fn Shift.percent_clean(self) -> Int {
 
 // Whether an edit has left the job with fewer flings or rinses than the score took.
 pub fn Shift.is_overspent(self) -> Bool {
-  @used_for_score.flings > @job.brief().flings or @used_for_score.rinses > @job.brief().rinses
+  // A shift that has kept within its job's numbers never is.
+  claim not result or @used.flings > @job.brief().flings or @used.rinses > @job.brief().rinses
+
+  brief = @job.brief()
+  @used_for_score.flings > brief.flings or @used_for_score.rinses > brief.rinses
 }
 
 // The score that counts toward the job's best, where 0 is none. A best is never lowered and is sent
 // to friends to beat, so it has to be one that the job's own flings and rinses could earn.
 pub fn Shift.fair_score(self) -> Int {
+  spec is_allowed =
+    @used_for_score.flings <= @job.brief().flings and @used_for_score.rinses <= @job.brief().rinses
+  claim result == if is_allowed { @percent_clean() } else { 0 }
+
   if @is_overspent() { 0 } else { @percent_clean() }
 }
 
@@ -128,6 +138,7 @@ pub fn Shift.fling(edit self, pose: Pose, fling: Fling) -> Bool {
     == (old @phase is :in_hand and old @flings_left > 0 and old @washer.dirt.on_glass.size > 0)
   claim if result { @flings_left == old @flings_left - 1 } else { identical(self, old self) }
   claim @washer == old @washer and @rinses_left == old @rinses_left
+  claim if result { @used == Usage { ..old @used, flings: old @used.flings + 1 } }
 
   // A fling that's paid for is thrown, and just as the player set it.
   claim if result {
@@ -157,6 +168,7 @@ pub fn Shift.rinse(edit self) -> Bool {
   }
 
   claim @washer.dirt.on_glass == old @washer.dirt.on_glass and @flings_left == old @flings_left
+  claim if result { @used == Usage { ..old @used, rinses: old @used.rinses + 1 } }
 
   if not @can_rinse() { return false }
   @rinses_left -= 1
@@ -165,8 +177,7 @@ pub fn Shift.rinse(edit self) -> Bool {
   true
 }
 
-// Goes on at `edited`, which has taken the place of `replaced` in My towers. Returns whether it
-// did.
+// Returns whether the shift goes on at `edited`, which has been saved in place of `replaced`.
 pub fn Shift.carry_on(edit self, replaced: Design, edited: Custom) -> Bool {
   spec is_playing_it = old @job is :own(played) and played.design == replaced
   spec looks_the_same =
@@ -178,6 +189,10 @@ pub fn Shift.carry_on(edit self, replaced: Design, edited: Custom) -> Bool {
   claim identical(@washer, old @washer) and identical(@phase, old @phase)
   claim @used == old @used and @report == old @report
   claim @cleaned_before_fling == old @cleaned_before_fling
+
+  // The player is never left on glass that isn't the job's, or given back a shift that has ended.
+  claim @job.tower() == old @job.tower()
+  claim if old @is_over() { @is_over() }
 
   :own(playing) = @job else return false
   if playing.design != replaced or not @is_half_done() { return false }
@@ -191,7 +206,7 @@ pub fn Shift.carry_on(edit self, replaced: Design, edited: Custom) -> Bool {
 // Moves on by one tick, and returns what happened in it.
 pub fn Shift.advance(edit self) -> List<Happening> {
   claim terminates
-  claim @flings_left == old @flings_left and @rinses_left == old @rinses_left
+  claim @flings_left == old @flings_left and @rinses_left == old @rinses_left and @used == old @used
   claim @washer.dirt.on_glass.size <= old @washer.dirt.on_glass.size
   claim @washer.dirt.total == old @washer.dirt.total
 
