@@ -172,7 +172,7 @@ test "with the widest name, the note on a score that sets no best leaves play in
   wait_for_landing(tab)
   wait(2s)
   tab.click("Look at it")
-  expect text_of(tab, ".job-brief p") == "Too many flings or rinses for a best."
+  expect text_of(tab, ".job-brief p") == "You used too many flings or rinses for a best."
   for (width, height) in [(1280, 800), (1000, 568), (560, 280), (375, 667), (320, 480)] {
     tab.resize(width, height)
     expect_play_in_view(tab, width, height)

@@ -155,7 +155,7 @@ test "a shift that came from a link doesn't carry on, even at one's own design" 
   expect standing(tab) == "159 of 760 specks | 4 left | 3 left"
 }
 
-const overspent_note = "Too many flings or rinses for a best."
+const overspent_note = "You used too many flings or rinses for a best."
 
 test "a score that took more flings than the edited tower has isn't its best, or shared" {
   set_time_limit(2m)

@@ -14,7 +14,7 @@ pub view Scoreboard() {
       <h2>{@brief.title}</h2>
       <p>
         if game.shift.is_overspent() {
-          "Too many flings or rinses for a best."
+          "You used too many flings or rinses for a best."
         } else {
           "{@brief.note}"
         }
