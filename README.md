@@ -17,7 +17,7 @@ Should a score be a tower's best if it took more flings or rinses than that towe
 fling four times, and then edit the tower down to one fling. The ticket has the edited tower's best
 follow the score. But a score counts only for its own design, and this one would stand for good as a
 one-fling best, and go out in links as the score to beat. So the shift carries on as the ticket asks,
-and just that score isn't recorded. To record it, use `percent_clean` wherever `fair_score` is used.
+and just that score isn't recorded. To record it anyway, have `Shift.is_overspent` return false.
 
 ## Playing
 
@@ -149,10 +149,17 @@ are said to be, and whatever loads they're said to carry. None says that a call 
 - **A forecast always ends,** after at most a minute's worth of ticks, and so does each tick of a
   shift. (forecast.stet, shift.stet)
 - A fling costs exactly one of those that are left, leaves the hand with the pose and aim that it was
-  given, and can't begin while another is under way. No method of a shift gives back a fling or a
-  rinse, changes the job or undoes any cleaning. Every landing is reported to the page. The score is
-  the share of the specks that have left the glass, rounded down, so it's 100% only when none is
-  left. No method of the records lowers or drops a best score. (shift.stet, records.stet)
+  given, and can't begin while another is under way. No method of a shift undoes any cleaning, and
+  none but carrying on changes the job or adds a fling or a rinse. Every landing is reported to the
+  page. The score is the share of the specks that have left the glass, rounded down, so it's 100%
+  only when none is left. No method of the records lowers or drops a best score. (shift.stet,
+  records.stet)
+- **Carrying on moves no speck and loosens no hold,** and leaves a fling that's under way just where
+  it was. A shift carries on just when it's half done at your own tower, that design is the one that
+  was edited, and the bays and the frame are the same. Otherwise the attempt changes nothing. That
+  Save tells it which design was edited is only tested. (shift.stet)
+- **Flings and rinses that were used stay used.** What's left is always the job's number less those
+  that were used, or none if that's more. (shift.stet)
 - **Choosing a pose never changes Mine,** and a change by hand makes the whole pose Mine. That's
   proved of the value that's saved. Telling whether a drag or a key moved a limb is only tested.
   (poses.stet)
@@ -165,8 +172,10 @@ are said to be, and whatever loads they're said to carry. None says that a call 
   has lost any of its end is refused. That a changed character is refused, and that a design's specks
   always lie in the same places, are only tested. (link.stet)
 - **A score counts only for its own design.** Recording one changes the best for that design under
-  any name, to the higher of the two, and for no other design or job. That the page records the
-  shift's own score, and never the sender's, is only tested. (records.stet, design.stet)
+  any name, to the higher of the two, and for no other design or job. A shift offers its score for
+  the record just if its job has all the flings and rinses that had been used when the latest speck
+  was picked up. That the page records that score, and never the sender's, is only tested. So is that
+  the same flings would earn it without an edit. (records.stet, design.stet, shift.stet)
 - **There's room for a tower** just when no other has its design, and it replaces one or there are
   fewer than 20. Of the saved towers that were read, each that's under its own design's key is listed,
   whatever the others hold. Storing and reading them is only tested. (shelf.stet)
@@ -177,7 +186,8 @@ The compiler checks these of the whole page, including any handler that's added 
 They limit who may make a call, and say nothing of when or with what.
 
 - Dirt moves, and holds are taken and loosened, only through the functions that are proved above.
-- Only the game's tick moves a shift on. A new shift comes only from `opening_shift` or `take_job`.
+- Only the game's tick moves a shift on. A new shift comes only from `opening_shift` or `take_job`,
+  and only the builder's Save makes one carry on.
 - Only a drag or a key on the bench makes a pose Mine.
 - Only `save_score` records a score. Only that, a change of pose, the sound's switch and
   my_towers.stet write to storage. The last is a line in package.stet.
@@ -195,7 +205,9 @@ These are only tested.
 - That a pad is round, and that a tower's panes, water and specks are where its plan says.
 - That the forecast matches each of those flings, and that every tower can be done for three stars.
 - That the page asks before it drops a shift that's half done, that the score that's showing is on
-  record at every moment, and that two tabs keep each other's scores.
+  record at every moment if it counts, and that two tabs keep each other's scores.
+- That a Save that's refused changes nothing in the shift. That carrying on keeps the aim, the pose
+  and the lit windows, and shows the new name on the panel and the sign.
 - Painting by click, drag, touch and keys, and that the builder shows whole on a phone either way up.
   That it asks before it drops changes, that Delete asks, and that neither touches a shift.
 - That My towers come back after a reload, with two tabs or a damaged one too, and that a friend who
@@ -236,6 +248,10 @@ These are only tested.
 - A link stays in the address while its tower is on show, so a reload comes back to it. One that's
   pasted in during a shift asks first, and a damaged one leaves that shift as it is.
 - The score to beat lasts through Restart and Try again, but isn't saved by Keep.
+- The tower that you're playing is known by its design, so a Save that changes nothing carries on
+  too. So does one after another tab has changed or deleted that tower, if the builder was already
+  open. An edit in another tab never changes this tab's shift.
+- After an edit, the verdict's "new best" compares with the edited design's best before this shift.
 - A lobby is at least four bays wide, to have room for its sign.
 
 ## The code
