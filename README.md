@@ -117,70 +117,81 @@ The verdict stands beside the tower and dims nothing if the panels float, or if 
 
 ## The rules that it keeps
 
-These are proved, for every input. Each takes the physics as it comes, so it holds wherever the feet
-are said to be, and whatever loads they're said to carry. None says that a call can't panic.
+The rules below are proved, for every input. The proofs have three limits, which they all share:
+
+- They don't cover the physics. They hold wherever it puts the feet, and whatever loads it gives them.
+- They cover the rules, and not the page around them. That a button or a key uses the right rule, on
+  the right tower, and that the answer is shown and saved, is only tested.
+- They don't rule out a panic.
+
+### Dirt and grip
 
 - **Dirt moves in whole specks, and none is made or lost.** The specks on the glass, on the feet and
   rinsed away always add up to what there was, and none goes back on the glass. (dirt.stet)
 - **No foot ever carries more than 100 specks.** (dirt.stet)
-- **Each foot picks up the dirt that it touches, until it's full.** A foot that brushes dry glass or
-  takes hold there gets as many of the specks under its own pad as it has room for, and every other
-  speck stays just where it was. In running water it takes them all, and comes away clean. Of the
-  feet that are holding on, only a full one has a speck under it. It takes specks in a fixed order,
-  but that this is nearest, then higher, then further left is only tested. So is when a swinging foot
-  brushes or is pressed on. (dirt.stet, washer.stet, tumble.stet, shift.stet)
-- **Dirt leaves a foot only at a rinse.** On any tower, a foot loses none during a fling unless that
-  foot's middle is on a wet pane. The bucket empties all five feet, costs one rinse, and can be used
-  just when the toy is in hand with a dirty foot, a rinse is left and the shift isn't over.
-  (shift.stet)
-- **Dirt and peeling weaken a foot.** Each of its first hundred specks lowers the grip that it lands
-  with. Each fiftieth that peels lowers what's left, down to the least grip. More of either never
-  gives more grip. (grip.stet, washer.stet)
+- **Each foot picks up the dirt that it touches, until it's full.** On dry glass, it takes as many of
+  the specks under its pad as it has room for, and no other speck moves. In running water it takes
+  them all, and comes away clean. A foot that's holding on has no speck under it, unless it's full.
+  When a swinging foot touches the glass, and which specks a nearly full foot takes first, are only
+  tested. (dirt.stet, washer.stet, tumble.stet, shift.stet)
+- **Dirt leaves a foot only at a rinse.** During a fling, a foot loses none unless its middle is on
+  running water. The bucket empties all five feet, and costs one rinse. It can be used just when the
+  toy is in hand with a dirty foot, a rinse is left and the shift isn't over. (shift.stet)
+- **Dirt and peeling weaken a foot.** Every speck lowers the grip that it lands with. Every fiftieth
+  of it that peels away lowers what's left, down to the least grip. More of either never gives more
+  grip. (grip.stet, washer.stet)
 - **The foot that lets go is the one most overloaded for its remaining grip.** In each tick of the
   game, the foot with the most load for its grip lets go if it's overloaded, and otherwise peels
-  further. A tie goes to the first. The other holds stay just as they were, so at most one foot lets
-  go, and none peels back on. These are the loads and grips that the gauges are given. Drawing them
-  is only tested. (washer.stet, tumble.stet, shift.stet)
-- **Frames offer no hold.** The middle of a foot that's holding on is always strictly inside a pane,
-  and a free foot that's pressed there always takes hold, as each is in a splat. A toy that's in hand,
-  in flight or falling has no hold at all. (washer.stet, tumble.stet, shift.stet)
+  further. A tie goes to the first. The other holds stay just as they were. (washer.stet, tumble.stet,
+  shift.stet)
+- **Frames offer no hold.** A foot that's holding on always has its middle strictly inside a pane. A
+  free foot that's pressed onto a pane always takes hold, and a splat presses all five. A toy that's
+  in hand, in flight or falling has no hold at all. (washer.stet, tumble.stet, shift.stet)
 - **The toy never just hangs there.** While it has a hold, every tick loses one or peels one further.
-  It can take new holds, so reaching the street is only tested. (shift.stet)
-- **A forecast always ends,** after at most a minute's worth of ticks, and so does each tick of a
-  shift. (forecast.stet, shift.stet)
-- A fling costs exactly one of those that are left, leaves the hand with the pose and aim that it was
-  given, and can't begin while another is under way. No method of a shift undoes any cleaning, and
-  none but carrying on changes the job or adds a fling or a rinse. Every landing is reported to the
-  page. The score is the share of the specks that have left the glass, rounded down, so it's 100%
-  only when none is left. No method of the records lowers or drops a best score. (shift.stet,
-  records.stet)
+  It can take new holds, so that it reaches the street is only tested. (shift.stet)
+- **Working out a forecast, or a tick of the game, always ends.** A forecast looks ahead by a minute
+  at most. (forecast.stet, shift.stet)
+
+### Shifts and scores
+
+- **A fling costs exactly one fling,** is thrown with the pose and aim that it was given, and can't
+  begin while another is under way. Every landing is reported to the page. (shift.stet)
+- **Flings and rinses that were used stay used.** You have the job's number less those that you've
+  used, and never fewer than none. Only carrying on can change a shift's job, or give it more.
+  (shift.stet)
+- **The score is the share of the specks that have left the glass,** rounded down, so it's 100% only
+  when none is left. It never falls during a shift. (shift.stet)
 - **Carrying on moves no speck and loosens no hold,** and leaves a fling that's under way just where
-  it was. A shift carries on just when it's half done at your own tower, that design is the one that
-  was edited, and the bays and the frame are the same. Otherwise the attempt changes nothing. That
-  Save tells it which design was edited is only tested. (shift.stet)
-- **Flings and rinses that were used stay used.** What's left is always the job's number less those
-  that were used, or none if that's more. (shift.stet)
-- **Choosing a pose never changes Mine,** and a change by hand makes the whole pose Mine. That's
-  proved of the value that's saved. Telling whether a drag or a key moved a limb is only tested.
-  (poses.stet)
-- **Only a design that keeps the rules is played.** A job that isn't one of the six can only hold a
-  design with a speck, settings within their limits, and a path to the lowest floor from every bay
-  that isn't sky, under a name of 1 to 24 characters. That's checked each time that one is made, from
-  the builder, a save or a link. The search for paths is proved to find just those that there are,
-  and the builder's check to accept every tower that keeps the rules. (design.stet)
+  it was. A shift can carry on just when it's half done at your own tower, that's the design that was
+  edited, and the bays and the frame are the same. (shift.stet)
+- **A score counts only for its own design.** Recording a score keeps the higher of it and that
+  design's best, under any name, and changes no other best. A shift's score counts just when its
+  tower allows all the flings and rinses that you'd used when the latest speck was picked up. Which
+  design the page records it for, and that it never records the sender's score, are only tested. So
+  is that the same flings would earn it without an edit. (records.stet, design.stet, shift.stet)
+- **Recording a score never lowers or drops a best.** But the bests are saved together, so if that
+  save is damaged and can't be read, they all start again from none. (records.stet)
+- **Choosing a pose never changes Mine,** and a change by hand makes the whole pose Mine. Telling
+  whether a drag or a key moved a limb is only tested. (poses.stet)
+
+### Players' towers
+
+- **Only a design that keeps the rules is played.** It has a speck, settings within their limits, a
+  path to the lowest floor from every bay that isn't sky, and a name of 1 to 24 characters. That's
+  checked whenever a tower comes from the builder, a save or a link. The search for paths is proved
+  right, and the builder's check is proved to accept every tower that keeps the rules. (design.stet)
 - **A link gives back exactly the design, the name and the best that were put in it,** and one that
-  has lost any of its end is refused. That a changed character is refused, and that a design's specks
-  always lie in the same places, are only tested. (link.stet)
-- **A score counts only for its own design.** Recording one changes the best for that design under
-  any name, to the higher of the two, and for no other design or job. A shift offers its score for
-  the record just if its job has all the flings and rinses that had been used when the latest speck
-  was picked up. That the page records that score, and never the sender's, is only tested. So is that
-  the same flings would earn it without an edit. (records.stet, design.stet, shift.stet)
+  has lost any of its end is refused. That Share puts in your own best, that a changed character is
+  refused, and that a design's specks always lie in the same places, are only tested. (link.stet)
 - **There's room for a tower** just when no other has its design, and it replaces one or there are
-  fewer than 20. Of the saved towers that were read, each that's under its own design's key is listed,
-  whatever the others hold. Storing and reading them is only tested. (shelf.stet)
-- A surprise keeps the rules, has at least 20 dirty panes and isn't a design that it's told of. That's
-  checked on every call, and that the search ends is only tested. (surprise.stet)
+  fewer than 20. That Save and Keep refuse a tower when there's no room is only tested. (shelf.stet)
+- **A damaged tower hides no other.** Every saved tower that's read back whole is listed. Storing and
+  reading them is only tested. (shelf.stet)
+- **Surprise me gives a design that keeps the rules,** with at least 20 dirty panes, and that isn't
+  among those it was told to avoid. That's checked on every call. That it always finds one is only
+  tested. (surprise.stet)
+
+### The whole page
 
 The compiler checks these of the whole page, including any handler that's added later (app.stet).
 They limit who may make a call, and say nothing of when or with what.
@@ -196,7 +207,7 @@ They limit who may make a call, and say nothing of when or with what.
 Those checks, and the claims about which calls a tick or a forecast makes, assume that the page's
 runtime keeps to them too.
 
-These are only tested.
+### Only tested
 
 - The physics, which works out where the feet touch and what load each has. The tests show that a
   clean toy cartwheels all the way down by peeling its top foot, that a filthy route ends in a fall,
