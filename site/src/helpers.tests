@@ -1,5 +1,5 @@
 import json
-import test_tabs { BoundingBox, BrowserTab, css, open_tab, wait }
+import test_tabs { BoundingBox, BrowserTab, css, open_blank_tab, open_tab, wait }
 import ./design { Bay, Custom, Draft }
 import ./drafts
 import ./fling { Fling }
@@ -13,6 +13,17 @@ import ./tower
 // The game takes up to a quarter of a second from each frame, so this loses no time.
 pub fn open_game() -> BrowserTab {
   tab = open_tab("/")
+  tab.set_frame_rate(4)
+  wait(1s)
+  tab
+}
+
+// The same on a touch screen.
+pub fn open_on_phone(width: Int, height: Int) -> BrowserTab {
+  tab = open_blank_tab()
+  tab.add_touch_screen()
+  tab.resize(width, height)
+  tab.visit("/")
   tab.set_frame_rate(4)
   wait(1s)
   tab

@@ -1,0 +1,123 @@
+import test_tabs { BrowserTab, css, wait }
+import ./helpers {
+  build_home, fling_and_wait, my_towers_in, open_game, open_on_phone, stage, text_of,
+  wait_for_landing,
+}
+import ./plane { Vector, at }
+
+with test_tabs
+
+fn middle_of(tab: BrowserTab, target: Str) -> Vector {
+  box = tab.bounding_box(target)
+  at(box.x + box.width / 2.0, box.y + box.height / 2.0)
+}
+
+type Pointer = mouse | finger
+
+// What can be pressed. A dialog's backdrop covers the rest of the window.
+fn top_layer(tab: BrowserTab) -> Text {
+  css([".confirm", "dialog"].first_where(selector => tab.count(css(selector)) > 0) else "html")
+}
+
+// Presses a point of the window, whatever is there.
+fn press_at(tab: BrowserTab, pointer: Pointer, point: Vector) {
+  layer = top_layer(tab)
+  box = tab.bounding_box(layer)
+  match pointer {
+    :mouse => {
+      tab.point_at(layer, point.x - box.x, point.y - box.y)
+      tab.pointer_down()
+      tab.pointer_up()
+    }
+    :finger => {
+      tab.finger_down(layer, point.x - box.x, point.y - box.y)
+      tab.finger_up()
+    }
+  }
+}
+
+fn press_twice(tab: BrowserTab, pointer: Pointer, target: Str) {
+  point = middle_of(tab, target)
+  press_at(tab, pointer, point)
+  wait(150ms)
+  press_at(tab, pointer, point)
+  wait(1s)
+}
+
+fn enter_twice(tab: BrowserTab, target: Str) {
+  tab.press_in(target, "enter")
+  wait(120ms)
+  tab.press("enter")
+  wait(1s)
+}
+
+fn fling_once_at_home(tab: BrowserTab) {
+  tab.click("Fast")
+  build_home(tab)
+  fling_and_wait(tab)
+}
+
+test "tapping Edit twice opens the tower as it was saved" {
+  set_time_limit(2m)
+  tab = open_on_phone(390, 844)
+  fling_once_at_home(tab)
+  for rinses in 4..=6 {
+    tab.click("Build")
+    tab.type("Name", "Copy")
+    tab.type("Rinses", "{rinses}")
+    tab.click("Save")
+    wait(1s)
+    tab.click("Cancel")
+    wait(1s)
+  }
+
+  tab.scroll_by(css(".toolbar"), 0.0, 5000.0)
+  wait(1s)
+  press_twice(tab, :finger, "Edit Home")
+  expect text_of(tab, "#speck-count, .builder .dial span") == "760 specks | 4 | 5 | 3"
+  tab.type("Name", "Flat")
+  tab.click("Save")
+  expect tab.count(css("dialog")) == 0 and text_of(tab, "#specks") == "159 of 760 specks"
+  expect my_towers_in(tab)[0] == "Flat 20%"
+}
+
+test "double-clicking Save leaves the force as it was" {
+  set_time_limit(2m)
+  tab = open_game()
+  fling_once_at_home(tab)
+  tab.click("Edit Home")
+  tab.type("Name", "Flat")
+  press_twice(tab, :mouse, "Save")
+  expect tab.value("Force") == "40" and tab.is_focused(stage())
+  fling_and_wait(tab)
+  expect text_of(tab, "#specks") == "169 of 760 specks"
+}
+
+test "Enter twice on Save spends no fling, and Enter a second later does" {
+  set_time_limit(2m)
+  tab = open_game()
+  fling_once_at_home(tab)
+  tab.click("Edit Home")
+  tab.type("Name", "Flat")
+  enter_twice(tab, "Save")
+  expect text_of(tab, ".news, #fling small") == "Picked up 159 specks. | 4 left"
+  tab.press("enter")
+  expect text_of(tab, ".news, #fling small") == "Cleaning… | 3 left"
+}
+
+test "Enter twice on Try again spends no fling" {
+  set_time_limit(2m)
+  tab = open_game()
+  fling_once_at_home(tab)
+  tab.click(css("#rinse"))
+  tab.type("Force", "90")
+  for pose in ["Tuck", "Stilts", "Crab", "Star"] {
+    tab.click(pose)
+    fling_and_wait(tab)
+  }
+
+  wait(2s)
+  expect text_of(tab, "#percent, #specks") == "48% clean | 368 of 760 specks"
+  enter_twice(tab, "Try again")
+  expect text_of(tab, "#specks, #fling small") == "0 of 760 specks | 5 left"
+}
