@@ -1,7 +1,10 @@
+import math
+import random
 import test_tabs { BrowserTab, css, wait }
+import ./drafts
 import ./helpers {
-  build_home, fling_and_wait, my_towers_in, open_game, open_on_phone, stage, text_of,
-  wait_for_landing,
+  build_home, click_on_tower, play_to_verdict, store_tower, fling_and_wait, my_towers_in, open_game,
+  open_on_phone, stage, text_of, wait_for_landing,
 }
 import ./plane { Vector, at }
 
@@ -120,4 +123,94 @@ test "Enter twice on Try again spends no fling" {
   expect text_of(tab, "#percent, #specks") == "48% clean | 368 of 760 specks"
   enter_twice(tab, "Try again")
   expect text_of(tab, "#specks, #fling small") == "0 of 760 specks | 5 left"
+}
+
+type Means = pointer(Pointer) | key(Text)
+
+// All that a press could change: what shows, the aim, and where the next key would go.
+fn state_of(tab: BrowserTab) -> Text {
+  aim = tab.attribute(stage(), "aria-description") else ""
+  focused = if tab.count(css(":focus")) == 0 { Text() } else { tab.name_of(css(":focus")) }
+  "{tab.screen()}\n{aim}\nThe focus is on {focused}."
+}
+
+// Presses a control that opens or closes something, and then presses again, at a moment and a place
+// that are drawn from within the rule's limits.
+fn expect_one_press(tab: BrowserTab, means: Means, target: Str, edit rng: random.Rng) {
+  tab.focus(target)
+  (point, dialogs) = (middle_of(tab, target), tab.texts(css("dialog")))
+  match means {
+    :pointer(pointer) => press_at(tab, pointer, point)
+    :key(key) => tab.press(key)
+  }
+
+  wait(Duration.from_ms(rng.below(390)))
+  expect tab.texts(css("dialog")) != dialogs
+  after_one = state_of(tab)
+  slip = plane.polar(rng.float() * math.tau, rng.float() * 20.0)
+  match means {
+    :pointer(pointer) => press_at(tab, pointer, point + slip)
+    :key(key) => tab.press(key)
+  }
+
+  wait(600ms)
+  expect state_of(tab) == after_one
+}
+
+// Each way of pressing, on a monitor or a phone.
+fn open_with(means: Means) -> BrowserTab {
+  tab = if means == :pointer(:finger) { open_on_phone(390, 844) } else { open_game() }
+  tab.click("Fast")
+  store_tower(tab, drafts.home())
+  wait(1s)
+  tab.click(css(".job-title", text: "Home"))
+  fling_and_wait(tab)
+  wait(2s)
+  tab
+}
+
+const every_means: List<Means> = [:pointer(:mouse), :pointer(:finger), :key("enter"), :key("space")]
+
+test "on each button that opens or closes something, a double press does what a single one does" {
+  set_time_limit(3m)
+  choice = each(0..every_means.size)
+  (means, tab) = (every_means[choice], open_with(every_means[choice]))
+  var rng = random.new(choice)
+  for (targets, field) in [
+    (["Help", "Back to work", "Share Home", "Done", "Build"], "Frame"),
+    (["Close", "Keep building", "Save", "Cancel", "Edit Home"], "Rinses"),
+    (["Close", "Discard", "Edit Home", "Close", "Edit Home"], "Flings"),
+  ] {
+    for target in targets { expect_one_press(tab, means, target, edit rng) }
+    tab.type(field, "6")
+    if field == "Frame" { tab.type("Name", "Copy") }
+  }
+
+  for target in ["Save", "Delete Copy", "Delete", "Restart", "Start over"] {
+    expect_one_press(tab, means, target, edit rng)
+  }
+}
+
+test "on each of the verdict's buttons, a double press does what a single one does" {
+  set_time_limit(3m)
+  choice = each(0..every_means.size)
+  (means, tab) = (every_means[choice], open_with(every_means[choice]))
+  var rng = random.new(choice)
+  expect_one_press(tab, means, css(".jobs button", showing: "Pigeon Plaza"), edit rng)
+  expect_one_press(tab, means, "Leave", edit rng)
+  for target in ["Try again", "Next job", "Look at it"] {
+    click_on_tower(tab, 0.0, 700.0)
+    play_to_verdict(tab)
+    expect_one_press(tab, means, target, edit rng)
+  }
+}
+
+test "Escape twice closes one thing, or asks one question" {
+  tab = open_game()
+  var rng = random.new(0)
+  tab.click("Build")
+  tab.type("Frame", "6")
+  for target in ["Close", "Keep building"] {
+    expect_one_press(tab, :key("escape"), target, edit rng)
+  }
 }
