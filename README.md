@@ -34,6 +34,18 @@ and just that score isn't recorded. To record it anyway, have `Shift.is_overspen
 
 Shift makes an arrow key's step small, and Help lists the other keys.
 
+## Pressing twice
+
+When a press opens or closes the builder or any dialog, another press within 400 ms does nothing if
+it's of the same key, or within 30 pixels of the first. Every other press works at once.
+
+- The 400 ms run from when the first press takes effect to when the second goes down. The 30 pixels
+  are CSS pixels, in a straight line across the window, for a mouse, a finger or a pen.
+- A press that's ignored does nothing however long it's held, and doesn't start another 400 ms.
+- The two Enter keys count as one. A dialog that opens by itself, as the verdict does, holds up nothing.
+- Apart from this rule, Stet drops the second click of what the browser counts as a double click, if
+  the first has put another control or a dialog in its place.
+
 ## Building
 
 - **Build** opens the builder with a copy of the tower on show, name and all. Each of its 6 by 8 bays
@@ -227,6 +239,8 @@ runtime keeps to them too.
 - That the tower, the toy, the score, Fling and Rinse show without scrolling, in windows from 320 by
   480 and 560 by 280 up. That the close view slides no pane behind a panel, and that the verdict
   stands clear of the tower. That it dims nothing was only looked at.
+- That a double press does what a single one does, on each way into and out of a dialog, by mouse,
+  finger and keys, and that other presses work at once. A pen wasn't tried.
 - That no drag flings from behind a dialog, and that the verdict waits for any that's open.
 - The rest of the page: gestures, keys, layout, and that the score, the gauges and the dirt on the
   canvas agree with the rules. The other drawing was only looked at, and nobody has listened to the
@@ -274,7 +288,7 @@ It's all in site/src.
 | The rules, in whole numbers | tower, dirt, grip, washer, shift, jobs, records, poses |
 | The rules of players' towers | design, shelf, link, surprise |
 | The physics | plane, pose, fling, body, tumble, forecast |
-| State and input | game, my_towers, sharing, aiming, slingshot, camera, sound |
+| State and input | game, my_towers, sharing, presses, aiming, slingshot, camera, sound |
 | The canvas | stage, paint, theme, scenery, facade, residents, grime, figure, toy, sights, effects |
 | The panels | app, scoreboard, job_board, tower_list, toolbar, bench, gauges, controls, help |
 | The builder | builder, plot |

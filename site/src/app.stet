@@ -12,6 +12,7 @@ import ./help { Help }
 import ./job_board { JobBoard, Verdict }
 import ./my_towers
 import ./poses { Poses }
+import ./presses
 import ./records { Records }
 import ./scoreboard { Scoreboard }
 import ./sharing { ShareDialog }

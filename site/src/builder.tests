@@ -1,7 +1,7 @@
 import test_tabs { BrowserTab, css, wait }
 import ./helpers {
-  after_first_fling, is_on_screen, my_towers_in, open_game, paint_bay, plan_in_builder, text_of,
-  wait_for_landing,
+  after_first_fling, is_on_screen, my_towers_in, open_game, paint_bay, pause, plan_in_builder,
+  text_of, wait_for_landing,
 }
 import ./jobs { Landmark }
 
@@ -23,6 +23,7 @@ test "Build opens a copy of the tower on show" {
     expect settings(tab) == [brief.title, "{brief.frame}", "{brief.flings}", "{brief.rinses}"]
     expect "0 of {text_of(tab, "#speck-count")}" == specks
     tab.click("Close")
+    pause()
   }
 }
 
@@ -34,6 +35,7 @@ test "closing asks first if anything has changed, and not if it's been changed b
   tab.click("Close")
   tab.click("Keep building")
   expect tab.value(label) == after
+  pause()
   tab.type(label, before)
   tab.click("Close")
   expect tab.count(css("dialog")) == 0
@@ -43,7 +45,11 @@ test "however often Escape is pressed, only Discard drops the work" {
   tab = open_game()
   tab.click("Build")
   paint_bay(tab, 6, :glass9)
-  for _ in 0..5 { tab.press("escape") }
+  for _ in 0..5 {
+    tab.press("escape")
+    pause()
+  }
+
   expect text_of(tab, ".builder[open] #speck-count") == "760 specks"
   tab.click("Discard")
   expect tab.count(css("dialog")) == 0
@@ -72,6 +78,7 @@ test "Surprise me gives a new design each time, which is saved as it's shown" {
     shown = "0 of {text_of(tab, "#speck-count")} | {tab.value("Flings")} left"
     tab.click("Save")
     expect text_of(tab, "#specks, #fling small") == shown
+    pause()
   }
 
   expect plans.size == 3 and my_towers_in(tab).size == 3

@@ -4,8 +4,8 @@ import test_tabs { BrowserTab, css, wait }
 import ./design { Draft, Flings }
 import ./drafts { home }
 import ./helpers {
-  build_home, click_on_tower, edit_field, fling_and_wait, my_towers_in, open_game, play_to_verdict,
-  stage, store_tower, text_of, wait_for_landing,
+  build_home, click_on_tower, edit_field, fling_and_wait, my_towers_in, open_game, pause,
+  play_to_verdict, stage, store_tower, text_of, wait_for_landing,
 }
 
 with test_tabs
@@ -228,7 +228,9 @@ test "a new name, or an edit there and back, doesn't make a shift compete with i
   fling_and_wait(tab)
   edit_field(tab, "Home", "Flings", "{flings}")
   store_best(tab, 5, rival)
+  pause()
   edit_field(tab, "Home", "Flings", "5")
+  pause()
   edit_field(tab, "Home", "Name", "Flat")
   expect ends_with_new_best(tab) == (rival == 0)
 }
@@ -288,6 +290,7 @@ test "a tower that differs only in its flings is another tower, to copy, edit or
 
   edit_field(tab, "Away", "Flings", "8")
   tab.click("Cancel")
+  pause()
   tab.click("Build")
   tab.type("Name", "Annex")
   tab.type("Flings", "9")

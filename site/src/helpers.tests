@@ -29,6 +29,10 @@ pub fn open_on_phone(width: Int, height: Int) -> BrowserTab {
   tab
 }
 
+// Time stands still between a test's steps, so without this, pressing the same place or key again
+// after a dialog has opened or closed would be a double press.
+pub fn pause() { wait(500ms) }
+
 pub fn text_of(tab: BrowserTab, selector: Str) -> Text { tab.texts(css(selector)).join(" | ") }
 
 pub fn wait_for_landing(tab: BrowserTab) {

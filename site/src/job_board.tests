@@ -1,7 +1,7 @@
 import test_tabs { BrowserTab, css, wait }
 import ./fling { Fling }
 import ./helpers {
-  after_first_fling, fling_and_wait, is_on_screen, open_game, stage, text_of, click_on_tower,
+  after_first_fling, fling_and_wait, is_on_screen, open_game, pause, stage, text_of, click_on_tower,
   tower_box, wait_for_landing,
 }
 import ./plane
@@ -158,6 +158,7 @@ test "leaving a job half done asks first, and keeps the score so far" {
   choose(tab, "Pigeon Plaza")
   tab.click("Cancel")
   expect text_of(tab, ".job-brief h2, #fling small") == "Dewdrop House | 4 left"
+  pause()
 
   // The toy is in the air this time.
   tab.click(css("#fling"))

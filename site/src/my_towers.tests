@@ -3,8 +3,8 @@ import test_tabs { BrowserTab, css, wait }
 import ./design { Bay, Draft }
 import ./drafts { bunker, home }
 import ./helpers {
-  build_home, fling_and_wait, my_towers_in, open_game, paint_bay, paint_home, plan_in_builder,
-  store_tower, store_towers, text_of, wait_for_landing,
+  build_home, fling_and_wait, my_towers_in, open_game, paint_bay, paint_home, pause,
+  plan_in_builder, store_tower, store_towers, text_of, wait_for_landing,
 }
 
 with test_tabs
@@ -104,6 +104,7 @@ test "a twentieth tower is saved, and a twenty-first is refused" {
   paint_home(tab)
   expect tab.count(css(".particulars .hint")) == 0
   tab.click("Save")
+  pause()
   tab.click("Build")
   expect text_of(tab, ".particulars .hint").starts_with("My towers is full.")
   tab.type("Frame", "5")

@@ -1,5 +1,5 @@
 import test_tabs { BrowserTab, TestColor, css, open_blank_tab, wait }
-import ./helpers { open_game, paint_bay, plan_in_builder, text_of }
+import ./helpers { open_game, paint_bay, pause, plan_in_builder, text_of }
 import ./jobs { Landmark }
 
 with test_tabs
@@ -73,6 +73,7 @@ test "on a phone either way up, each finger paints its own stroke" {
 test "keys alone paint, and neither fling nor rinse" {
   tab = open_game()
   tab.press_in("Build", "enter")
+  pause()
   for _ in 0..5 { tab.press("tab") }
   expect tab.is_focused(css("#bay-0"))
   for key in ["up", "left", "space", "right", "9", "right", "enter", "right", "w", "right", "r"] {

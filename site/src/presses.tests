@@ -1,12 +1,13 @@
 import math
 import random
 import test_tabs { BrowserTab, css, wait }
+import ./design { Custom }
 import ./drafts
 import ./helpers {
   build_home, click_on_tower, play_to_verdict, store_tower, fling_and_wait, my_towers_in, open_game,
   open_on_phone, stage, text_of, wait_for_landing,
 }
-import ./plane { Vector, at }
+import ./plane { at }
 
 with test_tabs
 
@@ -66,6 +67,7 @@ test "tapping Edit twice opens the tower as it was saved" {
   fling_once_at_home(tab)
   for rinses in 4..=6 {
     tab.click("Build")
+    wait(1s)
     tab.type("Name", "Copy")
     tab.type("Rinses", "{rinses}")
     tab.click("Save")
@@ -213,4 +215,77 @@ test "Escape twice closes one thing, or asks one question" {
   for target in ["Close", "Keep building"] {
     expect_one_press(tab, :key("escape"), target, edit rng)
   }
+}
+
+test "an echo comes within 400 ms, and is of the same key or within 30 pixels" {
+  (key, point) = (Source.key("Enter"), Source.point(at(100.0, 100.0)))
+  for (first, second, delay, is_echo) in [
+    (key, key, 400.0, true),
+    (key, key, 401.0, false),
+    (key, Source.key(" "), 0.0, false),
+    (key, point, 0.0, false),
+    (point, key, 0.0, false),
+    (point, point, 401.0, false),
+    (point, Source.point(at(82.0, 124.0)), 400.0, true),
+    (point, Source.point(at(122.0, 122.0)), 0.0, false),
+  ] {
+    press = Press { source: second, time: 5000.0 + delay }
+    expect press.is_echo_of(Press { source: first, time: 5000.0 }) == is_echo
+  }
+}
+
+test "another key or another place works at once, and doesn't let an echo through" {
+  tab = open_game()
+  tab.press("?")
+  tab.press("escape")
+  tab.press("left")
+  tab.press("?")
+  expect tab.count(css("dialog")) == 0
+  expect tab.attribute(stage(), "aria-description") == "Aimed 210 across and 165 down."
+
+  tab.click("Build")
+  tab.click(css("#bay-6"))
+  expect text_of(tab, "#speck-count") == "728 specks"
+}
+
+test "presses that open and close nothing all count, however quick" {
+  tab = open_game()
+  tab.double_click("Fast")
+  tab.press("s")
+  tab.press("s")
+  expect tab.attribute("Fast", "aria-pressed") == "false"
+}
+
+test "an echo doesn't put off the next press, and does nothing however long it's held" {
+  tab = open_game()
+  tab.press_in("Help", "space")
+  tab.focus("Back to work")
+  wait(390ms)
+  tab.key_down("space")
+  if each(false, true) {
+    wait(1s)
+    tab.key_repeat("space")
+  }
+
+  tab.key_up("space")
+  expect tab.is_visible("How to play")
+  wait(300ms)
+  tab.press("space")
+  expect not tab.is_visible("How to play")
+}
+
+test "the verdict opens by itself, so a press just before it holds up no other" {
+  set_time_limit(2m)
+  tab = open_game()
+  store_tower(tab, Custom("Bunker", drafts.bunker(:glass1)))
+  wait(1s)
+  tab.click(css(".job-title", text: "Bunker"))
+  tab.click(css("#fling"))
+  while tab.count(css(".verdict")) == 0 {
+    tab.press("escape")
+    wait(100ms)
+  }
+
+  tab.press("escape")
+  expect tab.count(css(".verdict")) == 0
 }

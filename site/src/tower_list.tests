@@ -2,7 +2,7 @@ import test_tabs { css, wait }
 import ./design { Draft }
 import ./drafts { home }
 import ./helpers {
-  build_home, edit_field, fling_and_wait, my_towers_in, open_game, paint_bay, percent_shown,
+  build_home, edit_field, fling_and_wait, my_towers_in, open_game, paint_bay, pause, percent_shown,
   plan_in_builder, play_to_verdict, store_tower, store_towers, text_of,
 }
 
@@ -23,14 +23,17 @@ test "a best follows its design through a new name, edits and Delete" {
   tab.click("Start over")
   expect my_towers_in(tab) == ["Flat {best}"]
 
+  pause()
   edit_field(tab, "Flat", "Rinses", "2")
   expect my_towers_in(tab) == ["Flat"] and text_of(tab, "#rinse small") == "2 left"
+  pause()
   edit_field(tab, "Flat", "Rinses", "3")
   expect my_towers_in(tab) == ["Flat {best}"]
 
   tab.click("Delete Flat")
   tab.click("Cancel")
   expect my_towers_in(tab) == ["Flat {best}"]
+  pause()
   tab.click("Delete Flat")
   tab.click("Delete")
   wait(1s)
