@@ -279,6 +279,19 @@ test "a save that makes no sense is ignored" {
   expect text_of(tab, ".job-brief h2") == "Dewdrop House" and tab.count(css(".jobs .earned")) == 0
 }
 
+test "a saved score that makes no sense counts as none, and costs no other" {
+  set_time_limit(2m)
+  (saved, shown) = each(("250", ""), ("101", ""), ("-1", ""), (`"x"`, ""), ("100", "100%"))
+  tab = open_game()
+  tab.store(:local, "records", "\{\"best\":\{\"soot\":70,\"pigeon\":{saved}\}\}")
+  tab.reload()
+  expect tab.texts(css(".jobs small")) == ["", shown, "", "", "", "70%"]
+  tab.click("Fast")
+  fling_and_wait(tab)
+  tab.reload()
+  expect tab.texts(css(".jobs small")) == ["18%", shown, "", "", "", "70%"]
+}
+
 test "the game goes on when the browser can't save" {
   tab = open_game()
   tab.set_storage_full(true)
