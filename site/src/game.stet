@@ -11,14 +11,14 @@ import ./jobs { Job }
 import ./plane { Vector }
 import ./pose { Pose }
 import ./poses { Poses }
-import ./records { Records }
+import ./records { Records, read }
 import ./shift { Shift }
 import ./sound
 import ./tower { Area }
 
 const first_fling = Fling { target: plane.at(220.0, 165.0) }
 
-pub live records = storage.slot("records", Records(), on.outside_change: hear_other_tab())
+pub live records = storage.slot("records", Records(), from_text: read, on.outside_change: hear_other_tab())
 
 pub var shift = opening_shift(@records.value)
 

@@ -15,6 +15,9 @@ pub Records is Json
 
 pub fn Records.new() -> Records { Records {} }
 
+// The scores in a save, or none if it can't be read at all.
+pub fn read(saved: Str) -> Records? { json.try_decode<Records>(saved) }
+
 fn key_of(job: Job) -> Text {
   match job {
     :landmark(landmark) => landmark.name

@@ -34,3 +34,46 @@ test "a score belongs to a design, and not to its name" {
     expect records.best_at(:own(Custom("Home", changed))) == 0
   }
 }
+
+// What a save might hold in the place of a score.
+type Entry =
+  | score(Percent)
+  | with_point(Percent)
+  | fraction(Percent)
+  | quoted(Percent)
+  | too_high(u64)
+  | negative(u64)
+  | other(json.Sample)
+
+fn Entry.written(self) -> Text {
+  match self {
+    :score(percent) => "{percent}"
+    :with_point(percent) => "{percent}.0"
+    :fraction(percent) => "{percent}.5"
+    :quoted(percent) => "\"{percent}.0000000000000000\""
+    :too_high(excess) => "{101 + i128(excess)}"
+    :negative(debt) => "{-1 - i128(debt)}"
+    :other(sample) => "[{sample.tree().json()}]"
+  }
+}
+
+// The six jobs, and one design.
+type Row = Int where 0 <= it <= 6
+
+fn job_in(row: Row) -> Job {
+  if row == 6 { :own(home()) } else { :landmark(Landmark.all[row]) }
+}
+
+fn save_of(members: [Text]) -> Text { "\{\"best\":\{{members.join(",")}\}\}" }
+
+test "each best that can be read is kept, whatever else is in the save" (entries: [(Row, Entry)]) {
+  var bests: [Percent; 7] = [0; 7]
+  for (row, entry) in entries {
+    if entry is :score(percent) | :with_point(percent) { bests[row] = max(bests[row], percent) }
+  }
+
+  saved = save_of(entries.map(((row, entry)) => "\"{key_of(job_in(row))}\":{entry.written()}"))
+  found = read(saved) else panic("every best was lost")
+  for row, best in bests { expect found.best_at(job_in(row)) == best }
+  expect read(json.encode(found)) == found
+}
