@@ -104,7 +104,8 @@ name, its flings or its rinses, Save asks nothing and the shift carries on.
 ## What's saved
 
 - The best score at each of the six jobs, and at each design, is saved in the browser as soon as it's
-  reached.
+  reached. A saved score that isn't a whole number from 0 to 100 counts as none, and costs no other.
+  Only a save that can't be read at all, such as one that's cut short, starts every best afresh.
 - My towers are saved one by one, apart from the scores and poses, and two tabs keep each other's.
   One that can't be read is left out, and costs nothing else.
 - Mine and the pose in use are saved too. With two tabs, the last to change a pose decides what a
@@ -181,8 +182,10 @@ The rules below are proved, for every input. The proofs have three limits, which
   tower allows all the flings and rinses that you'd used when the latest speck was picked up. Which
   design the page records it for, and that it never records the sender's score, are only tested. So
   is that the same flings would earn it without an edit. (records.stet, design.stet, shift.stet)
-- **Recording a score never lowers or drops a best.** But the bests are saved together, so if that
-  save is damaged and can't be read, they all start again from none. (records.stet)
+- **Recording a score never lowers or drops a best.** (records.stet)
+- **A bad score costs no other.** Each score that's read from a damaged save is kept, or the higher
+  of two for one job, and none is made up. Finding the scores in the saved text, and telling a good
+  one from a bad one, are only tested. (records.stet)
 - **Choosing a pose never changes Mine,** and a change by hand makes the whole pose Mine. Telling
   whether a drag or a key moved a limb is only tested. (poses.stet)
 

@@ -16,7 +16,42 @@ pub Records is Json
 pub fn Records.new() -> Records { Records {} }
 
 // The scores in a save, or none if it can't be read at all.
-pub fn read(saved: Str) -> Records? { json.try_decode<Records>(saved) }
+pub fn read(saved: Str) -> Records? { json.try_decode<Records>(saved) else salvage(saved) }
+
+// Reads a damaged save one score at a time.
+fn salvage(saved: Str) -> Records? {
+  options = json.Options { allow_duplicates: true, keep_deeper_raw: true }
+  document = json.parse_with(saved, options) catch _ { return none }
+  :object(entries) = document.at("best").value() else return none
+  gather(entries.list())
+}
+
+fn gather(entries: [json.Member]) -> Records {
+  // No score is lost for the sake of another, and none is made up.
+  claim every entry in entries {
+    if score_in(entry.value) is some(score) {
+      result.best.get(entry.name) is some(kept) and kept >= score
+    }
+  }
+
+  claim every name, score in result.best {
+    any entry in entries { entry.name == name and score_in(entry.value) == score }
+  }
+
+  var best = Map<Text, Percent>()
+  for entry in entries {
+    score = score_in(entry.value) else continue
+    if score >= (best.get(entry.name) else 0) { best[entry.name] = score }
+  }
+
+  Records { best }
+}
+
+// Anything but a whole number from 0 to 100 is no score.
+fn score_in(value: json.Node) -> Percent? {
+  if value.value() is not :number(_) { return none }
+  Percent(value.decimal(0, 100, places: 0) catch _ { return none })
+}
 
 fn key_of(job: Job) -> Text {
   match job {

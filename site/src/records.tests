@@ -77,3 +77,12 @@ test "each best that can be read is kept, whatever else is in the save" (entries
   for row, best in bests { expect found.best_at(job_in(row)) == best }
   expect read(json.encode(found)) == found
 }
+
+test "a score that's vast, deeply nested or half a character costs no other" {
+  bad = each(Text("1e999999999999999999999"), "[".repeat(500) + "]".repeat(500), `"\ud800"`, "null")
+  expect read(save_of([`"soot":70`, "\"pigeon\":{bad}"])) == read(save_of([`"soot":70`]))
+}
+
+test "a save that's cut short, or has no scores, can't be read at all" {
+  expect read(each("", `{"best":{"soot":70`, `{"best":[70]}`, "70")) is none
+}
