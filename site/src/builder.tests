@@ -1,7 +1,7 @@
 import test_tabs { BrowserTab, css, wait }
 import ./helpers {
-  after_first_fling, is_on_screen, my_towers_in, open_game, paint_bay, pause, plan_in_builder,
-  text_of, wait_for_landing,
+  after_first_fling, build_home, is_on_screen, my_towers_in, open_game, paint_bay, pause,
+  plan_in_builder, text_of, wait_for_landing,
 }
 import ./jobs { Landmark }
 
@@ -82,6 +82,59 @@ test "Surprise me gives a new design each time, which is saved as it's shown" {
   }
 
   expect plans.size == 3 and my_towers_in(tab).size == 3
+}
+
+// Does one step, and gives the builder time to take the next press.
+fn press(tab: BrowserTab, label: Str) {
+  tab.click(label)
+  pause()
+}
+
+fn is_asking(tab: BrowserTab) -> Bool { tab.count(css(".confirm")) == 1 }
+
+// The bays, the frame, the flings and the rinses.
+fn design_shown(tab: BrowserTab) -> List<Text> { plan_in_builder(tab) + settings(tab)[1..] }
+
+test "Surprise me asks only once the design has been changed, and leaves the name" {
+  set_time_limit(2m)
+  tab = open_game()
+  press(tab, "Build")
+  tab.type("Name", "Folly")
+  for _ in 0..2 {
+    before = design_shown(tab)
+    press(tab, "Surprise me")
+    expect not is_asking(tab) and design_shown(tab) != before
+  }
+
+  tab.type("Frame", "13")
+  made = design_shown(tab)
+  press(tab, "Surprise me")
+  expect is_asking(tab)
+  press(tab, "Keep building")
+  expect design_shown(tab) == made and tab.value("Name") == "Folly"
+  press(tab, "Surprise me")
+  press(tab, "Replace")
+  expect design_shown(tab) != made and tab.value("Name") == "Folly"
+}
+
+test "Surprise me asks about the tower that Edit opened, and about one painted bay" {
+  set_time_limit(2m)
+  tab = open_game()
+  build_home(tab)
+  press(tab, "Edit Home")
+  tab.double_click("Surprise me")
+  pause()
+  expect is_asking(tab)
+  press(tab, "Keep building")
+  expect text_of(tab, "#speck-count") == "760 specks"
+  press(tab, "Close")
+  expect tab.count(css("dialog")) == 0
+
+  tab.click(css(".job-title", text: "Dewdrop House"))
+  press(tab, "Build")
+  paint_bay(tab, 7, :glass9)
+  press(tab, "Surprise me")
+  expect is_asking(tab)
 }
 
 test "a fling goes on unchanged behind the builder" {
