@@ -15,6 +15,11 @@ import ./surprise
 // What the builder was opened with. `replaces` is the one of My towers that's being edited.
 data Original { name: Text, draft: Draft, replaces: Design? = none }
 
+// Whether a draft holds none of the player's work.
+fn Original.is_ready_made(self, draft: Draft, latest_surprise: Draft?) -> Bool {
+  draft == latest_surprise or (@replaces is none and draft == @draft)
+}
+
 var original: Original? = none
 pub live is_open = @original is not none
 
@@ -57,6 +62,11 @@ view Editor(start: Original) {
   live has_changes = @name != start.name or @draft != start.draft
 
   fn surprise_me() {
+    // No surprise is drawn over the player's own work unless they've agreed.
+    claim before surprise.new_design(_, _) {
+      Original.is_ready_made returned true or dialog.confirm returned true
+    }
+
     var rng = random.new(Random.bytes(8).load_le64(0))
     var known: List<Draft> = [@draft]
     for tower in my_towers.all { known.push(tower.design) }

@@ -1,3 +1,4 @@
+import random
 import test_tabs { BrowserTab, css, wait }
 import ./helpers {
   after_first_fling, build_home, is_on_screen, my_towers_in, open_game, paint_bay, pause,
@@ -135,6 +136,45 @@ test "Surprise me asks about the tower that Edit opened, and about one painted b
   paint_bay(tab, 7, :glass9)
   press(tab, "Surprise me")
   expect is_asking(tab)
+}
+
+type Move = paint | slide | rename | accept | decline | save_and_edit
+
+// There are few bays and values to choose from, so a change is often undone.
+test "over drawn moves, Surprise me asks just when the design is one that would be lost" {
+  set_time_limit(3m)
+  var rng = random.new(each(0..2))
+  tab = open_game()
+  press(tab, "Build")
+  var copied = some(design_shown(tab)), latest_surprise: List<Text>? = none
+  var moves = List.filled(3, Move.all).flat_map(all => all)
+  rng.shuffle(edit moves)
+  for move in moves {
+    match move {
+      :paint => paint_bay(tab, 43, if rng.chance(0.5) { :glass2 } else { :glass3 })
+      :slide => tab.type("Flings", "{5 + rng.below(2)}")
+      :rename => tab.type("Name", "Folly {rng.below(9)}")
+      :accept | :decline => {
+        (before, name) = (design_shown(tab), tab.value("Name"))
+        is_mine = before != copied and before != latest_surprise
+        press(tab, "Surprise me")
+        expect is_asking(tab) == is_mine
+        if is_mine {
+          press(tab, if move == :accept { "Replace" } else { "Keep building" })
+        }
+
+        after = design_shown(tab)
+        expect (after == before) == (is_mine and move == :decline) and tab.value("Name") == name
+        if after != before { latest_surprise = after }
+      }
+      :save_and_edit => {
+        name = tab.value("Name")
+        press(tab, "Save")
+        press(tab, "Edit {name}")
+        (copied, latest_surprise) = (none, none)
+      }
+    }
+  }
 }
 
 test "a fling goes on unchanged behind the builder" {

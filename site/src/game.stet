@@ -18,7 +18,8 @@ import ./tower { Area }
 
 const first_fling = Fling { target: plane.at(220.0, 165.0) }
 
-pub live records = storage.slot("records", Records(), from_text: read, on.outside_change: hear_other_tab())
+pub live records =
+  storage.slot("records", Records(), from_text: read, on.outside_change: hear_other_tab())
 
 pub var shift = opening_shift(@records.value)
 
