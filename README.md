@@ -55,6 +55,9 @@ it's of the same key, or within 30 pixels of the first. Every other press works 
   move with the arrows and press Space. A digit, S, W or R picks that filth, sky, wall or running
   water, and paints with it.
 - **Surprise me** gives a new design that can be saved, with at least 20 dirty panes. The name stays.
+  It asks first, unless the design in the builder is just its latest surprise, or just the copy that
+  Build opened with. So it asks about the design that Edit opened with, even one that began as a
+  surprise. The name plays no part, and declining changes nothing.
 - **Save** adds the tower to My towers, and takes that job. It's refused, with the reason, if:
   - the name isn't 1 to 24 characters after trimming, or there's no speck;
   - a bay that isn't sky has no path to the lowest floor through such bays, side by side or one
@@ -205,6 +208,9 @@ The rules below are proved, for every input. The proofs have three limits, which
 - **Surprise me gives a design that keeps the rules,** with at least 20 dirty panes, and that isn't
   among those it was told to avoid. That's checked on every call. That it always finds one is only
   tested. (surprise.stet)
+- **A surprise is drawn only after you've said yes, or the builder has found none of your work in it.**
+  That holds for any handler. Telling your work from a surprise or from Build's copy, and that
+  declining changes nothing, are only tested. (app.stet)
 
 ### The whole page
 

@@ -19,6 +19,7 @@ import ./sharing { ShareDialog }
 import ./shift { Shift }
 import ./sound
 import ./stage { Stage }
+import ./surprise
 import ./tower_list { TowerList }
 import ./tumble { Tumble }
 import ./washer { Washer }
@@ -65,6 +66,11 @@ claim never uses Records.note except [game.save_score]
 claim never uses my_towers.save except [builder.save, sharing.keep]
 
 claim never uses my_towers.delete except [tower_list.ask_to_delete]
+
+// No surprise is drawn over the player's own work unless they've agreed.
+claim before surprise.new_design(_, _) {
+  builder.Original.is_ready_made returned true or dialog.confirm returned true
+}
 
 view Page() {
   <main class="game light" on.keydown={help.press_key(event)}>

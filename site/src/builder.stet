@@ -55,22 +55,32 @@ view Editor(start: Original) {
   var name = copy start.name
   var draft = copy start.draft
   var brush = Bay.glass5
+  var latest_surprise: Draft? = none
 
   // Why the tower wasn't saved, until it's next changed.
   var refusal: Text? = none
 
   live has_changes = @name != start.name or @draft != start.draft
 
-  fn surprise_me() {
-    // No surprise is drawn over the player's own work unless they've agreed.
-    claim before surprise.new_design(_, _) {
-      Original.is_ready_made returned true or dialog.confirm returned true
+  action surprise_me() {
+    skip if running
+
+    if not start.is_ready_made(@draft, @latest_surprise) {
+      is_sure = await dialog.confirm(
+        "Replace this design?",
+        detail: "A surprise will take the place of its bays, frame, flings and rinses.",
+        accept: "Replace",
+        decline: "Keep building",
+        is_destructive: true,
+      )
+      if not is_sure { return }
     }
 
     var rng = random.new(Random.bytes(8).load_le64(0))
     var known: List<Draft> = [@draft]
     for tower in my_towers.all { known.push(tower.design) }
     @draft = surprise.new_design(edit rng, known)
+    @latest_surprise = @draft
   }
 
   task forget_refusal {

@@ -10,14 +10,17 @@ import ./sound
 
 type Shortcut = fling | rinse | speed | sound | give_up | help
 
-const commands: List<Command<Shortcut>> = [
-  Command { id: Shortcut.fling, label: "Fling", keys: "f" },
-  Command { id: Shortcut.rinse, label: "Rinse", keys: "r" },
-  Command { id: Shortcut.speed, label: "Fast or slow", keys: "s" },
-  Command { id: Shortcut.sound, label: "Sound on or off", keys: "m" },
-  Command { id: Shortcut.give_up, label: "Give up a pull", keys: "escape" },
-  Command { id: Shortcut.help, label: "This help", keys: "?" },
-]
+// As a constant, this would stop the proof of app.stet's claim about Surprise me.
+fn commands() -> List<Command<Shortcut>> {
+  [
+    Command { id: Shortcut.fling, label: "Fling", keys: "f" },
+    Command { id: Shortcut.rinse, label: "Rinse", keys: "r" },
+    Command { id: Shortcut.speed, label: "Fast or slow", keys: "s" },
+    Command { id: Shortcut.sound, label: "Sound on or off", keys: "m" },
+    Command { id: Shortcut.give_up, label: "Give up a pull", keys: "escape" },
+    Command { id: Shortcut.help, label: "This help", keys: "?" },
+  ]
+}
 
 var listener = shortcuts.Listener()
 var is_open = false
@@ -26,7 +29,7 @@ pub fn open() { @is_open = true }
 
 pub fn press_key(event: KeyEvent) {
   if event.repeat { return }
-  shortcut = @listener.press(event, commands) else return
+  shortcut = @listener.press(event, commands()) else return
   match shortcut {
     :fling => game.fling()
     :rinse => game.rinse()
@@ -102,7 +105,7 @@ pub view Help() {
           "yours."
         </li>
       </ul>
-      <shortcuts.Sheet commands={commands}/>
+      <shortcuts.Sheet commands={commands()}/>
       <footer><button class="primary" on.click={@is_open = false}>"Back to work"</button></footer>
     </dialog.Dialog>
   }
