@@ -1,0 +1,44 @@
+#!/usr/bin/env python3
+"""After the browser restarts its graphics process, the window shows just what it did before."""
+import sys
+
+sys.dont_write_bytecode = True
+from support.browser import open_game
+
+# SwiftShader stands in for a graphics card, so that the canvases are accelerated.
+ACCELERATED = [
+    "--enable-gpu", "--use-angle=swiftshader", "--enable-unsafe-swiftshader",
+    "--ignore-gpu-blocklist", "--disable-gpu-process-crash-limit",
+]
+
+
+def reset_graphics(tab):
+    tab.run("""
+        window.restored = false;
+        document.querySelector('#stage').oncontextrestored = () => window.restored = true;
+    """)
+    tab.ask_browser("Browser.crashGpuProcess")
+    tab.wait_until("window.restored")
+
+
+def expect_same_after_reset(tab, when):
+    with tab.frozen():
+        before = tab.picture()
+        reset_graphics(tab)
+
+        # A pane that's painted again can round a shade differently. A speck is over 100 darker.
+        changed = tab.pixels_changed(before, tab.picture(), by=8)
+        assert not changed, f"{len(changed)} pixels changed at a reset {when}"
+
+
+with open_game(ACCELERATED) as tab:
+    tab.click("Fast")
+    tab.build_home()
+    tab.fling()
+    expect_same_after_reset(tab, "between flings")
+    assert tab.text("#specks") == "159 of 760 specks"
+    tab.fling()
+    assert tab.text("#specks") == "169 of 760 specks"
+
+    tab.click("Edit Home")
+    expect_same_after_reset(tab, "in the builder")
