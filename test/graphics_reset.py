@@ -21,14 +21,17 @@ def reset_graphics(tab):
     tab.wait_until("window.restored")
 
 
+def expect_same(tab, before, when):
+    # A pane that's painted again can round a shade differently. A speck is over 100 darker.
+    changed = tab.pixels_changed(before, tab.picture(), by=8)
+    assert not changed, f"{len(changed)} pixels changed at a reset {when}"
+
+
 def expect_same_after_reset(tab, when):
     with tab.frozen():
         before = tab.picture()
         reset_graphics(tab)
-
-        # A pane that's painted again can round a shade differently. A speck is over 100 darker.
-        changed = tab.pixels_changed(before, tab.picture(), by=8)
-        assert not changed, f"{len(changed)} pixels changed at a reset {when}"
+        expect_same(tab, before, when)
 
 
 with open_game(ACCELERATED) as tab:
@@ -42,3 +45,23 @@ with open_game(ACCELERATED) as tab:
 
     tab.click("Edit Home")
     expect_same_after_reset(tab, "in the builder")
+
+    # Whatever keeps a picture has to notice a reset at any time, even while it isn't being drawn.
+    tab.click("Close")
+    with tab.frozen():
+        before = tab.picture()
+        tab.click("Edit Home")
+        reset_graphics(tab)
+        tab.click("Close")
+        expect_same(tab, before, "behind the builder")
+
+    tab.click("Tuck")
+    tab.click("Fast")
+    tab.click("fling")
+    tab.wait_until("!document.querySelector('#specks').textContent.startsWith('169 ')")
+    expect_same_after_reset(tab, "in mid-fling")
+
+with open_game(ACCELERATED) as tab:
+    tab.build("Sump", [("Filth 9", place) for place in range(48)])
+    assert tab.text("#specks") == "0 of 3,456 specks"
+    expect_same_after_reset(tab, "on the filthiest tower, before any fling")

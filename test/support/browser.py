@@ -134,13 +134,17 @@ class Tab:
             field.dispatchEvent(new Event('input', {{bubbles: true}}));
         }}""")
 
-    def build_home(self):
+    def build(self, name, strokes):
         self.click("Build")
-        self.set_field(".name input", "Home")
-        for label in ["Filth 9", "bay-0", "Wall", "bay-6"]:
-            self.click(label)
+        self.set_field(".name input", name)
+        for brush, place in strokes:
+            self.click(brush)
+            self.click(f"bay-{place}")
         self.wait_until("!document.querySelector('.builder .primary').disabled")
         self.click("Save")
+
+    def build_home(self):
+        self.build("Home", [("Filth 9", 0), ("Wall", 6)])
 
     def wait_for_landing(self):
         self.wait_until("/Picked up|the end/.test(document.querySelector('.news').textContent)")
