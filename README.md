@@ -7,6 +7,7 @@ can also build towers of your own, and send them to friends.
 
     stet run --watch    # serves it at http://127.0.0.1:8080
     stet test           # most of the page's tests need Chromium
+    stet test --scripts # and those in test/ need Python 3 too
     stet prove
 
 It's written in Stet, whose pages are experimental. It has only been tried in Chromium.
@@ -131,6 +132,9 @@ stand above and below it.
 The verdict stands beside the tower and dims nothing if the panels float, or if the window is at least
 1280 wide. In any other it covers the tower, and "Look at it" puts it away.
 
+If the browser restarts its graphics, the dirt comes back with the rest of the picture, in the game and
+in the builder, and the shift goes on as it was.
+
 ## The rules that it keeps
 
 The rules below are proved, for every input. The proofs have three limits, which they all share:
@@ -251,6 +255,8 @@ runtime keeps to them too.
 - That a double press does what a single one does, on each way into and out of a dialog, by mouse,
   finger and keys, and that other presses work at once. A pen wasn't tried.
 - That no drag flings from behind a dialog, and that the verdict waits for any that's open.
+- That the window looks the same after a graphics reset, with SwiftShader for a graphics card.
+  (test/graphics_reset.py)
 - The rest of the page: gestures, keys, layout, and that the score, the gauges and the dirt on the
   canvas agree with the rules. The other drawing was only looked at, and nobody has listened to the
   sounds.

@@ -22,9 +22,11 @@ def reset_graphics(tab):
 
 
 def expect_same(tab, before, when):
-    # A pane that's painted again can round a shade differently. A speck is over 100 darker.
-    changed = tab.pixels_changed(before, tab.picture(), by=8)
-    assert not changed, f"{len(changed)} pixels changed at a reset {when}"
+    # SwiftShader doesn't always paint the same specks alike, and a lone pixel can differ. Even the
+    # smallest speck is two pixels across.
+    changed = {(x, y) for x, y in tab.pixels_changed(before, tab.picture(), by=8)}
+    patches = [(x, y) for x, y in changed if {(x + 1, y), (x, y + 1), (x + 1, y + 1)} <= changed]
+    assert not patches, f"{len(changed)} pixels changed at a reset {when}"
 
 
 def expect_same_after_reset(tab, when):

@@ -23,8 +23,20 @@ pub fn Grime.new() -> Grime {
 pub fn Grime.draw(edit self, pen: Pen, washer: Washer) {
   counts = washer.specks_by_pane()
   panes = List.filled_by(counts.size, index => (washer.tower.panes[index].glass, counts[index]))
-  if panes != @painted and @canvas.get_context("2d") is some(own_pen) {
+  own_pen = @canvas.get_context("2d") else return
+
+  // Not every browser can be asked.
+  is_lost = own_pen.is_context_lost() catch _ { false }
+  if is_lost { return }
+
+  // A graphics reset wipes the picture, even while it isn't being drawn, and puts its pen back to
+  // a scale of 1.
+  if own_pen.get_transform().a != F64(sharpness) {
     own_pen.set_transform(sharpness, 0, 0, sharpness, 0, 0)
+    @painted = []
+  }
+
+  if panes != @painted {
     for (glass, count) in @painted {
       if panes.has((glass, count)) { continue }
       own_pen.clear_rect(glass.left, glass.top, glass.right - glass.left, glass.bottom - glass.top)
