@@ -1,5 +1,5 @@
 #!/usr/bin/env python3
-"""In light and dark forced colors, the stars, the score's bar and the gauges can all be read."""
+"""In light and dark forced colors, the page tells all that it does in its own."""
 import json
 import sys
 
@@ -24,6 +24,8 @@ def each(tab, selector, script):
 def pixels_toggled(tab, selector, toggle, by=PLAINLY):
     """For each match, its pixels that change when the script `toggle` is run on them all."""
     boxes = each(tab, selector, "it.getBoundingClientRect().toJSON()")
+    if not boxes:
+        return []
     before = tab.picture()
     tab.run(f"window.matches = [...document.querySelectorAll({json.dumps(selector)})]; 0")
     tab.run(f"matches.forEach(it => {toggle})")
@@ -54,10 +56,14 @@ def is_solid(star):
 
 
 def expect_gauges(tab):
+    assert all(ink(tab, ".load"))
+
+    # A load's mark may lie over the end of the grip.
+    each(tab, ".load", "it.style.visibility = 'hidden'")
     for gauge, grip, share in zip(ink(tab, ".gauge"), ink(tab, ".grip"),
                                   each(tab, ".grip", "parseInt(it.style.width)"), strict=True):
         assert abs(width_of(grip) - width_of(gauge) * share / 100) <= 4
-    assert all(ink(tab, ".load"))
+    each(tab, ".load", "it.style.visibility = ''")
 
     names = ["Yellow", "Green", "Blue", "Violet", "Orange"]
     assert [text.split()[0] for text in each(tab, ".foot-name", "it.innerText")] == names
@@ -70,13 +76,38 @@ def expect_stars(tab, selector, earned):
 
 
 def in_both_schemes(tab, check):
-    with tab.frozen():
-        for scheme in ["light", "dark"]:
-            force_colors(tab, scheme)
-            check()
+    for scheme in ["light", "dark"]:
+        force_colors(tab, scheme)
+        check(tab)
 
 
-def check_end_of_shift():
+# Each state that the page draws, and a script that turns it on or off.
+STATES = {
+    ".stars span, .goal": "it.classList.toggle('earned')",
+    ".specks": "it.classList.toggle('filthy')",
+    "#bays button": "it.classList.toggle('floating')",
+    "[aria-pressed]:enabled": "it.ariaPressed = it.ariaPressed != 'true'",
+}
+
+
+def expect_nothing_lost(tab, part):
+    """Each shape or state in `part` that shows at all in the page's colors is plain in forced ones."""
+    def showing(by):
+        found = {"shapes": ink(tab, f"{part} :is(div, span):empty", by)}
+        for selector, toggle in STATES.items():
+            found[selector] = pixels_toggled(tab, f"{part} :is({selector})", toggle, by)
+        return {(kind, at) for kind in found for at, pixels in enumerate(found[kind]) if pixels}
+
+    force_colors(tab, None)
+    usual = showing(by=0)
+    assert usual
+    for scheme in ["light", "dark"]:
+        force_colors(tab, scheme)
+        lost = usual - showing(by=PLAINLY)
+        assert not lost, f"lost in {scheme} forced colors: {sorted({kind for kind, _ in lost})}"
+
+
+def expect_end_of_shift(tab):
     expect_stars(tab, ".goal b", [True, False, False])
     expect_stars(tab, ".verdict .stars span", [True, False, False])
     expect_stars(tab, ".my-towers .stars span", [True, False, False])
@@ -86,13 +117,23 @@ def check_end_of_shift():
 
 
 with open_game() as tab:
-    force_colors(tab, "light")
+    tab.click("Build")
+    with tab.frozen():
+        expect_nothing_lost(tab, ".builder")
+    tab.click("Close")
     tab.build_home()
-    in_both_schemes(tab, lambda: expect_gauges(tab))
 
+    # This stops the toy at its splat, however slow the machine is.
+    tab.run("""new MutationObserver((_, observer) => {
+        if (!document.querySelector('.load')) return;
+        window.frozen = true;
+        observer.disconnect();
+    }).observe(document.querySelector('.gauges'), {childList: true, subtree: true})""")
     tab.click("fling")
-    tab.wait_until("document.querySelector('.load') && (window.frozen = true)")
-    in_both_schemes(tab, lambda: expect_gauges(tab))
+    tab.wait_until("window.frozen && document.querySelector('.load')")
+    in_both_schemes(tab, expect_gauges)
+    expect_nothing_lost(tab, ".panel")
+    tab.run("window.frozen = false")
     tab.click("Fast")
     tab.wait_for_landing()
 
@@ -103,4 +144,5 @@ with open_game() as tab:
         tab.fling()
     tab.wait_until("document.querySelector('.verdict')")
     assert tab.text("#percent") == "48% clean"
-    in_both_schemes(tab, check_end_of_shift)
+    with tab.frozen():
+        in_both_schemes(tab, expect_end_of_shift)
