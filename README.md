@@ -135,6 +135,10 @@ The verdict stands beside the tower and dims nothing if the panels float, or if 
 If the browser restarts its graphics, the dirt comes back with the rest of the picture, in the game and
 in the builder, and the shift goes on as it was.
 
+In forced colors, such as high contrast, an earned star is solid and any other is an outline. The
+score's bar and the gauges are outlined, and each gauge has its foot's color and its name. The job and
+the pose in use are highlighted, and a bay with no path to the lowest floor is still marked in red.
+
 ## The rules that it keeps
 
 The rules below are proved, for every input. The proofs have three limits, which they all share:
@@ -257,6 +261,8 @@ runtime keeps to them too.
 - That no drag flings from behind a dialog, and that the verdict waits for any that's open.
 - That the window looks the same after a graphics reset, with SwiftShader for a graphics card.
   (test/graphics_reset.py)
+- That the stars, the bar, the gauges and the builder's marks show in light and dark forced colors, as
+  Chromium emulates them. (test/forced_colors.py)
 - The rest of the page: gestures, keys, layout, and that the score, the gauges and the dirt on the
   canvas agree with the rules. The other drawing was only looked at, and nobody has listened to the
   sounds.

@@ -220,6 +220,7 @@ h2 { font-size: 1.05rem; font-weight: 800 }
   margin: 0;
 }
 
+.foot-name { display: none }
 .gauge { position: relative; height: 10px; border-radius: 5px; background: var(--groove) }
 .grip { display: block; height: 100%; border-radius: inherit }
 
@@ -506,5 +507,43 @@ dialog { background: var(--paper) }
     .builder :is(.paintbox h2, button, .dial) { font-size: 0.75rem }
     .paintbox > .hint { display: none }
     .brushes button { height: 2.2rem }
+  }
+}
+
+/* Forced colors drop backgrounds and shadows, and give all text one color. So whatever is told by
+   those has to be told by its shape, or in the system's own colors. */
+@media (forced-colors: active) {
+  .stars, .progress, .gauge, #bays .floating { forced-color-adjust: none }
+
+  .panel button:not(.primary, .plain, .ghost)[aria-pressed="true"] {
+    background: Highlight;
+    color: HighlightText;
+  }
+
+  /* A star is an outline until it's earned. */
+  .stars, .goal, .goal b, .goal.earned b { color: CanvasText }
+  button .stars { color: ButtonText }
+  [aria-pressed="true"] .stars { color: HighlightText }
+  .stars .earned { color: inherit }
+  .jobs .stars { font-size: 1.3em; line-height: 1 }
+  .stars span, .goal b { -webkit-text-stroke: max(1px, 0.04em) }
+  .stars :not(.earned) { -webkit-text-fill-color: transparent }
+  .goal:not(.earned) b { -webkit-text-fill-color: Canvas }
+  .goal b { text-shadow: none }
+  .goal.earned b { -webkit-text-stroke: 3px Canvas; paint-order: stroke }
+
+  .progress, .gauge { outline: 1px solid CanvasText; background: Canvas }
+  .filled { background: Highlight }
+
+  /* A grip keeps its foot's color, which may be faint against the panel. */
+  .grip { box-shadow: inset 0 0 0 1px CanvasText }
+  .load { outline: 2px solid #fff; background: #000 }
+  .gauges li { grid-template-columns: 3.8em 1fr 6em; gap: 0.3rem; font-size: 0.8rem }
+  .foot-name { display: block }
+
+  /* A narrow panel has no room for a gauge beside its name. */
+  @media (min-width: 560px) and (max-height: 567.9px) and (min-aspect-ratio: 3 / 2) {
+    .gauges li { grid-template-columns: 1fr auto; gap: 0.15rem; padding-bottom: 0.3rem }
+    .gauge { grid-area: 2 / span 2 }
   }
 }

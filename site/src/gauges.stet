@@ -20,6 +20,7 @@ view Gauge(foot: Foot, color: FootColor) {
 
   <li>
     <span class="sr-only">"{color.label} foot: {@grip_left}% grip, "</span>
+    <span class="foot-name" aria-hidden="true">{color.label}</span>
     <span class="gauge">
       <span class="grip" style.width="{@grip_left}%" style.background-color={color.paint}></span>
       if @load is some(load) { <span class="load" style.left="{load}%"></span> }
