@@ -12,14 +12,6 @@ can also build towers of your own, and send them to friends.
 
 It's written in Stet, whose pages are experimental. It has only been tried in Chromium.
 
-## A question for the owner
-
-Should a score be a tower's best if it took more flings or rinses than that tower has? Say that you
-fling four times, and then edit the tower down to one fling. The ticket has the edited tower's best
-follow the score. But a score counts only for its own design, and this one would stand for good as a
-one-fling best, and go out in links as the score to beat. So the shift carries on as the ticket asks,
-and just that score isn't recorded. To record it anyway, have `Shift.is_overspent` return false.
-
 ## Playing
 
 - **Aim** by clicking the tower, or with the arrow keys when it has the focus. The dots show the
@@ -302,7 +294,8 @@ runtime keeps to them too.
 
 ## The code
 
-It's all in site/src.
+It's all in site/src. The scripts in test/ drive the built site through DevTools, for what a page test
+can't ask of a browser.
 
 | Part | Files |
 |-|-|
