@@ -248,8 +248,9 @@ runtime keeps to them too.
 - That the tower, the toy, the score, Fling and Rinse show without scrolling, in windows from 320 by
   480 and 560 by 280 up. That the close view slides no pane behind a panel, and that the verdict
   stands clear of the tower. That it dims nothing was only looked at.
-- That a double press does what a single one does, on each way into and out of a dialog, by mouse,
-  finger and keys, and that other presses work at once. A pen wasn't tried.
+- That a double press does what a single one does, on the buttons that open and close each dialog, by
+  mouse, finger and keys, and with Escape or a press outside. That other presses work at once. A pen
+  wasn't tried.
 - That no drag flings from behind a dialog, and that the verdict waits for any that's open.
 - That the window looks the same after a graphics reset, with SwiftShader for a graphics card.
   (test/graphics_reset.py)

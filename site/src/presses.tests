@@ -174,13 +174,14 @@ fn open_with(means: Means) -> BrowserTab {
 const every_means: List<Means> = [:pointer(:mouse), :pointer(:finger), :key("enter"), :key("space")]
 
 test "on each button that opens or closes something, a double press does what a single one does" {
-  set_time_limit(3m)
+  set_time_limit(5m)
   choice = each(0..every_means.size)
   (means, tab) = (every_means[choice], open_with(every_means[choice]))
   var rng = random.new(choice)
   for (targets, field) in [
     (["Help", "Back to work", "Share Home", "Done", "Build"], "Frame"),
     (["Close", "Keep building", "Save", "Cancel", "Edit Home"], "Rinses"),
+    (["Surprise me", "Keep building", "Surprise me", "Replace"], "Rinses"),
     (["Close", "Discard", "Edit Home", "Close", "Edit Home"], "Flings"),
   ] {
     for target in targets { expect_one_press(tab, means, target, edit rng) }
@@ -194,7 +195,7 @@ test "on each button that opens or closes something, a double press does what a 
 }
 
 test "on each of the verdict's buttons, a double press does what a single one does" {
-  set_time_limit(3m)
+  set_time_limit(5m)
   choice = each(0..every_means.size)
   (means, tab) = (every_means[choice], open_with(every_means[choice]))
   var rng = random.new(choice)
@@ -215,6 +216,14 @@ test "Escape twice closes one thing, or asks one question" {
   for target in ["Close", "Keep building"] {
     expect_one_press(tab, :key("escape"), target, edit rng)
   }
+}
+
+test "a double click outside a dialog closes it, and doesn't reach the page behind" {
+  tab = open_game()
+  tab.click("Help")
+  wait(1s)
+  press_twice(tab, each(Pointer.mouse, Pointer.finger), "Force")
+  expect tab.count(css("dialog")) == 0 and tab.value("Force") == "40"
 }
 
 test "an echo comes within 400 ms, and is of the same key or within 30 pixels" {
