@@ -285,13 +285,25 @@ runtime keeps to them too.
   until there are fewer than 20.
 - A score of 0% is no best, as at the six jobs, so a link doesn't offer it to beat.
 - A link stays in the address while its tower is on show, so a reload comes back to it. One that's
-  pasted in during a shift asks first, and a damaged one leaves that shift as it is.
+  pasted in during a shift asks first, and a damaged one leaves that shift as it is. The first two
+  known limits are exceptions.
 - The score to beat lasts through Restart and Try again, but isn't saved by Keep.
 - The tower that you're playing is known by its design, so a Save that changes nothing carries on
   too. So does one after another tab has changed or deleted that tower, if the builder was already
   open. An edit in another tab never changes this tab's shift.
 - After an edit, the verdict's "new best" compares with the edited design's best before this shift.
 - A lobby is at least four bays wide, to have room for its sign.
+
+## Known limits
+
+- The browser's Back takes a link out of the address while its tower stays on show, so a reload then
+  opens the usual game.
+- While a shift is half done, a link that's pasted over the question of Delete, Close or Surprise me
+  is dropped without a word. Pasting it again works.
+- If the last fling lands behind the builder, Save starts a new shift with no verdict.
+- Only the panel says when an edit has kept a score from being a best. The verdict doesn't.
+- A click on a foot that slips by a pixel replaces Mine.
+- A name can be made of invisible characters.
 
 ## The code
 
