@@ -1,21 +1,21 @@
 import test_tabs { BrowserTab, css, wait }
 import ./helpers {
-  click_on_tower, fling_and_wait, open_game, pixel_at, point_at, stage, text_of, wait_for_landing,
+  aim_shown, click_on_tower, fling_and_wait, open_game, pixel_on_stage, point_on_stage, stage,
+  text_of, wait_for_landing,
 }
 
 with test_tabs
 
 const first_aim = "Aimed 220 across and 165 down."
 
-fn aim_shown(tab: BrowserTab) -> Text { tab.attribute(stage(), "aria-description") else "" }
 fn flings_shown(tab: BrowserTab) -> Text { text_of(tab, "#fling small") }
 
 // Presses on the tower and pulls, without letting go.
 fn pull(tab: BrowserTab, by: Vector) {
-  start = pixel_at(tab, 300.0, 200.0)
-  point_at(tab, start)
+  start = pixel_on_stage(tab, 300.0, 200.0)
+  point_on_stage(tab, start)
   tab.pointer_down()
-  point_at(tab, start + by)
+  point_on_stage(tab, start + by)
 }
 
 test "a click aims, and doesn't fling" {
@@ -38,7 +38,7 @@ test "a pull sets the force and the spin, and letting go flings" {
 test "a pull that's brought back to where it began is only a click" {
   tab = open_game()
   pull(tab, at(40.0, 90.0))
-  point_at(tab, pixel_at(tab, 300.0, 200.0))
+  point_on_stage(tab, pixel_on_stage(tab, 300.0, 200.0))
   tab.pointer_up()
   expect text_of(tab, "#force, #spin") == "a slap | none" and flings_shown(tab) == "5 left"
 }
@@ -81,9 +81,9 @@ test "whichever dialog opens during a drag, the drag is given up and the next on
   match gesture {
     :slingshot => pull(tab, at(40.0, 90.0))
     :carry => {
-      point_at(tab, pixel_at(tab, figure.home.x, figure.home.y))
+      point_on_stage(tab, pixel_on_stage(tab, figure.home.x, figure.home.y))
       tab.pointer_down()
-      point_at(tab, pixel_at(tab, 300.0, 200.0))
+      point_on_stage(tab, pixel_on_stage(tab, 300.0, 200.0))
     }
   }
 
@@ -102,9 +102,9 @@ test "whichever dialog opens during a drag, the drag is given up and the next on
 
 test "a press in the sky does nothing" {
   tab = open_game()
-  point_at(tab, pixel_at(tab, -60.0, 300.0))
+  point_on_stage(tab, pixel_on_stage(tab, -60.0, 300.0))
   tab.pointer_down()
-  point_at(tab, pixel_at(tab, 200.0, 400.0))
+  point_on_stage(tab, pixel_on_stage(tab, 200.0, 400.0))
   tab.pointer_up()
   expect flings_shown(tab) == "5 left" and aim_shown(tab) == first_aim
 }
@@ -112,10 +112,10 @@ test "a press in the sky does nothing" {
 test "the toy can be dragged onto the glass, or put back down" {
   tab = open_game()
   for (drop_height, flings) in [(860.0, "5 left"), (300.0, "4 left")] {
-    point_at(tab, pixel_at(tab, figure.home.x, figure.home.y))
+    point_on_stage(tab, pixel_on_stage(tab, figure.home.x, figure.home.y))
     tab.pointer_down()
-    point_at(tab, pixel_at(tab, 120.0, 400.0))
-    point_at(tab, pixel_at(tab, 120.0, drop_height))
+    point_on_stage(tab, pixel_on_stage(tab, 120.0, 400.0))
+    point_on_stage(tab, pixel_on_stage(tab, 120.0, drop_height))
     tab.pointer_up()
     expect flings_shown(tab) == flings
   }
@@ -125,7 +125,7 @@ test "the toy can be dragged onto the glass, or put back down" {
 
 test "a second finger doesn't disturb the first one's pull" {
   tab = open_game()
-  start = pixel_at(tab, 300.0, 200.0)
+  start = pixel_on_stage(tab, 300.0, 200.0)
   tab.finger_down(stage(), start.x, start.y)
   tab.finger_move(stage(), start.x, start.y + 70.0)
   tab.finger_down(stage(), start.x - 90.0, start.y, finger: 2)

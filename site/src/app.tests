@@ -3,8 +3,8 @@ import ./design { Custom }
 import ./drafts
 import ./link { Challenge }
 import ./helpers {
-  after_first_fling, edit_field, fling_and_wait, is_on_screen, open_game, pixel_at, store_towers,
-  click_on_tower, text_of, tower_box, wait_for_landing,
+  after_first_fling, choose_job, click_on_tower, edit_field, fling_and_wait, is_on_screen, load,
+  open_game, pixel_on_stage, store_towers, text_of, tower_box, wait_for_landing,
 }
 import ./jobs { Landmark }
 
@@ -14,7 +14,7 @@ test "each job starts with its own dirt, flings and rinses" {
   tab = open_game()
   expect text_of(tab, "#percent, #specks") == "0% clean | 0 of 688 specks"
   expect text_of(tab, ".actions small") == "5 left | 3 left"
-  tab.click(css(".job-title", text: "Soot Spire"))
+  choose_job(tab, "Soot Spire")
   expect text_of(tab, "#percent, #specks") == "0% clean | 0 of 1,784 specks"
   expect text_of(tab, ".actions small") == "7 left | 2 left"
 }
@@ -74,7 +74,7 @@ test "on a phone, the score, the tower and the buttons fit on the first screen" 
   tab.resize(390, 750)
 
   // The jobs are far down the page, and choosing one comes back to the top.
-  tab.click(css(".job-title", text: "The Leaky Arms"))
+  choose_job(tab, "The Leaky Arms")
   wait(1s)
   expect not tab.overflows_horizontally(css("html"))
   buttons = tab.bounding_box(css(".actions"))
@@ -101,7 +101,7 @@ test "on a phone on its side, each tower can be flung at and watched without scr
   expect tower_box(tab).height > 0.9 * F64(height)
   tab.click("Fast")
   for landmark in Landmark.all {
-    tab.click(css(".job-title", text: landmark.brief.title))
+    choose_job(tab, landmark.brief.title)
     if landmark != :dewdrop { tab.click("Leave") }
     expect_play_in_view(tab, width, height)
     tab.click(css("#fling"))
@@ -121,11 +121,10 @@ test "in a window of any shape, the tower, the toy, the score and both buttons a
 
   // A score makes a row of the jobs wider.
   tab.store(:local, "records", `{"best":{"dewdrop":100,"ledger":100}}`)
-  tab.visit("/")
-  tab.set_frame_rate(4)
+  load(tab)
 
   // This job has the longest note.
-  tab.click(css(".job-title", text: "The Leaky Arms"))
+  choose_job(tab, "The Leaky Arms")
   wait(1s)
   for width in [320, 375, 559, 560, 667, 740, 851, 999, 1000, 1280, 2560] {
     for height in [280, 320, 373, 375, 480, 567, 568, 667, 800, 801, 1400] {
@@ -141,8 +140,7 @@ test "with twenty towers and the widest name, the tower, the score and both butt
   tab = open_blank_tab()
   if each(false, true) { tab.add_touch_screen() }
   tower = Custom("W".repeat(24), drafts.filled_with(:glass9))
-  tab.visit("/#{link.write(Challenge { tower, best: 100 })}")
-  tab.set_frame_rate(4)
+  load(tab, address: "/#{link.write(Challenge { tower, best: 100 })}")
   store_towers(tab, 20)
   for is_own in [false, true] {
     if is_own { tab.click(css(".my-towers li:last-child .job-title")) }
@@ -184,8 +182,8 @@ test "on a wide screen, the panels are clear of the tower" {
   for (width, height) in [(1000, 800), (1024, 768), (1366, 650), (2560, 1300)] {
     tab.resize(width, height)
     score = tab.bounding_box(css(".score"))
-    expect score.x + score.width < pixel_at(tab, -9.0, 0.0).x
-    expect tab.bounding_box(css(".controls")).x > pixel_at(tab, 489.0, 0.0).x
+    expect score.x + score.width < pixel_on_stage(tab, -9.0, 0.0).x
+    expect tab.bounding_box(css(".controls")).x > pixel_on_stage(tab, 489.0, 0.0).x
   }
 }
 

@@ -8,27 +8,27 @@ fn limb_shown(tab: BrowserTab, color: Str) -> Text {
 }
 
 // The pixel of a place on the bench, which is measured from the toy's middle.
-fn pixel_at(tab: BrowserTab, place: Vector) -> Vector {
+fn pixel_on_bench(tab: BrowserTab, place: Vector) -> Vector {
   (place / half_side + at(1.0, 1.0)) * tab.bounding_box(css("#mat")).width / 2.0
 }
 
-fn point_at(tab: BrowserTab, x: F64, y: F64) {
-  pixel = pixel_at(tab, at(x, y))
+fn point_on_bench(tab: BrowserTab, x: F64, y: F64) {
+  pixel = pixel_on_bench(tab, at(x, y))
   tab.point_at(css("#mat"), pixel.x, pixel.y)
 }
 
 // Where a foot is when its limb is straight.
 fn pixel_along(tab: BrowserTab, foot: Foot, reach: Int) -> Vector {
-  pixel_at(tab, plane.polar(pose.root_angle(foot), F64(reach)))
+  pixel_on_bench(tab, plane.polar(pose.root_angle(foot), F64(reach)))
 }
 
 test "a foot follows a drag, and stays where it's dropped" {
   tab = open_game()
-  point_at(tab, 0.0, -44.0)
+  point_on_bench(tab, 0.0, -44.0)
   tab.pointer_down()
-  point_at(tab, 20.0, -48.0)
+  point_on_bench(tab, 20.0, -48.0)
   tab.pointer_up()
-  point_at(tab, -20.0, -30.0)
+  point_on_bench(tab, -20.0, -30.0)
   expect limb_shown(tab, "Yellow") == "Bent 23 degrees, and 52 long"
   expect limb_shown(tab, "Green") == "Bent 0 degrees, and 44 long"
   expect tab.attribute("Star", "aria-pressed") == "false"
@@ -54,12 +54,12 @@ test "a second finger doesn't take a foot from the first" {
 // The page never hears of a button that's let go in another window.
 test "a foot is dropped when the player goes to another window" {
   tab = open_game()
-  point_at(tab, 0.0, -44.0)
+  point_on_bench(tab, 0.0, -44.0)
   tab.pointer_down()
-  point_at(tab, 20.0, -48.0)
+  point_on_bench(tab, 20.0, -48.0)
   tab.hide()
   tab.show()
-  point_at(tab, -20.0, -30.0)
+  point_on_bench(tab, -20.0, -30.0)
   expect limb_shown(tab, "Yellow") == "Bent 23 degrees, and 52 long"
 }
 
@@ -162,20 +162,20 @@ fn straight(reaches: [Int]) -> List<Text> {
   reaches.map(reach => "Bent 0 degrees, and {reach} long")
 }
 
-fn marked(tab: BrowserTab) -> Text { text_of(tab, `.presets [aria-pressed="true"]`) }
+fn marked_poses(tab: BrowserTab) -> Text { text_of(tab, `.presets [aria-pressed="true"]`) }
 
 test "a pose that's bent by keys becomes Mine, and outlasts the presets and a reload" {
   tab = open_game()
   expect text_of(tab, ".presets button") == "Star | Tuck | Stilts | Crab | Mine"
-  expect tab.is_disabled("Mine") and marked(tab) == "Star"
+  expect tab.is_disabled("Mine") and marked_poses(tab) == "Star"
   tab.press_in("Yellow foot", "right")
   tab.press("up")
-  expect limb_shown(tab, "Yellow") == "Bent 4 degrees, and 46 long" and marked(tab) == "Mine"
+  expect limb_shown(tab, "Yellow") == "Bent 4 degrees, and 46 long" and marked_poses(tab) == "Mine"
   tab.click("Tuck")
   tab.reload()
-  expect limbs_shown(tab) == straight([32; 5]) and marked(tab) == "Tuck"
+  expect limbs_shown(tab) == straight([32; 5]) and marked_poses(tab) == "Tuck"
   tab.click("Mine")
-  expect limbs_shown(tab)[0] == "Bent 4 degrees, and 46 long" and marked(tab) == "Mine"
+  expect limbs_shown(tab)[0] == "Bent 4 degrees, and 46 long" and marked_poses(tab) == "Mine"
   expect limbs_shown(tab)[1..] == straight([44; 4])
 
   tab.click("Stilts")
@@ -184,17 +184,17 @@ test "a pose that's bent by keys becomes Mine, and outlasts the presets and a re
   tab.click("Mine")
   expect limbs_shown(tab) == straight([60, 58, 60, 60, 60])
   tab.reload()
-  expect limbs_shown(tab) == straight([60, 58, 60, 60, 60]) and marked(tab) == "Mine"
+  expect limbs_shown(tab) == straight([60, 58, 60, 60, 60]) and marked_poses(tab) == "Mine"
 }
 
 test "a drag only makes a pose Mine once it has changed a limb" {
   tab = open_game()
   tab.click("Tuck")
-  point_at(tab, 0.0, -32.0)
+  point_on_bench(tab, 0.0, -32.0)
   tab.pointer_down()
-  point_at(tab, 0.0, -32.3)
+  point_on_bench(tab, 0.0, -32.3)
   expect tab.is_disabled("Mine")
-  point_at(tab, 0.0, -50.0)
+  point_on_bench(tab, 0.0, -50.0)
   tab.pointer_up()
   tab.click("Crab")
   tab.click("Mine")
@@ -205,24 +205,24 @@ test "Mine is marked beside a preset that it matches" {
   tab = open_game()
   tab.press_in("Blue foot", "up")
   tab.press("down")
-  expect marked(tab) == "Star | Mine"
+  expect marked_poses(tab) == "Star | Mine"
 }
 
 test "of two tabs, the last to change a pose decides what a reload brings" {
   (first, second) = (open_game(), open_game())
   first.press_in("Yellow foot", "up")
-  expect limbs_shown(second) == straight([44; 5]) and marked(second) == "Star"
+  expect limbs_shown(second) == straight([44; 5]) and marked_poses(second) == "Star"
   second.click("Tuck")
-  expect limbs_shown(first) == straight([46, 44, 44, 44, 44]) and marked(first) == "Mine"
+  expect limbs_shown(first) == straight([46, 44, 44, 44, 44]) and marked_poses(first) == "Mine"
   first.reload()
-  expect marked(first) == "Tuck"
+  expect marked_poses(first) == "Tuck"
   first.click("Mine")
-  expect limbs_shown(first) == straight([46, 44, 44, 44, 44]) and marked(second) == "Tuck"
+  expect limbs_shown(first) == straight([46, 44, 44, 44, 44]) and marked_poses(second) == "Tuck"
 
   second.press_in("Green foot", "up")
-  expect limbs_shown(first) == straight([46, 44, 44, 44, 44]) and marked(first) == ""
+  expect limbs_shown(first) == straight([46, 44, 44, 44, 44]) and marked_poses(first) == ""
   first.reload()
-  expect limbs_shown(first) == straight([32, 34, 32, 32, 32]) and marked(first) == "Mine"
+  expect limbs_shown(first) == straight([32, 34, 32, 32, 32]) and marked_poses(first) == "Mine"
 }
 
 // Each of the first four limbs is 50 long.
@@ -230,23 +230,23 @@ fn pose_ending_in(last_limb: Str) -> Text {
   `{"limbs":[` + `{"bend":0,"reach":50},`.repeat(4) + last_limb + "]}"
 }
 
-fn save_of(latest: Str, mine: Str) -> Text { `{"latest":` + latest + `,"mine":` + mine + "}" }
+fn saved_poses(latest: Str, mine: Str) -> Text { `{"latest":` + latest + `,"mine":` + mine + "}" }
 
 const good_pose = pose_ending_in(`{"bend":0,"reach":62}`)
 
 test "a preset doesn't save over a Mine that its tab hasn't heard of" {
   tab = open_game()
-  tab.store(:local, "poses", save_of(good_pose, good_pose), is_heard: false)
+  tab.store(:local, "poses", saved_poses(good_pose, good_pose), is_heard: false)
   tab.click("Crab")
   tab.reload()
-  expect marked(tab) == "Crab"
+  expect marked_poses(tab) == "Crab"
   tab.click("Mine")
   expect limbs_shown(tab) == straight([50, 50, 50, 50, 62])
 }
 
 test "a key that can't move a limb any further doesn't make the pose Mine" {
   tab = open_game()
-  tab.store(:local, "poses", save_of(good_pose, "null"))
+  tab.store(:local, "poses", saved_poses(good_pose, "null"))
   tab.reload()
   tab.press_in("Orange foot", "up")
   expect limbs_shown(tab) == straight([50, 50, 50, 50, 62]) and tab.is_disabled("Mine")
@@ -258,20 +258,20 @@ test "a saved pose that's unreadable or out of range gives Star and no Mine, and
   tab = open_game()
   tab.store(:local, "records", scores)
   for saved in [
-    save_of(pose_ending_in(`{"bend":0,"reach":99}`), good_pose),
-    save_of(good_pose, pose_ending_in(`{"bend":-29,"reach":44}`)),
-    save_of(good_pose, `{"limbs":[{"bend":0,"reach":44}]}`),
+    saved_poses(pose_ending_in(`{"bend":0,"reach":99}`), good_pose),
+    saved_poses(good_pose, pose_ending_in(`{"bend":-29,"reach":44}`)),
+    saved_poses(good_pose, `{"limbs":[{"bend":0,"reach":44}]}`),
     Text("not a pose"),
   ] {
     tab.store(:local, "poses", saved)
     tab.reload()
-    expect marked(tab) == "Star" and tab.is_disabled("Mine")
+    expect marked_poses(tab) == "Star" and tab.is_disabled("Mine")
     expect tab.texts(css(".jobs small"))[0] == "70%"
   }
 
   tab.press_in("Yellow foot", "up")
   tab.reload()
-  expect marked(tab) == "Mine" and tab.stored(:local, "records") == scores
+  expect marked_poses(tab) == "Mine" and tab.stored(:local, "records") == scores
 }
 
 test "Mine still works when the browser can't save, and is saved once it can" {

@@ -1,8 +1,8 @@
 import random
 import test_tabs { BrowserTab, css, wait }
 import ./helpers {
-  after_first_fling, build_home, is_on_screen, my_towers_in, open_game, paint_bay, pause,
-  plan_in_builder, text_of, wait_for_landing,
+  after_first_fling, build_home, choose_job, is_on_screen, my_towers_in, open_game, paint_bay,
+  pause, plan_in_builder, text_of, wait_for_landing,
 }
 import ./jobs { Landmark }
 
@@ -17,7 +17,7 @@ test "Build opens a copy of the tower on show" {
   tab = open_game()
   for landmark in Landmark.all {
     brief = landmark.brief
-    tab.click(css(".job-title", text: brief.title))
+    choose_job(tab, brief.title)
     specks = text_of(tab, "#specks")
     tab.click("Build")
     expect plan_in_builder(tab) == brief.plan and tab.count(css(".floating")) == 0
@@ -131,7 +131,7 @@ test "Surprise me asks about the tower that Edit opened, and about one painted b
   press(tab, "Close")
   expect tab.count(css("dialog")) == 0
 
-  tab.click(css(".job-title", text: "Dewdrop House"))
+  choose_job(tab, "Dewdrop House")
   press(tab, "Build")
   paint_bay(tab, 7, :glass9)
   press(tab, "Surprise me")

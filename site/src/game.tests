@@ -4,18 +4,11 @@ import test_tabs { BrowserTab, css, wait }
 import ./design { Draft, Flings }
 import ./drafts { home }
 import ./helpers {
-  build_home, click_on_tower, edit_field, fling_and_wait, my_towers_in, open_game, pause,
-  play_to_verdict, stage, store_tower, text_of, wait_for_landing,
+  aim_shown, choose_job, click_on_tower, edit_field, fling_and_wait, marked_job, my_towers_in,
+  open_game, open_home, pause, play_to_verdict, stage, store_tower, text_of, wait_for_landing,
 }
 
 with test_tabs
-
-fn open_home() -> BrowserTab {
-  tab = open_game()
-  tab.click("Fast")
-  build_home(tab)
-  tab
-}
 
 fn edit_counts(tab: BrowserTab, flings: Int, rinses: Int) {
   tab.click("Edit Home")
@@ -32,8 +25,6 @@ fn standing(tab: BrowserTab) -> Text { text_of(tab, "#specks, .actions small") }
 fn feet(tab: BrowserTab) -> List<Int> {
   tab.texts(css(".specks")).map(text => text.cut(' ').0.to_int() else panic("no count in {text}"))
 }
-
-fn marked(tab: BrowserTab) -> Text { text_of(tab, `.jobs [aria-pressed="true"] .job-title`) }
 
 test "a new name asks nothing, and the shift carries on under it" {
   set_time_limit(2m)
@@ -56,7 +47,7 @@ test "more flings and rinses can be used at once, and the best follows the edite
   fling_and_wait(tab)
   edit_counts(tab, 7, 5)
   expect standing(tab) == "169 of 760 specks | 5 left | 4 left" and tab.is_focused(stage())
-  expect marked(tab) == "Home" and my_towers_in(tab) == ["Home 22%"]
+  expect marked_job(tab) == "Home" and my_towers_in(tab) == ["Home 22%"]
 
   press_rinse(tab)
   tab.click("Tuck")
@@ -255,7 +246,7 @@ test "the aim and the pose stay as they were" {
   tab.type("Force", "90")
   tab.type("Spin", "-30")
   edit_counts(tab, 9, 9)
-  expect tab.attribute(stage(), "aria-description") == "Aimed 210 across and 165 down."
+  expect aim_shown(tab) == "Aimed 210 across and 165 down."
   expect text_of(tab, "#force, #spin") == "a splat | 30 left"
   expect tab.attribute("Crab", "aria-pressed") == "true"
 }
@@ -296,7 +287,7 @@ test "a tower that differs only in its flings is another tower, to copy, edit or
   tab.type("Flings", "9")
   tab.click("Save")
   tab.click("Cancel")
-  expect standing(tab) == "159 of 760 specks | 4 left | 3 left" and marked(tab) == "Home"
+  expect standing(tab) == "159 of 760 specks | 4 left | 3 left" and marked_job(tab) == "Home"
   expect my_towers_in(tab) == ["Away", "Home 20%", "Annex"]
 }
 
@@ -304,7 +295,7 @@ test "two tabs that play one tower and edit it each carry on, and keep both edit
   set_time_limit(2m)
   (first, second) = (open_home(), open_game())
   second.click("Fast")
-  second.click(css(".job-title", text: "Home"))
+  choose_job(second, "Home")
   for (tab, flings) in [(first, "6"), (second, "7")] {
     tab.click(css("#fling"))
     tab.click("Edit Home")

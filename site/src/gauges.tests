@@ -1,5 +1,5 @@
 import test_tabs { BrowserTab, css, wait }
-import ./helpers { at_first_fling, fling_and_wait, open_game, text_of }
+import ./helpers { at_first_fling, choose_job, fling_and_wait, open_game, text_of }
 import ./shift { Shift }
 
 with test_tabs
@@ -58,7 +58,7 @@ test "a full foot's gauge says so, until it's rinsed" {
   set_time_limit(2m)
   tab = open_game()
   tab.click("Fast")
-  tab.click(css(".job-title", text: "Soot Spire"))
+  choose_job(tab, "Soot Spire")
   fling_and_wait(tab)
   expect text_of(tab, "#specks") == "308 of 1,784 specks"
   expect text_of(tab, ".specks") == "42 specks | 13 specks | 22 specks | full | 90 specks"

@@ -1,5 +1,6 @@
+// Steps and readings for the page tests to share.
 import json
-import test_tabs { BoundingBox, BrowserTab, css, open_blank_tab, open_tab, wait }
+import test_tabs { BoundingBox, BrowserTab, css, open_blank_tab, wait }
 import ./design { Bay, Custom, Draft }
 import ./drafts
 import ./fling { Fling }
@@ -11,10 +12,16 @@ import ./plane { Vector }
 import ./tower
 
 // The game takes up to a quarter of a second from each frame, so this loses no time.
-pub fn open_game() -> BrowserTab {
-  tab = open_tab("/")
+pub fn load(tab: BrowserTab, address: Str = "/") {
+  tab.visit(address)
   tab.set_frame_rate(4)
   wait(1s)
+}
+
+// Tabs of one browser share what's saved.
+pub fn open_game(address: Str = "/", browser: Str = "tab") -> BrowserTab {
+  tab = open_blank_tab(browser: browser)
+  load(tab, address: address)
   tab
 }
 
@@ -23,9 +30,7 @@ pub fn open_on_phone(width: Int, height: Int) -> BrowserTab {
   tab = open_blank_tab()
   tab.add_touch_screen()
   tab.resize(width, height)
-  tab.visit("/")
-  tab.set_frame_rate(4)
-  wait(1s)
+  load(tab)
   tab
 }
 
@@ -34,6 +39,12 @@ pub fn open_on_phone(width: Int, height: Int) -> BrowserTab {
 pub fn pause() { wait(500ms) }
 
 pub fn text_of(tab: BrowserTab, selector: Str) -> Text { tab.texts(css(selector)).join(" | ") }
+
+pub fn choose_job(tab: BrowserTab, title: Str) { tab.click(css(".job-title", text: title)) }
+
+pub fn marked_job(tab: BrowserTab) -> Text {
+  text_of(tab, `.jobs [aria-pressed="true"] .job-title`)
+}
 
 pub fn wait_for_landing(tab: BrowserTab) {
   while text_of(tab, ".news") is "Cleaning…" | "It has lost its hold!" { wait(1s) }
@@ -46,8 +57,10 @@ pub fn fling_and_wait(tab: BrowserTab) {
 
 pub fn stage() -> Text { css("#stage") }
 
+pub fn aim_shown(tab: BrowserTab) -> Text { tab.attribute(stage(), "aria-description") else "" }
+
 // Where a point of the world is on the canvas, when the whole tower is in view.
-pub fn pixel_at(tab: BrowserTab, x: F64, y: F64) -> Vector {
+pub fn pixel_on_stage(tab: BrowserTab, x: F64, y: F64) -> Vector {
   box = tab.bounding_box(stage())
   Camera { size: plane.at(box.width, box.height) }.to_pixel(plane.at(x, y))
 }
@@ -55,8 +68,8 @@ pub fn pixel_at(tab: BrowserTab, x: F64, y: F64) -> Vector {
 // The part of the window that has the widest tower in it, from its roof to the toy's feet.
 pub fn tower_box(tab: BrowserTab) -> BoundingBox {
   canvas = tab.bounding_box(stage())
-  from = pixel_at(tab, -9.0, -9.0)
-  size = pixel_at(tab, F64(tower.width + 9), F64(tower.street + 45)) - from
+  from = pixel_on_stage(tab, -9.0, -9.0)
+  size = pixel_on_stage(tab, F64(tower.width + 9), F64(tower.street + 45)) - from
   BoundingBox { x: canvas.x + from.x, y: canvas.y + from.y, width: size.x, height: size.y }
 }
 
@@ -67,7 +80,7 @@ pub fn is_on_screen(box: BoundingBox, width: Int, height: Int) -> Bool {
     and box.y + box.height <= F64(height)
 }
 
-pub fn point_at(tab: BrowserTab, pixel: Vector) { tab.point_at(stage(), pixel.x, pixel.y) }
+pub fn point_on_stage(tab: BrowserTab, pixel: Vector) { tab.point_at(stage(), pixel.x, pixel.y) }
 
 // What the rules make of the fling that the page opens with, to compare with what the page shows.
 pub fn at_first_fling() -> Shift {
@@ -84,7 +97,7 @@ pub fn after_first_fling() -> Shift {
 
 // Aims at a point of the world.
 pub fn click_on_tower(tab: BrowserTab, x: F64, y: F64) {
-  point_at(tab, pixel_at(tab, x, y))
+  point_on_stage(tab, pixel_on_stage(tab, x, y))
   tab.pointer_down()
   tab.pointer_up()
 }
@@ -105,7 +118,7 @@ pub fn plan_in_builder(tab: BrowserTab) -> List<Text> {
   plan
 }
 
-// Paints the ticket's Home on a copy of Dewdrop House, and leaves it in the builder.
+// Paints `drafts.home()` on a copy of Dewdrop House, and leaves it in the builder.
 pub fn paint_home(tab: BrowserTab, name: Str = "Home") {
   tab.click("Build")
   tab.type("Name", name)
@@ -117,6 +130,14 @@ pub fn build_home(tab: BrowserTab) {
   paint_home(tab)
   tab.click("Save")
   wait(1s)
+}
+
+// A game that's set to Fast, at the start of a shift at Home.
+pub fn open_home(is_on_phone: Bool = false) -> BrowserTab {
+  tab = if is_on_phone { open_on_phone(390, 844) } else { open_game() }
+  tab.click("Fast")
+  build_home(tab)
+  tab
 }
 
 pub fn edit_field(tab: BrowserTab, tower: Str, field: Str, value: Str) {

@@ -1,15 +1,13 @@
 import test_tabs { BrowserTab, css, wait }
 import ./fling { Fling }
 import ./helpers {
-  after_first_fling, fling_and_wait, is_on_screen, open_game, pause, stage, text_of, click_on_tower,
-  tower_box, wait_for_landing,
+  after_first_fling, aim_shown, choose_job, click_on_tower, fling_and_wait, is_on_screen, open_game,
+  pause, percent_shown, text_of, tower_box, wait_for_landing,
 }
 import ./plane
 import ./pose { Pose }
 
 with test_tabs
-
-fn choose(tab: BrowserTab, title: Str) { tab.click(css(".job-title", text: title)) }
 
 fn save_from_another_tab(tab: BrowserTab, dewdrop: Int = 0, pigeon: Int = 0) {
   tab.store(:local, "records", "\{\"best\":\{\"dewdrop\":{dewdrop},\"pigeon\":{pigeon}\}\}")
@@ -118,14 +116,14 @@ test "a shift that's begun from the verdict can be aimed with the keys at once" 
   wait(2s)
   tab.press_in(each("Try again", "Next job"), "enter")
   tab.press("left")
-  expect tab.attribute(stage(), "aria-description") == "Aimed 210 across and 165 down."
+  expect aim_shown(tab) == "Aimed 210 across and 165 down."
 }
 
 test "a question that's asked during the last fling can still be answered after it" {
   tab = open_game()
   play_to_last_fling(tab)
   tab.click(css("#fling"))
-  choose(tab, "The Leaky Arms")
+  choose_job(tab, "The Leaky Arms")
   wait(4s)
   expect text_of(tab, ".news") == "That's the end of the shift."
   tab.click("Leave")
@@ -155,14 +153,14 @@ test "whichever dialog is open as a shift ends, the verdict comes after it, and 
 test "leaving a job half done asks first, and keeps the score so far" {
   tab = open_game()
   fling_and_wait(tab)
-  choose(tab, "Pigeon Plaza")
+  choose_job(tab, "Pigeon Plaza")
   tab.click("Cancel")
   expect text_of(tab, ".job-brief h2, #fling small") == "Dewdrop House | 4 left"
   pause()
 
   // The toy is in the air this time.
   tab.click(css("#fling"))
-  choose(tab, "Pigeon Plaza")
+  choose_job(tab, "Pigeon Plaza")
   tab.click("Leave")
   wait(2s)
   expect text_of(tab, ".job-brief h2, #percent, .news")
@@ -218,13 +216,13 @@ test "a worse fling, a restart and the sound button leave the saved scores alone
 test "two tabs that play at the same time keep each other's scores" {
   set_time_limit(2m)
   (first, second) = (open_game(), open_game())
-  choose(second, "The Leaky Arms")
+  choose_job(second, "The Leaky Arms")
   first.click(css("#fling"))
   fling_and_wait(second)
   wait_for_landing(first)
 
   dewdrop = "{after_first_fling().percent_clean()}%"
-  leaky = text_of(second, "#percent").replace(" clean", "")
+  leaky = percent_shown(second)
   expect leaky != "0%" and leaky != dewdrop
   first.reload()
   for tab in [first, second] {

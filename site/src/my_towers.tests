@@ -3,8 +3,8 @@ import test_tabs { BrowserTab, css, wait }
 import ./design { Bay, Draft }
 import ./drafts { bunker, home }
 import ./helpers {
-  build_home, fling_and_wait, my_towers_in, open_game, paint_bay, paint_home, pause,
-  plan_in_builder, store_tower, store_towers, text_of, wait_for_landing,
+  build_home, choose_job, fling_and_wait, marked_job, my_towers_in, open_game, paint_bay,
+  paint_home, pause, plan_in_builder, store_tower, store_towers, text_of, wait_for_landing,
 }
 
 with test_tabs
@@ -54,7 +54,7 @@ test "a bay that only touches at a corner is refused, and saved once it's joined
   expect text_of(tab, ".job-brief h2, #specks, .actions small")
     == "Home | 0 of 760 specks | 5 left | 3 left"
   expect text_of(tab, ".goal") == "★ A star at 40% | ★ A star at 55% | ★ A star at 70%"
-  expect text_of(tab, `.jobs [aria-pressed="true"] .job-title`) == "Home"
+  expect marked_job(tab) == "Home"
   expect tab.is_focused(css("#stage"))
 }
 
@@ -174,7 +174,7 @@ test "a verdict that comes due while the builder is open waits for it to close" 
   tab = open_game()
   store_tower(tab, Custom("Bunker", bunker(:glass1)))
   wait(1s)
-  tab.click(css(".job-title", text: "Bunker"))
+  choose_job(tab, "Bunker")
   tab.click(css("#fling"))
   tab.click("Edit Bunker")
   wait_for_landing(tab)

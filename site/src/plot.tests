@@ -1,5 +1,5 @@
-import test_tabs { BrowserTab, TestColor, css, open_blank_tab, wait }
-import ./helpers { open_game, paint_bay, pause, plan_in_builder, text_of }
+import test_tabs { BrowserTab, TestColor, css, wait }
+import ./helpers { open_game, open_on_phone, paint_bay, pause, plan_in_builder, text_of }
 import ./jobs { Landmark }
 
 with test_tabs
@@ -46,11 +46,7 @@ test "a drag paints every bay that it crosses, and none once it's outside or let
 
 test "on a phone either way up, each finger paints its own stroke" {
   (width, height) = each((390, 800), (844, 390))
-  tab = open_blank_tab()
-  tab.add_touch_screen()
-  tab.resize(width, height)
-  tab.visit("/")
-  tab.set_frame_rate(4)
+  tab = open_on_phone(width, height)
   tab.tap("Build")
   wait(1s)
   tab.tap("Running water")

@@ -4,8 +4,8 @@ import test_tabs { BrowserTab, css, wait }
 import ./design { Custom }
 import ./drafts
 import ./helpers {
-  build_home, click_on_tower, play_to_verdict, store_tower, fling_and_wait, my_towers_in, open_game,
-  open_on_phone, stage, text_of, wait_for_landing,
+  aim_shown, choose_job, click_on_tower, fling_and_wait, my_towers_in, open_game, open_home,
+  open_on_phone, play_to_verdict, stage, store_tower, text_of,
 }
 import ./plane { at }
 
@@ -55,16 +55,10 @@ fn enter_twice(tab: BrowserTab, target: Str) {
   wait(1s)
 }
 
-fn fling_once_at_home(tab: BrowserTab) {
-  tab.click("Fast")
-  build_home(tab)
-  fling_and_wait(tab)
-}
-
 test "tapping Edit twice opens the tower as it was saved" {
   set_time_limit(2m)
-  tab = open_on_phone(390, 844)
-  fling_once_at_home(tab)
+  tab = open_home(is_on_phone: true)
+  fling_and_wait(tab)
   for rinses in 4..=6 {
     tab.click("Build")
     wait(1s)
@@ -88,8 +82,8 @@ test "tapping Edit twice opens the tower as it was saved" {
 
 test "double-clicking Save leaves the force as it was" {
   set_time_limit(2m)
-  tab = open_game()
-  fling_once_at_home(tab)
+  tab = open_home()
+  fling_and_wait(tab)
   tab.click("Edit Home")
   tab.type("Name", "Flat")
   press_twice(tab, :mouse, "Save")
@@ -100,8 +94,8 @@ test "double-clicking Save leaves the force as it was" {
 
 test "Enter twice on Save spends no fling, and Enter a second later does" {
   set_time_limit(2m)
-  tab = open_game()
-  fling_once_at_home(tab)
+  tab = open_home()
+  fling_and_wait(tab)
   tab.click("Edit Home")
   tab.type("Name", "Flat")
   enter_twice(tab, "Save")
@@ -112,8 +106,8 @@ test "Enter twice on Save spends no fling, and Enter a second later does" {
 
 test "Enter twice on Try again spends no fling" {
   set_time_limit(2m)
-  tab = open_game()
-  fling_once_at_home(tab)
+  tab = open_home()
+  fling_and_wait(tab)
   tab.click(css("#rinse"))
   tab.type("Force", "90")
   for pose in ["Tuck", "Stilts", "Crab", "Star"] {
@@ -131,9 +125,8 @@ type Means = pointer(Pointer) | key(Text)
 
 // All that a press could change: what shows, the aim, and where the next key would go.
 fn state_of(tab: BrowserTab) -> Text {
-  aim = tab.attribute(stage(), "aria-description") else ""
   focused = if tab.count(css(":focus")) == 0 { Text() } else { tab.name_of(css(":focus")) }
-  "{tab.screen()}\n{aim}\nThe focus is on {focused}."
+  "{tab.screen()}\n{aim_shown(tab)}\nThe focus is on {focused}."
 }
 
 // Presses a control that opens or closes something, and then presses again, at a moment and a place
@@ -165,7 +158,7 @@ fn open_with(means: Means) -> BrowserTab {
   tab.click("Fast")
   store_tower(tab, drafts.home())
   wait(1s)
-  tab.click(css(".job-title", text: "Home"))
+  choose_job(tab, "Home")
   fling_and_wait(tab)
   wait(2s)
   tab
@@ -250,7 +243,7 @@ test "another key or another place works at once, and doesn't let an echo throug
   tab.press("left")
   tab.press("?")
   expect tab.count(css("dialog")) == 0
-  expect tab.attribute(stage(), "aria-description") == "Aimed 210 across and 165 down."
+  expect aim_shown(tab) == "Aimed 210 across and 165 down."
 
   tab.click("Build")
   tab.click(css("#bay-6"))
@@ -288,7 +281,7 @@ test "the verdict opens by itself, so a press just before it holds up no other" 
   tab = open_game()
   store_tower(tab, Custom("Bunker", drafts.bunker(:glass1)))
   wait(1s)
-  tab.click(css(".job-title", text: "Bunker"))
+  choose_job(tab, "Bunker")
   tab.click(css("#fling"))
   while tab.count(css(".verdict")) == 0 {
     tab.press("escape")

@@ -1,7 +1,7 @@
-import test_tabs { BrowserTab, css, open_tab, wait }
+import test_tabs { BrowserTab, css, wait }
 import ./drafts { home }
 import ./helpers {
-  build_home, click_on_tower, fling_and_wait, my_towers_in, open_game, percent_shown,
+  choose_job, click_on_tower, fling_and_wait, my_towers_in, open_game, open_home, percent_shown,
   play_to_verdict, store_tower, store_towers, text_of,
 }
 
@@ -14,12 +14,7 @@ fn address_of(best: Int) -> Text {
 }
 
 // This is a browser of its own, with nothing saved.
-fn open_as_friend(address: Str) -> BrowserTab {
-  tab = open_tab(address, browser: "friend")
-  tab.set_frame_rate(4)
-  wait(1s)
-  tab
-}
+fn open_as_friend(address: Str) -> BrowserTab { open_game(address: address, browser: "friend") }
 
 // Spends a shift near the street, where each fling is soon over.
 fn play_a_shift(tab: BrowserTab) {
@@ -34,9 +29,7 @@ fn play_a_shift(tab: BrowserTab) {
 
 test "a friend gets the same tower, and the same flings tie with the sender's best" {
   set_time_limit(3m)
-  sender = open_game()
-  sender.click("Fast")
-  build_home(sender)
+  sender = open_home()
   play_a_shift(sender)
   (best, outcome) = (percent_shown(sender), text_of(sender, "#specks, .specks"))
   sender.click("Look at it")
@@ -96,7 +89,7 @@ test "a reload comes back to a friend's tower, until another job is taken" {
   tab.reload()
   wait(1s)
   expect text_of(tab, ".job-brief h2") == cafe
-  tab.click(css(".job-title", text: "Soot Spire"))
+  choose_job(tab, "Soot Spire")
   tab.reload()
   wait(1s)
   expect text_of(tab, ".job-brief h2") == "Dewdrop House" and tab.count(css(".toast")) == 0

@@ -3,14 +3,14 @@ import ./drafts
 import ./jobs { Job }
 import ./tower
 import ./helpers {
-  after_first_fling, build_home, edit_field, fling_and_wait, open_game, pixel_at, click_on_tower,
-  stage,
+  after_first_fling, choose_job, click_on_tower, edit_field, fling_and_wait, open_game, open_home,
+  pixel_on_stage, stage,
 }
 
 with test_tabs
 
 fn color_at(tab: BrowserTab, point: Vector) -> TestColor {
-  pixel = pixel_at(tab, point.x, point.y)
+  pixel = pixel_on_stage(tab, point.x, point.y)
   tab.color_at(stage(), pixel.x, pixel.y)
 }
 
@@ -59,7 +59,7 @@ test "nothing of one job is left on the canvas in the next" {
   tab = open_game()
   tab.click("Fast")
   fling_and_wait(tab)
-  tab.click(css(".job-title", text: "Soot Spire"))
+  choose_job(tab, "Soot Spire")
   tab.click("Leave")
   clear_the_view(tab)
 
@@ -92,10 +92,8 @@ fn lit_windows(tab: BrowserTab) -> List<Bool> {
 
 test "a new name shows on the sign at once, and the same windows stay lit" {
   set_time_limit(2m)
-  tab = open_game()
+  tab = open_home()
   tab.resize(1600, 1300)
-  tab.click("Fast")
-  build_home(tab)
   fling_and_wait(tab)
   clear_the_view(tab)
   lit = lit_windows(tab)
@@ -119,7 +117,7 @@ fn has_glass_down(tab: BrowserTab, x: F64) -> Bool {
 test "three seconds into a fling at Soot Spire, the right-hand panels hide no glass" {
   set_time_limit(2m)
   tab = open_game()
-  tab.click(css(".job-title", text: "Soot Spire"))
+  choose_job(tab, "Soot Spire")
   tab.click(css("#fling"))
   wait(3s)
   edge = tab.bounding_box(css(".controls")).x
@@ -131,7 +129,7 @@ test "in a narrow window or a low one, a close view slides no glass behind a pan
   (width, height, x) = each((1000, 800, 60.0), (1366, 650, 420.0))
   tab = open_game()
   tab.resize(width, height)
-  tab.click(css(".job-title", text: "Soot Spire"))
+  choose_job(tab, "Soot Spire")
   click_on_tower(tab, x, 440.0)
   tab.click(css("#fling"))
   wait(2s)

@@ -2,8 +2,8 @@ import test_tabs { css, wait }
 import ./design { Draft }
 import ./drafts { home }
 import ./helpers {
-  build_home, edit_field, fling_and_wait, my_towers_in, open_game, paint_bay, pause, percent_shown,
-  plan_in_builder, play_to_verdict, store_tower, store_towers, text_of,
+  build_home, choose_job, edit_field, fling_and_wait, my_towers_in, open_game, open_home, paint_bay,
+  pause, percent_shown, plan_in_builder, play_to_verdict, store_tower, store_towers, text_of,
 }
 
 with test_tabs
@@ -52,9 +52,7 @@ test "a best follows its design through a new name, edits and Delete" {
 
 test "a shift goes on through an edit of its tower, and scores only for the old design" {
   set_time_limit(2m)
-  tab = open_game()
-  tab.click("Fast")
-  build_home(tab)
+  tab = open_home()
   fling_and_wait(tab)
   (first_score, specks) = (percent_shown(tab), text_of(tab, "#specks"))
   tab.click("Edit Home")
@@ -70,7 +68,7 @@ test "a shift goes on through an edit of its tower, and scores only for the old 
   best = percent_shown(tab)
   tab.click("Look at it")
   expect best != first_score and my_towers_in(tab) == ["Home"]
-  tab.click(css(".job-title", text: "Home"))
+  choose_job(tab, "Home")
   expect text_of(tab, "#specks") == "0 of 688 specks"
   tab.click("Edit Home")
   paint_bay(tab, 0, :glass9)
@@ -79,9 +77,7 @@ test "a shift goes on through an edit of its tower, and scores only for the old 
 }
 
 test "a shift goes on after its tower is deleted" {
-  tab = open_game()
-  tab.click("Fast")
-  build_home(tab)
+  tab = open_home()
   fling_and_wait(tab)
   before = text_of(tab, ".score, .actions small")
   tab.click("Delete Home")
