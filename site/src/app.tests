@@ -3,10 +3,12 @@ import ./design { Custom }
 import ./drafts
 import ./link { Challenge }
 import ./helpers {
-  after_first_fling, choose_job, click_on_tower, edit_field, fling_and_wait, is_on_screen, load,
-  open_game, pixel_on_stage, store_towers, text_of, tower_box, wait_for_landing,
+  choose_job, click_on_tower, edit_field, fling_and_wait, is_on_screen, load, open_game,
+  pixel_on_stage, store_towers, text_of, tower_box, wait_for_landing,
 }
 import ./jobs { Landmark }
+import ./saves { store_bests }
+import ./throws { after_opening_fling }
 
 with test_tabs
 
@@ -20,7 +22,7 @@ test "each job starts with its own dirt, flings and rinses" {
 }
 
 test "the score and the gauges show what a fling picked up" {
-  model = after_first_fling()
+  model = after_opening_fling()
   specks = model.washer.dirt.on_feet.sum()
 
   tab = open_game()
@@ -120,7 +122,7 @@ test "in a window of any shape, the tower, the toy, the score and both buttons a
   if each(false, true) { tab.add_touch_screen() }
 
   // A score makes a row of the jobs wider.
-  tab.store(:local, "records", `{"best":{"dewdrop":100,"ledger":100}}`)
+  store_bests(tab, [("dewdrop", 100), ("ledger", 100)])
   load(tab)
 
   // This job has the longest note.

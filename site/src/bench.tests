@@ -1,5 +1,6 @@
 import test_tabs { BrowserTab, css, wait }
 import ./helpers { fling_and_wait, open_game, text_of, wait_for_landing }
+import ./saves { save_of, store_save, stored_save }
 
 with test_tabs
 
@@ -254,9 +255,9 @@ test "a key that can't move a limb any further doesn't make the pose Mine" {
 
 test "a saved pose that's unreadable or out of range gives Star and no Mine, and costs no score" {
   set_time_limit(2m)
-  scores = `{"best":{"dewdrop":70}}`
+  scores = save_of([("dewdrop", 70)])
   tab = open_game()
-  tab.store(:local, "records", scores)
+  store_save(tab, scores)
   for saved in [
     saved_poses(pose_ending_in(`{"bend":0,"reach":99}`), good_pose),
     saved_poses(good_pose, pose_ending_in(`{"bend":-29,"reach":44}`)),
@@ -271,7 +272,7 @@ test "a saved pose that's unreadable or out of range gives Star and no Mine, and
 
   tab.press_in("Yellow foot", "up")
   tab.reload()
-  expect marked_poses(tab) == "Mine" and tab.stored(:local, "records") == scores
+  expect marked_poses(tab) == "Mine" and stored_save(tab) == scores
 }
 
 test "Mine still works when the browser can't save, and is saved once it can" {

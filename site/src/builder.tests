@@ -1,10 +1,11 @@
 import random
 import test_tabs { BrowserTab, css, wait }
 import ./helpers {
-  after_first_fling, build_home, choose_job, is_on_screen, my_towers_in, open_game, paint_bay,
-  pause, plan_in_builder, text_of, wait_for_landing,
+  build_home, choose_job, is_on_screen, my_towers_in, open_game, paint_bay, pause, plan_in_builder,
+  text_of, wait_for_landing,
 }
 import ./jobs { Landmark }
+import ./throws { after_opening_fling }
 
 with test_tabs
 
@@ -187,7 +188,7 @@ test "a fling goes on unchanged behind the builder" {
   wait_for_landing(tab)
   tab.click("Close")
   tab.click("Discard")
-  cleaned = after_first_fling().washer.dirt.cleaned()
+  cleaned = after_opening_fling().washer.dirt.cleaned()
   expect text_of(tab, "#specks, #fling small") == "{cleaned} of 688 specks | 4 left"
 }
 

@@ -1,7 +1,7 @@
-import ./helpers { after_first_fling }
+import ./throws { after_opening_fling }
 
 test "each foot is drawn with its own dirt" {
-  washer = after_first_fling().washer
+  washer = after_opening_fling().washer
   expect posed(Pose {}, washer, home).soles.map(sole => sole.specks) == washer.dirt.on_feet
 }
 

@@ -7,6 +7,7 @@ import ./helpers {
   aim_shown, choose_job, click_on_tower, edit_field, fling_and_wait, marked_job, my_towers_in,
   open_game, open_home, pause, play_to_verdict, stage, store_tower, text_of, wait_for_landing,
 }
+import ./saves { store_save, stored_save }
 
 with test_tabs
 
@@ -185,9 +186,9 @@ test "a score that took too many rinses counts again once an edit allows them" {
 
 // Saves a best for Home with so many flings, as another tab would, and keeps the other scores.
 fn store_best(tab: BrowserTab, flings: Flings, percent: Percent) {
-  var saved = json.try_decode<Records>(tab.stored(:local, "records") else "") else Records()
+  var saved = json.try_decode<Records>(stored_save(tab) else "") else Records()
   saved.note(:own(Custom("Home", Draft { ..home().design, flings })), percent)
-  tab.store(:local, "records", json.encode(saved))
+  store_save(tab, json.encode(saved))
 }
 
 // Throws the rest of the flings wide, so that the score stays as it is.

@@ -1,6 +1,7 @@
 import test_tabs { BrowserTab, css, wait }
-import ./helpers { at_first_fling, choose_job, fling_and_wait, open_game, text_of }
+import ./helpers { choose_job, fling_and_wait, open_game, text_of }
 import ./shift { Shift }
+import ./throws { at_opening_fling }
 
 with test_tabs
 
@@ -35,7 +36,7 @@ fn worked_out(shift: Shift) -> List<Reading> {
 }
 
 test "during a tumble, the gauges show every foot's own grip, load and dirt at the same tick" {
-  var model = at_first_fling()
+  var model = at_opening_fling()
   tab = open_game()
   tab.click(css("#fling"))
   var ticks = 0

@@ -3,10 +3,7 @@ import json
 import test_tabs { BoundingBox, BrowserTab, css, open_blank_tab, wait }
 import ./design { Bay, Custom, Draft }
 import ./drafts
-import ./fling { Fling }
-import ./pose { Pose }
 import ./shelf { Kept }
-import ./shift { Shift }
 import ./camera { Camera }
 import ./plane { Vector }
 import ./tower
@@ -81,19 +78,6 @@ pub fn is_on_screen(box: BoundingBox, width: Int, height: Int) -> Bool {
 }
 
 pub fn point_on_stage(tab: BrowserTab, pixel: Vector) { tab.point_at(stage(), pixel.x, pixel.y) }
-
-// What the rules make of the fling that the page opens with, to compare with what the page shows.
-pub fn at_first_fling() -> Shift {
-  var shift = Shift(:landmark(:dewdrop))
-  expect shift.fling(Pose {}, Fling { target: plane.at(220.0, 165.0) })
-  shift
-}
-
-pub fn after_first_fling() -> Shift {
-  var shift = at_first_fling()
-  while shift.phase is not :in_hand { _ = shift.advance() }
-  shift
-}
 
 // Aims at a point of the world.
 pub fn click_on_tower(tab: BrowserTab, x: F64, y: F64) {

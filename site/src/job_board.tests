@@ -1,17 +1,12 @@
 import test_tabs { BrowserTab, css, wait }
-import ./fling { Fling }
 import ./helpers {
-  after_first_fling, aim_shown, choose_job, click_on_tower, fling_and_wait, is_on_screen, open_game,
-  pause, percent_shown, text_of, tower_box, wait_for_landing,
+  aim_shown, choose_job, click_on_tower, fling_and_wait, is_on_screen, open_game, pause,
+  percent_shown, text_of, tower_box, wait_for_landing,
 }
-import ./plane
-import ./pose { Pose }
+import ./saves { raw_save_of, save_of, store_bests, store_save, stored_save }
+import ./throws { after_opening_fling, opening_fling, play }
 
 with test_tabs
-
-fn save_from_another_tab(tab: BrowserTab, dewdrop: Int = 0, pigeon: Int = 0) {
-  tab.store(:local, "records", "\{\"best\":\{\"dewdrop\":{dewdrop},\"pigeon\":{pigeon}\}\}")
-}
 
 // Spends all but one of Dewdrop House's flings near the street, where they're soon over.
 fn play_to_last_fling(tab: BrowserTab) {
@@ -22,14 +17,11 @@ fn play_to_last_fling(tab: BrowserTab) {
 
 test "a shift ends with a verdict, and can be tried again" {
   set_time_limit(2m)
-  var model = after_first_fling()
-  while model.fling(Pose {}, Fling { target: plane.at(220.0, 165.0) }) {
-    while model.phase is not :in_hand { _ = model.advance() }
-  }
-
+  var model = after_opening_fling()
+  while model.can_fling() { play(edit model, opening_fling) }
   percent = model.washer.dirt.cleaned() * 100 / 688
   tab = open_game()
-  tab.store(:local, "records", `{"best":{"dewdrop":3}}`)
+  store_bests(tab, [("dewdrop", 3)])
   tab.reload()
   for _ in 0..5 { fling_and_wait(tab) }
   wait(2s)
@@ -166,7 +158,7 @@ test "leaving a job half done asks first, and keeps the score so far" {
   expect text_of(tab, ".job-brief h2, #percent, .news")
     == "Pigeon Plaza | 0% clean | Ready to fling."
   tab.reload()
-  expect tab.texts(css(".jobs small"))[0] == "{after_first_fling().percent_clean()}%"
+  expect tab.texts(css(".jobs small"))[0] == "{after_opening_fling().percent_clean()}%"
 }
 
 test "starting over while the toy is on the glass keeps the score that was showing" {
@@ -194,7 +186,7 @@ test "the browser asks before a reload drops a shift that's half done, and at no
 
 test "saved scores show as stars, and the page opens at the first job without one" {
   tab = open_game()
-  tab.store(:local, "records", `{"best":{"dewdrop":75,"pigeon":52,"leaky":39}}`)
+  store_bests(tab, [("dewdrop", 75), ("pigeon", 52), ("leaky", 39)])
   tab.reload()
   expect text_of(tab, ".job-brief h2") == "The Leaky Arms"
   earned = [1, 2, 3, 4].map(row => tab.count(css(".jobs button:nth-child({row}) .earned")))
@@ -202,15 +194,15 @@ test "saved scores show as stars, and the page opens at the first job without on
 }
 
 test "a worse fling, a restart and the sound button leave the saved scores alone" {
-  saved = `{"best":{"dewdrop":44,"annex":7}}`
+  saved = save_of([("dewdrop", 44), ("annex", 7)])
   tab = open_game()
-  tab.store(:local, "records", saved)
+  store_save(tab, saved)
   tab.click("Fast")
   fling_and_wait(tab)
   tab.click("Sound")
   tab.click("Restart")
   tab.click("Start over")
-  expect tab.stored(:local, "records") == saved
+  expect stored_save(tab) == saved
 }
 
 test "two tabs that play at the same time keep each other's scores" {
@@ -221,7 +213,7 @@ test "two tabs that play at the same time keep each other's scores" {
   fling_and_wait(second)
   wait_for_landing(first)
 
-  dewdrop = "{after_first_fling().percent_clean()}%"
+  dewdrop = "{after_opening_fling().percent_clean()}%"
   leaky = percent_shown(second)
   expect leaky != "0%" and leaky != dewdrop
   first.reload()
@@ -236,16 +228,16 @@ test "a score that another tab has saved over is put back" {
   tab = open_game()
   click_on_tower(tab, 200.0, 700.0)
   fling_and_wait(tab)
-  save_from_another_tab(tab, pigeon: 9)
-  expect tab.stored(:local, "records") == `{"best":{"dewdrop":3,"pigeon":9}}`
+  store_bests(tab, [("dewdrop", 0), ("pigeon", 9)])
+  expect stored_save(tab) == save_of([("dewdrop", 3), ("pigeon", 9)])
 }
 
 test "a score that another tab has beaten meanwhile isn't called a new best" {
   tab = open_game()
-  tab.store(:local, "records", `{"best":{"dewdrop":2}}`)
+  store_bests(tab, [("dewdrop", 2)])
   tab.reload()
   play_to_last_fling(tab)
-  tab.store(:local, "records", `{"best":{"dewdrop":70}}`)
+  store_bests(tab, [("dewdrop", 70)])
   fling_and_wait(tab)
   wait(2s)
   expect text_of(tab, "#summary")
@@ -256,14 +248,14 @@ test "a new best has beaten every score that came before it, from any tab" {
   set_time_limit(2m)
   (rival, is_set_midway) = (each(2, 3), each(false, true))
   tab = open_game()
-  save_from_another_tab(tab, dewdrop: if is_set_midway { 1 } else { rival })
+  store_bests(tab, [("dewdrop", if is_set_midway { 1 } else { rival }), ("pigeon", 0)])
   tab.reload()
-  save_from_another_tab(tab, dewdrop: rival)
+  store_bests(tab, [("dewdrop", rival), ("pigeon", 0)])
   play_to_last_fling(tab)
   expect text_of(tab, "#percent") == "3% clean"
 
   // A save at another job carries this shift's own score with it.
-  save_from_another_tab(tab, dewdrop: 3, pigeon: 9)
+  store_bests(tab, [("dewdrop", 3), ("pigeon", 9)])
   fling_and_wait(tab)
   wait(2s)
   expect tab.has_text(css("#summary"), "3% clean")
@@ -272,7 +264,7 @@ test "a new best has beaten every score that came before it, from any tab" {
 
 test "a save that makes no sense is ignored" {
   tab = open_game()
-  tab.store(:local, "records", `{"best":{"dewdrop":7500}}`)
+  store_bests(tab, [("dewdrop", 7500)])
   tab.reload()
   expect text_of(tab, ".job-brief h2") == "Dewdrop House" and tab.count(css(".jobs .earned")) == 0
 }
@@ -281,7 +273,7 @@ test "a saved score that makes no sense counts as none, and costs no other" {
   set_time_limit(2m)
   (saved, shown) = each(("250", ""), ("101", ""), ("-1", ""), (`"x"`, ""), ("100", "100%"))
   tab = open_game()
-  tab.store(:local, "records", "\{\"best\":\{\"soot\":70,\"pigeon\":{saved}\}\}")
+  store_save(tab, raw_save_of([("soot", "70"), ("pigeon", saved)]))
   tab.reload()
   expect tab.texts(css(".jobs small")) == ["", shown, "", "", "", "70%"]
   tab.click("Fast")
@@ -306,12 +298,12 @@ test "a score that couldn't be saved is tried again at the next landing" {
   click_on_tower(tab, 200.0, 700.0)
   tab.set_storage_full(true)
   fling_and_wait(tab)
-  expect tab.stored(:local, "records") is none
+  expect stored_save(tab) is none
 
   tab.set_storage_full(false)
   wait(2s)
   click_on_tower(tab, 0.0, 700.0)
   fling_and_wait(tab)
   expect text_of(tab, "#percent, .news") == "3% clean | Picked up 0 specks."
-  expect tab.stored(:local, "records") == `{"best":{"dewdrop":3}}`
+  expect stored_save(tab) == save_of([("dewdrop", 3)])
 }

@@ -1,5 +1,6 @@
 import ./design { Custom, Draft }
 import ./drafts { home }
+import ./saves { raw_save_of, save_of }
 
 test "a record only ever goes up, and leaves the others alone" {
   var records = Records {}
@@ -64,15 +65,13 @@ fn job_in(row: Row) -> Job {
   if row == 6 { :own(home()) } else { :landmark(Landmark.all[row]) }
 }
 
-fn save_of(members: [Text]) -> Text { "\{\"best\":\{{members.join(",")}\}\}" }
-
 test "each best that can be read is kept, whatever else is in the save" (entries: [(Row, Entry)]) {
   var bests: [Percent; 7] = [0; 7]
   for (row, entry) in entries {
     if entry is :score(percent) | :with_point(percent) { bests[row] = max(bests[row], percent) }
   }
 
-  saved = save_of(entries.map(((row, entry)) => "\"{key_of(job_in(row))}\":{entry.written()}"))
+  saved = raw_save_of(entries.map(((row, entry)) => (key_of(job_in(row)), entry.written())))
   found = read(saved) else panic("every best was lost")
   for row, best in bests { expect found.best_at(job_in(row)) == best }
   expect read(json.encode(found)) == found
@@ -80,7 +79,7 @@ test "each best that can be read is kept, whatever else is in the save" (entries
 
 test "a score that's vast, deeply nested or half a character costs no other" {
   bad = each(Text("1e999999999999999999999"), "[".repeat(500) + "]".repeat(500), `"\ud800"`, "null")
-  expect read(save_of([`"soot":70`, "\"pigeon\":{bad}"])) == read(save_of([`"soot":70`]))
+  expect read(raw_save_of([("soot", "70"), ("pigeon", bad)])) == read(save_of([("soot", 70)]))
 }
 
 test "a save that's cut short, or has no scores, can't be read at all" {

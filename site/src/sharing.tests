@@ -4,6 +4,7 @@ import ./helpers {
   choose_job, click_on_tower, fling_and_wait, my_towers_in, open_game, open_home, percent_shown,
   play_to_verdict, store_tower, store_towers, text_of,
 }
+import ./saves { save_of, store_bests, stored_save }
 
 with test_tabs
 
@@ -45,7 +46,7 @@ test "a friend gets the same tower, and the same flings tie with the sender's be
   friend = open_as_friend("/#{copied.cut('#').1 else ""}")
   expect text_of(friend, ".job-brief :is(h2, p), #specks")
     == "{cafe} | Score to beat: {best}. | 0 of 760 specks"
-  expect my_towers_in(friend).is_empty() and friend.stored(:local, "records") is none
+  expect my_towers_in(friend).is_empty() and stored_save(friend) is none
   friend.click("Fast")
   play_a_shift(friend)
   expect text_of(friend, "#specks, .specks") == outcome
@@ -71,7 +72,7 @@ test "the verdict says whether the sender's best was beaten, and only the player
   play_to_verdict(tab)
   expect percent_shown(tab) == "3%"
   expect text_of(tab, "#summary").ends_with(" lit. {words}The next star is at 40%.")
-  expect tab.stored(:local, "records") == "\{\"best\":\{\"{home().design.key()}\":3\}\}"
+  expect stored_save(tab) == save_of([(home().design.key(), 3)])
   tab.click("Try again")
   expect text_of(tab, ".job-brief p") == note
 }
@@ -138,7 +139,7 @@ test "Keep adds a friend's tower without their best, and doesn't stop the shift"
 
 test "Keep leaves a design that's there already with its own name and best" {
   tab = open_as_friend(address_of(34))
-  tab.store(:local, "records", "\{\"best\":\{\"{home().design.key()}\":20\}\}")
+  store_bests(tab, [(home().design.key(), 20)])
   store_tower(tab, home())
   wait(1s)
   tab.click("Keep")

@@ -5,15 +5,10 @@ import ./fling { Force, Spin }
 import ./jobs { Landmark }
 import ./plane
 import ./pose { Preset }
-import ./throws
+import ./throws { at_opening_fling, land, opening_fling, play }
 import ./link
 
 fn at_column(x: F64) -> Fling { Fling { target: plane.at(x, 150.0) } }
-
-fn play(edit shift: Shift, fling: Fling, pose: Pose = Pose {}) {
-  expect shift.fling(pose, fling)
-  while shift.phase is not :in_hand { _ = shift.advance() }
-}
 
 test "a fling is counted once, and another can't begin until it has landed" {
   var shift = Shift(:landmark(:dewdrop))
@@ -40,13 +35,12 @@ test "the shift is over when the last fling lands, and not before" {
   var shift = Shift(:landmark(:dewdrop))
   for _ in 0..4 { play(edit shift, at_column(200.0)) }
   expect shift.fling(Pose {}, at_column(280.0)) and not shift.is_over()
-  while shift.phase is not :in_hand { _ = shift.advance() }
+  land(edit shift)
   expect shift.is_over() and not shift.can_fling() and not shift.can_rinse()
 }
 
 test "each foot that holds on reports its own load, and the others have none" {
-  var shift = Shift(:landmark(:dewdrop))
-  expect shift.fling(Pose {}, Fling { target: plane.at(220.0, 165.0) })
+  var shift = at_opening_fling()
   for _ in 0..flight_ticks + 90 { _ = shift.advance() }
   :tumbling(trip) = shift.phase else panic("the toy should be on the tower")
   expect 2 <= shift.washer.hold_count() < 5
@@ -61,8 +55,6 @@ test "a filthy foot that carries nothing doesn't leave the toy hanging for ever"
   expect shift.washer.dirt.on_feet == [100, 0, 100, 100, 100]
   throws.to_a_standstill()[3].play_out(edit shift)
 }
-
-const opening_fling = Fling { target: plane.at(220.0, 165.0) }
 
 test "at Soot Spire, a foot fills in the opening fling and cleans no more" {
   var shift = Shift(:landmark(:soot))
@@ -280,7 +272,7 @@ test "through any edits, the counts add up, and a friend could repeat any score 
 
     (flings, rinses) = (1 + rng.below(6), rng.below(3))
     adjust(edit shift, flings, rinses)
-    while shift.phase is not :in_hand { _ = shift.advance() }
+    land(edit shift)
     expect shift.flings_left == max(0, flings - moves.count(move => move is :fling(_)))
     expect shift.rinses_left == max(0, rinses - moves.count(move => move is :rinse))
     if shift.fair_score() > 0 {

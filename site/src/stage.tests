@@ -1,10 +1,11 @@
 import test_tabs { BrowserTab, TestColor, css, wait }
 import ./drafts
 import ./jobs { Job }
+import ./throws { after_opening_fling }
 import ./tower
 import ./helpers {
-  after_first_fling, choose_job, click_on_tower, edit_field, fling_and_wait, open_game, open_home,
-  pixel_on_stage, stage,
+  choose_job, click_on_tower, edit_field, fling_and_wait, open_game, open_home, pixel_on_stage,
+  stage,
 }
 
 with test_tabs
@@ -27,7 +28,7 @@ fn clear_the_view(tab: BrowserTab) {
 }
 
 test "the canvas shows the specks that are left, and lights the windows that were cleaned" {
-  model = after_first_fling()
+  model = after_opening_fling()
   left = model.washer.dirt.on_glass
   gone = model.job.specks().filter(speck => not left.has(speck))
 

@@ -1,4 +1,4 @@
-// Flings for the tests of the rules to share.
+// Flings for the tests to share.
 import random
 import ./fling { Fling, Force, Spin }
 import ./plane
@@ -29,10 +29,37 @@ pub fn at_random(edit rng: random.Rng) -> Throw {
 // The slowest fling that a search has found takes 45 seconds.
 pub const ticks_in_a_minute = 60 * 120
 
-pub fn Throw.play_out(self, edit shift: Shift) {
-  expect shift.fling(@pose, @fling())
-  for _ in 0..ticks_in_a_minute { _ = shift.advance() }
+// Lets a fling that's under way reach the street.
+pub fn land(edit shift: Shift) {
+  for _ in 0..ticks_in_a_minute {
+    if shift.phase is :in_hand { break }
+    _ = shift.advance()
+  }
+
   expect shift.phase is :in_hand
+}
+
+pub fn play(edit shift: Shift, fling: Fling, pose: Pose = Pose {}) {
+  expect shift.fling(pose, fling)
+  land(edit shift)
+}
+
+pub fn Throw.play_out(self, edit shift: Shift) { play(edit shift, @fling(), pose: @pose) }
+
+// The aim that a shift opens with. It isn't taken from the game, so that a change there shows.
+pub const opening_fling = Fling { target: plane.at(220.0, 165.0) }
+
+// What the rules make of that fling at Dewdrop House, to compare with what the page shows.
+pub fn at_opening_fling() -> Shift {
+  var shift = Shift(:landmark(:dewdrop))
+  expect shift.fling(Pose {}, opening_fling)
+  shift
+}
+
+pub fn after_opening_fling() -> Shift {
+  var shift = at_opening_fling()
+  land(edit shift)
+  shift
 }
 
 pub fn bent(bends: [Bend; 5], reaches: [Reach; 5]) -> Pose {

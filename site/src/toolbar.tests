@@ -1,5 +1,6 @@
 import test_tabs { css, wait }
-import ./helpers { after_first_fling, open_game, text_of }
+import ./helpers { open_game, text_of }
+import ./throws { after_opening_fling }
 
 with test_tabs
 
@@ -8,7 +9,7 @@ test "Fast gets a fling over sooner, with the same result" {
   tab.click("Fast")
   tab.click(css("#fling"))
   wait(5s)
-  expect text_of(tab, ".news") == "Picked up {after_first_fling().washer.dirt.cleaned()} specks."
+  expect text_of(tab, ".news") == "Picked up {after_opening_fling().washer.dirt.cleaned()} specks."
 }
 
 test "Restart puts the dirt back" {

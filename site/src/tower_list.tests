@@ -5,13 +5,14 @@ import ./helpers {
   build_home, choose_job, edit_field, fling_and_wait, my_towers_in, open_game, open_home, paint_bay,
   pause, percent_shown, plan_in_builder, play_to_verdict, store_tower, store_towers, text_of,
 }
+import ./saves { store_bests }
 
 with test_tabs
 
 test "a best follows its design through a new name, edits and Delete" {
   set_time_limit(2m)
   tab = open_game()
-  tab.store(:local, "records", `{"best":{"dewdrop":2}}`)
+  store_bests(tab, [("dewdrop", 2)])
   tab.click("Fast")
   build_home(tab)
   fling_and_wait(tab)
