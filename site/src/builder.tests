@@ -86,12 +86,6 @@ test "Surprise me gives a new design each time, which is saved as it's shown" {
   expect plans.size == 3 and my_towers_in(tab).size == 3
 }
 
-// Does one step, and gives the builder time to take the next press.
-fn press(tab: BrowserTab, label: Str) {
-  tab.click(label)
-  pause()
-}
-
 fn is_asking(tab: BrowserTab) -> Bool { tab.count(css(".confirm")) == 1 }
 
 // The bays, the frame, the flings and the rinses.
@@ -100,22 +94,28 @@ fn design_shown(tab: BrowserTab) -> List<Text> { plan_in_builder(tab) + settings
 test "Surprise me asks only once the design has been changed, and leaves the name" {
   set_time_limit(2m)
   tab = open_game()
-  press(tab, "Build")
+  tab.click("Build")
+  pause()
   tab.type("Name", "Folly")
   for _ in 0..2 {
     before = design_shown(tab)
-    press(tab, "Surprise me")
+    tab.click("Surprise me")
+    pause()
     expect not is_asking(tab) and design_shown(tab) != before
   }
 
   tab.type("Frame", "13")
   made = design_shown(tab)
-  press(tab, "Surprise me")
+  tab.click("Surprise me")
+  pause()
   expect is_asking(tab)
-  press(tab, "Keep building")
+  tab.click("Keep building")
+  pause()
   expect design_shown(tab) == made and tab.value("Name") == "Folly"
-  press(tab, "Surprise me")
-  press(tab, "Replace")
+  tab.click("Surprise me")
+  pause()
+  tab.click("Replace")
+  pause()
   expect design_shown(tab) != made and tab.value("Name") == "Folly"
 }
 
@@ -123,19 +123,24 @@ test "Surprise me asks about the tower that Edit opened, and about one painted b
   set_time_limit(2m)
   tab = open_game()
   build_home(tab)
-  press(tab, "Edit Home")
+  tab.click("Edit Home")
+  pause()
   tab.double_click("Surprise me")
   pause()
   expect is_asking(tab)
-  press(tab, "Keep building")
+  tab.click("Keep building")
+  pause()
   expect text_of(tab, "#speck-count") == "760 specks"
-  press(tab, "Close")
+  tab.click("Close")
+  pause()
   expect tab.count(css("dialog")) == 0
 
   choose_job(tab, "Dewdrop House")
-  press(tab, "Build")
+  tab.click("Build")
+  pause()
   paint_bay(tab, 7, :glass9)
-  press(tab, "Surprise me")
+  tab.click("Surprise me")
+  pause()
   expect is_asking(tab)
 }
 
@@ -146,7 +151,8 @@ test "over drawn moves, Surprise me asks just when the design is one that would 
   set_time_limit(3m)
   var rng = random.new(each(0..2))
   tab = open_game()
-  press(tab, "Build")
+  tab.click("Build")
+  pause()
   var copied = some(design_shown(tab)), latest_surprise: List<Text>? = none
   var moves = List.filled(3, Move.all).flat_map(all => all)
   rng.shuffle(edit moves)
@@ -158,10 +164,12 @@ test "over drawn moves, Surprise me asks just when the design is one that would 
       :accept | :decline => {
         (before, name) = (design_shown(tab), tab.value("Name"))
         is_mine = before != copied and before != latest_surprise
-        press(tab, "Surprise me")
+        tab.click("Surprise me")
+        pause()
         expect is_asking(tab) == is_mine
         if is_mine {
-          press(tab, if move == :accept { "Replace" } else { "Keep building" })
+          tab.click(if move == :accept { "Replace" } else { "Keep building" })
+          pause()
         }
 
         after = design_shown(tab)
@@ -170,8 +178,10 @@ test "over drawn moves, Surprise me asks just when the design is one that would 
       }
       :save_and_edit => {
         name = tab.value("Name")
-        press(tab, "Save")
-        press(tab, "Edit {name}")
+        tab.click("Save")
+        pause()
+        tab.click("Edit {name}")
+        pause()
         (copied, latest_surprise) = (none, none)
       }
     }
@@ -196,7 +206,7 @@ test "on a phone either way up, or a monitor, the whole builder shows without sc
   set_time_limit(2m)
   tab = open_game()
   tab.click("Build")
-  wait(1s)
+  pause()
   for (width, height) in [
     (390, 800), (360, 640), (844, 390), (568, 320), (768, 1024), (1280, 800),
   ] {
@@ -214,7 +224,7 @@ test "on a phone either way up, or a monitor, the whole builder shows without sc
 test "after a click on the builder's sky, no key flings from behind it" {
   tab = open_game()
   tab.click("Build")
-  wait(1s)
+  pause()
   tab.point_at(css("#preview"), 20.0, 20.0)
   tab.pointer_down()
   tab.pointer_up()

@@ -113,7 +113,7 @@ pub fn paint_home(tab: BrowserTab, name: Str = "Home") {
 pub fn build_home(tab: BrowserTab) {
   paint_home(tab)
   tab.click("Save")
-  wait(1s)
+  pause()
 }
 
 // A game that's set to Fast, at the start of a shift at Home.

@@ -7,7 +7,7 @@ with test_tabs
 fn open_builder() -> BrowserTab {
   tab = open_game()
   tab.click("Build")
-  wait(1s)
+  pause()
   tab
 }
 
@@ -48,7 +48,7 @@ test "on a phone either way up, each finger paints its own stroke" {
   (width, height) = each((390, 800), (844, 390))
   tab = open_on_phone(width, height)
   tab.tap("Build")
-  wait(1s)
+  pause()
   tab.tap("Running water")
   tab.tap(css("#bay-2"))
   for finger, column in [0.5, 5.5] {

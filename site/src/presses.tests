@@ -5,7 +5,7 @@ import ./design { Custom }
 import ./drafts
 import ./helpers {
   aim_shown, choose_job, click_on_tower, fling_and_wait, my_towers_in, open_game, open_home,
-  open_on_phone, play_to_verdict, stage, store_tower, text_of,
+  open_on_phone, pause, play_to_verdict, stage, store_tower, text_of,
 }
 import ./plane { at }
 
@@ -61,13 +61,13 @@ test "tapping Edit twice opens the tower as it was saved" {
   fling_and_wait(tab)
   for rinses in 4..=6 {
     tab.click("Build")
-    wait(1s)
+    pause()
     tab.type("Name", "Copy")
     tab.type("Rinses", "{rinses}")
     tab.click("Save")
-    wait(1s)
+    pause()
     tab.click("Cancel")
-    wait(1s)
+    pause()
   }
 
   tab.scroll_by(css(".toolbar"), 0.0, 5000.0)
@@ -214,7 +214,7 @@ test "Escape twice closes one thing, or asks one question" {
 test "a double click outside a dialog closes it, and doesn't reach the page behind" {
   tab = open_game()
   tab.click("Help")
-  wait(1s)
+  pause()
   press_twice(tab, each(Pointer.mouse, Pointer.finger), "Force")
   expect tab.count(css("dialog")) == 0 and tab.value("Force") == "40"
 }
