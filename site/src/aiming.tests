@@ -52,6 +52,17 @@ test "Escape gives up a pull, and puts the aim back" {
   expect flings_shown(tab) == "5 left" and aim_shown(tab) == first_aim
 }
 
+// The page never hears of a button that's let go in another window.
+test "going to another window gives up a pull" {
+  tab = open_game()
+  pull(tab, at(40.0, 90.0))
+  tab.hide()
+  tab.show()
+  tab.pointer_up()
+  expect text_of(tab, "#force, #spin") == "a slap | none"
+  expect flings_shown(tab) == "5 left" and aim_shown(tab) == first_aim
+}
+
 test "a pull that's held through a fling from the keyboard doesn't fling again" {
   tab = open_game()
   pull(tab, at(0.0, 50.0))

@@ -4,7 +4,7 @@ import ./drafts
 import ./link { Challenge }
 import ./helpers {
   choose_job, click_on_tower, edit_field, fling_and_wait, is_on_screen, load, open_game,
-  pixel_on_stage, store_towers, text_of, tower_box, wait_for_landing,
+  pixel_on_stage, specks_on_feet, store_towers, text_of, tower_box, wait_for_landing,
 }
 import ./jobs { Landmark }
 import ./saves { store_bests }
@@ -19,6 +19,16 @@ test "each job starts with its own dirt, flings and rinses" {
   choose_job(tab, "Soot Spire")
   expect text_of(tab, "#percent, #specks") == "0% clean | 0 of 1,784 specks"
   expect text_of(tab, ".actions small") == "7 left | 2 left"
+}
+
+// README.md gives this as its example.
+test "the opening fling at Dewdrop House cleans 129 specks" {
+  tab = open_game()
+  expect text_of(tab, ".job-brief h2") == "Dewdrop House"
+  fling_and_wait(tab)
+  expect text_of(tab, "#percent, #specks, .news, #fling small")
+    == "18% clean | 129 of 688 specks | Picked up 129 specks. | 4 left"
+  expect specks_on_feet(tab) == [26, 61, 15, 8, 19]
 }
 
 test "the score and the gauges show what a fling picked up" {
@@ -69,6 +79,16 @@ test "the sliders set the force and the spin" {
   tab.type("Force", "100")
   tab.type("Spin", "-35")
   expect text_of(tab, "#force, #spin") == "a splat | 35 left"
+}
+
+test "by keys, Force and Spin go from end to end in steps of five" {
+  tab = open_game()
+  for (key, force, spin) in [
+    ("home", "0", "100 left"), ("right", "5", "95 left"), ("end", "100", "100 right"),
+  ] {
+    for slider in ["Force", "Spin"] { tab.press_in(slider, key) }
+    expect tab.value("Force") == force and text_of(tab, "#spin") == spin
+  }
 }
 
 test "on a phone, the score, the tower and the buttons fit on the first screen" {

@@ -1,8 +1,8 @@
 import random
 import test_tabs { BrowserTab, css, wait }
 import ./helpers {
-  build_home, choose_job, is_on_screen, my_towers_in, open_game, paint_bay, pause, plan_in_builder,
-  text_of, wait_for_landing,
+  build_home, choose_job, fling_and_wait, is_on_screen, my_towers_in, open_game, paint_bay, pause,
+  plan_in_builder, specks_on_feet, text_of, wait_for_landing,
 }
 import ./jobs { Landmark }
 import ./throws { after_opening_fling }
@@ -26,6 +26,41 @@ test "Build opens a copy of the tower on show" {
     expect "0 of {text_of(tab, "#speck-count")}" == specks
     tab.click("Close")
     pause()
+  }
+}
+
+test "the opening fling cleans what it always has, at each of the six jobs and at its copy" {
+  set_time_limit(3m)
+  tab = open_game()
+  tab.click("Fast")
+  for row, (at_job, at_copy) in [
+    (129, 159), (113, 139), (144, 133), (78, 78), (161, 199), (308, 267),
+  ] {
+    landmark = Landmark.all[row]
+    tab.click(css("nav .job-title", text: landmark.brief.title))
+    if row > 0 { tab.click("Leave") }
+    pause()
+    fling_and_wait(tab)
+    expect text_of(tab, "#specks").starts_with("{at_job} of ")
+    if landmark == :ledger { expect specks_on_feet(tab) == [17, 35, 4, 8, 14] }
+
+    for label in ["Build", "Save", "Leave"] {
+      tab.click(label)
+      pause()
+    }
+
+    fling_and_wait(tab)
+    expect text_of(tab, "#specks").starts_with("{at_copy} of ")
+    if landmark == :ledger { expect specks_on_feet(tab) == [15, 41, 7, 3, 12] }
+  }
+}
+
+test "by keys, Frame, Flings and Rinses go from end to end in steps of one" {
+  tab = open_game()
+  tab.click("Build")
+  for (key, shown) in [("home", "4 | 1 | 0"), ("right", "5 | 2 | 1"), ("end", "13 | 9 | 9")] {
+    for slider in ["Frame", "Flings", "Rinses"] { tab.press_in(slider, key) }
+    expect settings(tab)[1..].join(" | ") == shown and text_of(tab, ".builder .dial span") == shown
   }
 }
 

@@ -5,7 +5,8 @@ import ./design { Draft, Flings }
 import ./drafts { home }
 import ./helpers {
   aim_shown, choose_job, click_on_tower, edit_field, fling_and_wait, marked_job, my_towers_in,
-  open_game, open_home, pause, play_to_verdict, stage, store_tower, text_of, wait_for_landing,
+  open_game, open_home, pause, play_to_verdict, specks_on_feet, stage, store_tower, text_of,
+  wait_for_landing,
 }
 import ./saves { store_save, stored_save }
 
@@ -23,18 +24,14 @@ fn press_rinse(tab: BrowserTab) { tab.click(css("#rinse")) }
 // The specks that have been cleaned, and the flings and rinses that are left.
 fn standing(tab: BrowserTab) -> Text { text_of(tab, "#specks, .actions small") }
 
-fn feet(tab: BrowserTab) -> List<Int> {
-  tab.texts(css(".specks")).map(text => text.cut(' ').0.to_int() else panic("no count in {text}"))
-}
-
 test "a new name asks nothing, and the shift carries on under it" {
   set_time_limit(2m)
   tab = open_home()
   fling_and_wait(tab)
-  expect text_of(tab, "#percent") == "20% clean" and feet(tab) == [31, 37, 25, 32, 34]
+  expect text_of(tab, "#percent") == "20% clean" and specks_on_feet(tab) == [31, 37, 25, 32, 34]
   edit_field(tab, "Home", "Name", "Flat")
   expect tab.count(css("dialog")) == 0 and tab.is_focused(stage())
-  expect text_of(tab, ".job-brief h2") == "Flat" and feet(tab) == [31, 37, 25, 32, 34]
+  expect text_of(tab, ".job-brief h2") == "Flat" and specks_on_feet(tab) == [31, 37, 25, 32, 34]
   expect standing(tab) == "159 of 760 specks | 4 left | 3 left"
   fling_and_wait(tab)
   expect standing(tab) == "169 of 760 specks | 3 left | 3 left"
@@ -71,7 +68,8 @@ test "a rinse that was used stays used" {
   edit_field(tab, "Home", "Rinses", "1")
   expect standing(tab) == "159 of 760 specks | 4 left | 0 left"
   fling_and_wait(tab)
-  expect standing(tab) == "169 of 760 specks | 3 left | 0 left" and feet(tab) == [2, 1, 7, 0, 0]
+  expect standing(tab) == "169 of 760 specks | 3 left | 0 left"
+    and specks_on_feet(tab) == [2, 1, 7, 0, 0]
   expect tab.is_disabled(css("#rinse"))
 }
 
@@ -95,10 +93,11 @@ test "a toy that's in the air or on the glass lands as it would have" {
   tab.click(css("#fling"))
   if is_on_glass { wait(3s) }
   edit_field(tab, "Home", "Flings", "6")
-  expect text_of(tab, ".news") == "Cleaning…" and (feet(tab).sum() > 0) == is_on_glass
+  expect text_of(tab, ".news") == "Cleaning…" and (specks_on_feet(tab).sum() > 0) == is_on_glass
   wait_for_landing(tab)
   expect standing(tab) == "159 of 760 specks | 5 left | 3 left"
-  expect feet(tab) == [31, 37, 25, 32, 34] and text_of(tab, ".news") == "Picked up 159 specks."
+  expect specks_on_feet(tab) == [31, 37, 25, 32, 34]
+    and text_of(tab, ".news") == "Picked up 159 specks."
 }
 
 test "a Save that's refused changes nothing in the shift, and a new frame asks first" {

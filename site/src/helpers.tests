@@ -160,3 +160,8 @@ pub fn play_to_verdict(tab: BrowserTab) {
 }
 
 pub fn percent_shown(tab: BrowserTab) -> Text { text_of(tab, "#percent").replace(" clean", "") }
+
+// From the yellow foot on.
+pub fn specks_on_feet(tab: BrowserTab) -> List<Int> {
+  tab.texts(css(".specks")).map(text => text.cut(' ').0.to_int() else panic("no count in {text}"))
+}

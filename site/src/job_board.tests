@@ -1,8 +1,11 @@
 import test_tabs { BrowserTab, css, wait }
+import ./design { Custom }
+import ./drafts
 import ./helpers {
   aim_shown, choose_job, click_on_tower, fling_and_wait, is_on_screen, open_game, pause,
   percent_shown, text_of, tower_box, wait_for_landing,
 }
+import ./link { Challenge }
 import ./saves { raw_save_of, save_of, store_bests, store_save, stored_save }
 import ./throws { after_opening_fling, opening_fling, play }
 
@@ -54,6 +57,20 @@ test "the verdict can be put away, and leads on to the next job" {
     == "Dewdrop House is 0% clean, with 0 windows lit. The next star is at 45%."
   tab.click("Next job")
   expect text_of(tab, ".job-brief h2, #fling small") == "Pigeon Plaza | 4 left"
+}
+
+test "a spotless tower ends the shift early, with three stars and no word of a next" {
+  var dot = drafts.filled_with(:glass0)
+  dot.bays[32] = :glass1
+  tab = open_game(address: "/#{link.write(Challenge { tower: Custom("Dot", dot), best: 0 })}")
+  fling_and_wait(tab)
+  wait(2s)
+  expect text_of(tab, "#specks, .actions small") == "8 of 8 specks | 4 left | 3 left"
+  expect tab.is_disabled(css("#fling")) and tab.is_disabled(css("#rinse"))
+  expect tab.count(css(".verdict .earned")) == 3
+  expect text_of(tab, ".verdict h2, #summary")
+    == "Employee of the month | Dot is 100% clean, with 1 window lit."
+  expect text_of(tab, ".verdict button") == "Look at it | Keep | Try again"
 }
 
 test "at 1280 by 800, the verdict is clear of the tower" {

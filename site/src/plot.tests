@@ -44,6 +44,18 @@ test "a drag paints every bay that it crosses, and none once it's outside or let
   expect plan_in_builder(tab)[..4] == ["######", ".2332.", ".344##", ".2552."]
 }
 
+test "going to another window ends a stroke" {
+  tab = open_builder()
+  tab.click("Wall")
+  point_in_grid(tab, 1.5, 1.5)
+  tab.pointer_down()
+  expect text_of(tab, "#speck-count") == "672 specks"
+  tab.hide()
+  tab.show()
+  point_in_grid(tab, 4.5, 1.5)
+  expect text_of(tab, "#speck-count") == "672 specks"
+}
+
 test "on a phone either way up, each finger paints its own stroke" {
   (width, height) = each((390, 800), (844, 390))
   tab = open_on_phone(width, height)

@@ -1,8 +1,8 @@
 import test_tabs { BrowserTab, css, wait }
 import ./drafts { home }
 import ./helpers {
-  choose_job, click_on_tower, fling_and_wait, my_towers_in, open_game, open_home, percent_shown,
-  play_to_verdict, store_tower, store_towers, text_of,
+  choose_job, click_on_tower, fling_and_wait, marked_job, my_towers_in, open_game, open_home, pause,
+  percent_shown, play_to_verdict, store_tower, store_towers, text_of,
 }
 import ./saves { save_of, store_bests, stored_save }
 
@@ -10,8 +10,8 @@ with test_tabs
 
 const cafe = "Café <b> & #1?"
 
-fn address_of(best: Int) -> Text {
-  "/#{link.write(Challenge { tower: Custom(cafe, home().design), best })}"
+fn address_of(best: Int, name: Str = cafe) -> Text {
+  "/#{link.write(Challenge { tower: Custom(name, home().design), best })}"
 }
 
 // This is a browser of its own, with nothing saved.
@@ -117,6 +117,23 @@ test "a link that's opened in the middle of a shift asks first, and a damaged on
   tab.click("Leave")
   expect text_of(tab, ".job-brief h2, #fling small") == "{cafe} | 5 left"
   expect tab.address() == address_of(34)
+}
+
+test "a link to one's own design starts over there, and can beat both the friend and one's best" {
+  set_time_limit(2m)
+  tab = open_home()
+  fling_and_wait(tab)
+  expect my_towers_in(tab) == ["Home 20%"]
+  paste_over_address(tab, address_of(30, name: "Flat"))
+  expect tab.is_visible("Start over with the job half done?")
+  tab.click("Start over")
+  expect marked_job(tab) == "Home"
+  pause()
+  play_to_verdict(tab)
+  expect text_of(tab, "#summary")
+    == "Flat is 32% clean, with 7 windows lit. You beat your friend's 30%! That's a new best. "
+      + "The next star is at 40%."
+  expect my_towers_in(tab) == ["Home 32%"]
 }
 
 test "a tower with no best is shared without one" {

@@ -1,4 +1,5 @@
 import test_tabs { BrowserTab, TestColor, css, wait }
+import ./design { Custom }
 import ./drafts
 import ./jobs { Job }
 import ./throws { after_opening_fling }
@@ -75,6 +76,31 @@ test "nothing of one job is left on the canvas in the next" {
     color = color_at(tab, plane.at(F64(pane.glass.left + 1), F64(pane.glass.top + 10)))
     expect color.r < 220
   }
+}
+
+// Every eighth speck of a job, which takes in each dirty pane.
+fn colors_at_specks(tab: BrowserTab, job: Job) -> List<TestColor> {
+  job.specks().chunks(8).map(specks => color_at(tab, plane.point_of(specks[0].spot)))
+}
+
+test "a job shows its own specks after its copy, which has as many on each pane" {
+  set_time_limit(2m)
+  dewdrop = Job.landmark(:dewdrop)
+  its_copy = Job.own(Custom("Dewdrop House", dewdrop.draft()))
+  tab = open_game()
+  tab.click("Build")
+  tab.click("Save")
+  clear_the_view(tab)
+  with_copy = colors_at_specks(tab, dewdrop) + colors_at_specks(tab, its_copy)
+
+  tab.click(css("nav .job-title", text: "Dewdrop House"))
+  clear_the_view(tab)
+  after_copy = colors_at_specks(tab, dewdrop) + colors_at_specks(tab, its_copy)
+
+  tab.reload()
+  clear_the_view(tab)
+  after_reload = colors_at_specks(tab, dewdrop) + colors_at_specks(tab, its_copy)
+  expect after_copy == after_reload and with_copy != after_reload
 }
 
 // Whether there's lettering near the left end of the lobby's sign, which only a long name reaches.
