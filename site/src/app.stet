@@ -1,6 +1,7 @@
 // A game in which the player flings a sticky toy at a glass tower, to clean it on the way down.
 import widgets/dialog
 import widgets/toasts
+import ./my_pose
 import ./toolbar { Toolbar }
 import ./bench { Bench }
 import ./builder { Builder }
@@ -47,15 +48,15 @@ claim never uses game.carry_on except [builder.save]
 claim never uses Shift.carry_on except [game.carry_on]
 
 // Only a drag or a key on the bench changes Mine.
-claim never uses Poses.reshape except [game.reshape_pose]
-claim never uses game.reshape_pose except [bench.bend, bench.nudge]
+claim never uses Poses.reshape except [my_pose.reshape]
+claim never uses my_pose.reshape except [bench.bend, bench.nudge]
 
 // Scores are saved in one place, and nothing else but a pose or the sound button writes text to
 // storage. My towers are kept as files, and package.stet lets no other module write those.
 claim never uses Storage.set except [
   game.save_score,
-  game.choose_pose,
-  game.reshape_pose,
+  my_pose.choose,
+  my_pose.reshape,
   sound.toggle,
   Storage.set_file,
 ]

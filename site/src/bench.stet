@@ -3,6 +3,7 @@ import browser
 import ./dirt { Foot }
 import ./figure
 import ./game
+import ./my_pose
 import ./paint
 import ./plane { Vector, at }
 import ./pose { Preset }
@@ -32,16 +33,16 @@ pub view Bench() {
     <div class="presets" role="group" aria-label="Poses">
       for preset in Preset.all {
         <button
-          aria-pressed={game.pose == preset.pose()}
-          on.click={game.choose_pose(preset.pose())}
+          aria-pressed={my_pose.in_use == preset.pose()}
+          on.click={my_pose.choose(preset.pose())}
         >
           {preset.label}
         </button>
       }
       <button
-        aria-pressed={game.mine == game.pose}
-        disabled={game.mine is none}
-        on.click={if game.mine is some(mine) { game.choose_pose(mine) }}
+        aria-pressed={my_pose.mine == my_pose.in_use}
+        disabled={my_pose.mine is none}
+        on.click={if my_pose.mine is some(mine) { my_pose.choose(mine) }}
       >
         "Mine"
       </button>
@@ -51,8 +52,8 @@ pub view Bench() {
 
 // This lies over a foot, so that the keyboard can reach it.
 view Handle(foot: Foot, label: Str) {
-  live place = (game.pose.tip(foot) / half_side + at(1.0, 1.0)) * 50.0
-  live limb = game.pose.limbs[foot]
+  live place = (my_pose.in_use.tip(foot) / half_side + at(1.0, 1.0)) * 50.0
+  live limb = my_pose.in_use.limbs[foot]
 
   <button
     class="handle plain"
@@ -79,9 +80,9 @@ fn press_key(event: KeyEvent, foot: Foot) {
 }
 
 fn nudge(foot: Foot, bend: Int, reach: Int) {
-  var pose = copy game.pose
+  var pose = copy my_pose.in_use
   pose.nudge(foot, bend, reach)
-  game.reshape_pose(pose)
+  my_pose.reshape(pose)
 }
 
 fn point_under(event: PointerEvent) -> Vector {
@@ -91,15 +92,15 @@ fn point_under(event: PointerEvent) -> Vector {
 fn grab(event: PointerEvent) {
   if event.button != 0 { return }
   point = point_under(event)
-  foot = game.pose.foot_nearest(point)
-  if (game.pose.tip(foot) - point).length() < grab_distance { @grabbed[event.id] = foot }
+  foot = my_pose.in_use.foot_nearest(point)
+  if (my_pose.in_use.tip(foot) - point).length() < grab_distance { @grabbed[event.id] = foot }
 }
 
 fn bend(event: PointerEvent) {
   foot = @grabbed.get(event.id) else return
-  var pose = copy game.pose
+  var pose = copy my_pose.in_use
   pose.pull(foot, point_under(event))
-  game.reshape_pose(pose)
+  my_pose.reshape(pose)
 }
 
 fn drop(event: PointerEvent) { _ = @grabbed.swap_remove(event.id) }
@@ -120,7 +121,7 @@ fn keep_drawn(canvas: HTMLCanvasElement) {
     pen.set_transform(half / half_side, 0, 0, half / half_side, half, half)
     pen.clear_rect(-half_side, -half_side, 2.0 * half_side, 2.0 * half_side)
     for foot in 0..dirt.foot_count { draw_range(pen, foot) }
-    toy.draw(pen, figure.posed(game.pose, game.shift.washer, at(0.0, 0.0)))
+    toy.draw(pen, figure.posed(my_pose.in_use, game.shift.washer, at(0.0, 0.0)))
   }
 }
 

@@ -8,9 +8,8 @@ import ./fling { Fling }
 import ./forecast { Forecast }
 import ./grip { Percent }
 import ./jobs { Job }
+import ./my_pose
 import ./plane { Vector }
-import ./pose { Pose }
-import ./poses { Poses }
 import ./records { Records, read }
 import ./shift { Shift }
 import ./sound
@@ -37,17 +36,11 @@ var earlier_bests = Map<(Design, Percent), Percent>()
 // This counts the shifts, so that whatever belongs to one can start over with the next.
 pub var shift_number = 0
 
-// All tabs share Mine, but each has its own toy, which only takes the latest pose as the page
-// opens.
-live poses = storage.slot("poses", Poses())
-pub live mine = @poses.value.mine
-
-// The pose and the aim are for the next fling. Changing them doesn't affect one that's under way.
-pub var pose = @poses.value.latest
+// This is for the next fling. Changing it doesn't affect one that's under way.
 pub var aim = first_fling
 
 pub live forecast = if @shift.can_fling() {
-  some(Forecast(@shift.washer, @pose, @aim))
+  some(Forecast(@shift.washer, my_pose.in_use, @aim))
 } else {
   none
 }
@@ -89,24 +82,12 @@ pub fn carry_on(replaced: Design, edited: Custom) -> Bool {
   true
 }
 
-pub fn choose_pose(next: Pose) {
-  @pose = next
-  @poses.change(it => it.choose(next))
-}
-
-// A drag or a key that moves no limb leaves Mine as it was.
-pub fn reshape_pose(next: Pose) {
-  if next == @pose { return }
-  @pose = next
-  @poses.change(it => it.reshape(next))
-}
-
 pub fn set_aim(next: Fling) { @aim = next }
 
 pub fn toggle_speed() { @is_fast = not @is_fast }
 
 pub fn fling() {
-  if @shift.fling(@pose, @aim) { sound.play(:whoosh) }
+  if @shift.fling(my_pose.in_use, @aim) { sound.play(:whoosh) }
 }
 
 pub fn rinse() {
@@ -181,7 +162,7 @@ fn hear_other_tab() {
 
 pub fn toy_figure() -> Figure {
   match @shift.phase {
-    :in_hand => figure.in_street(@pose, @shift.washer, @errand, @errand_age, @aim.target)
+    :in_hand => figure.in_street(my_pose.in_use, @shift.washer, @errand, @errand_age, @aim.target)
     :flying(flight) => figure.in_flight(flight, @shift.washer)
     :tumbling(tumble) => figure.on_tower(tumble, @shift.washer)
   }

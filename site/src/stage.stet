@@ -8,6 +8,7 @@ import ./figure { Figure }
 import ./game
 import ./grime { Grime }
 import ./grip
+import ./my_pose
 import ./paint { Pen }
 import ./plane { Vector }
 import ./residents
@@ -98,7 +99,7 @@ fn draw(pen: Pen, edit grime: Grime, time: F64) {
 fn carried_toy() -> Figure? {
   drag = try aiming.drag
   if not drag.carries_toy or drag.is_armed(@camera) { return none }
-  figure.posed(game.pose, game.shift.washer, @camera.to_world(drag.to))
+  figure.posed(my_pose.in_use, game.shift.washer, @camera.to_world(drag.to))
 }
 
 // Says what to do next, during a drag, before the first fling, and when a rinse is overdue.
