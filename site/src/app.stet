@@ -2,6 +2,7 @@
 import widgets/dialog
 import widgets/toasts
 import ./my_pose
+import ./my_scores
 import ./toolbar { Toolbar }
 import ./bench { Bench }
 import ./builder { Builder }
@@ -54,14 +55,14 @@ claim never uses my_pose.reshape except [bench.bend, bench.nudge]
 // Scores are saved in one place, and nothing else but a pose or the sound button writes text to
 // storage. My towers are kept as files, and package.stet lets no other module write those.
 claim never uses Storage.set except [
-  game.save_score,
+  my_scores.save_score,
   my_pose.choose,
   my_pose.reshape,
   sound.toggle,
   Storage.set_file,
 ]
 
-claim never uses Records.note except [game.save_score]
+claim never uses Records.note except [my_scores.save_score]
 
 // Opening a link adds nothing to My towers. Only Save and Keep do, and only Delete takes one out.
 claim never uses my_towers.save except [builder.save, sharing.keep]

@@ -1,37 +1,27 @@
-// The state of play, and everything that changes it.
-import storage
+// The shift that's being played, and everything that moves it on.
 import ./body
 import ./design { Custom, Design }
 import ./effects { Effects }
 import ./figure { Errand, Figure }
 import ./fling { Fling }
 import ./forecast { Forecast }
-import ./grip { Percent }
 import ./jobs { Job }
 import ./my_pose
+import ./my_scores { scorekeeper }
 import ./plane { Vector }
-import ./records { Records, read }
 import ./shift { Shift }
 import ./sound
 import ./tower { Area }
 
 const first_fling = Fling { target: plane.at(220.0, 165.0) }
 
-pub live records =
-  storage.slot("records", Records(), from_text: read, on.outside_change: hear_other_tab())
+pub live scores = scorekeeper(on.outside_change: @scores.hear_other_tab(@shift))
 
-pub var shift = opening_shift(@records.value)
+pub var shift = opening_shift()
 
 // The score that's showing is already on record, so leaving at any moment, in any way, can't lose
 // it. The exception is one that took more flings or rinses than an edit has left the job with.
-tested claim @shift.is_overspent() or @records.value.best_at(@shift.job) >= @shift.percent_clean()
-
-// The player's best score at this job, apart from this shift's own.
-pub var earlier_best = @records.value.best_at(@shift.job)
-
-// What `earlier_best` was when an edit left a design, by that design and its best at the time. If a
-// later edit comes back and finds the same best there, it may be this shift's own.
-var earlier_bests = Map<(Design, Percent), Percent>()
+tested claim @shift.is_overspent() or @scores.best_at(@shift.job) >= @shift.percent_clean()
 
 // This counts the shifts, so that whatever belongs to one can start over with the next.
 pub var shift_number = 0
@@ -58,13 +48,12 @@ var errand_age = 0.0
 // Time that has passed, but was too little for a whole tick.
 var spare_seconds = 0.0
 
-fn opening_shift(saved: Records) -> Shift { Shift(saved.next_job()) }
+fn opening_shift() -> Shift { Shift(@scores.opening_job) }
 
 pub fn start(job: Job) {
   @shift = Shift(job)
   @shift_number += 1
-  @earlier_best = @records.value.best_at(job)
-  @earlier_bests = Map()
+  @scores.begin(job)
   @aim = first_fling
   @lit_for = Map()
   @marks = Effects()
@@ -73,12 +62,9 @@ pub fn start(job: Job) {
 
 // Returns whether the shift goes on at a tower that has just been edited.
 pub fn carry_on(replaced: Design, edited: Custom) -> Bool {
-  best_before = @records.value.best_at(@shift.job)
+  left = copy @shift.job
   if not @shift.carry_on(replaced, edited) { return false }
-  @earlier_bests[(replaced, best_before)] = @earlier_best
-  best = @records.value.best_at(@shift.job)
-  @earlier_best = @earlier_bests.get((edited.design, best)) else best
-  save_if_best()
+  @scores.follow_edit(left, @shift)
   true
 }
 
@@ -134,30 +120,14 @@ fn tick() {
     if happening is :hit_street(place) { land(place) }
   }
 
-  save_if_best()
+  @scores.save_if_best(@shift)
 }
 
 fn land(place: Vector) {
   begin_errand(:hopping_home(place))
 
   // If the browser refused an earlier save, this tries it again.
-  save_score()
-}
-
-fn save_if_best() {
-  if @shift.fair_score() > @records.value.best_at(@shift.job) { save_score() }
-}
-
-fn save_score() {
-  (job, percent) = (@shift.job, @shift.fair_score())
-  @records.change(it => it.note(job, percent))
-}
-
-// Another tab may have beaten this shift's score, or saved over it at the same moment.
-fn hear_other_tab() {
-  record = @records.value.best_at(@shift.job)
-  if record > @shift.percent_clean() { @earlier_best = record }
-  save_if_best()
+  @scores.save(@shift)
 }
 
 pub fn toy_figure() -> Figure {

@@ -153,6 +153,13 @@ pub fn my_towers_in(tab: BrowserTab) -> List<Text> {
   List.filled_by(names.size, row => Text("{names[row]} {bests[row]}".trim()))
 }
 
+// Spends all but one of Dewdrop House's flings near the street, where they're soon over.
+pub fn play_to_last_fling(tab: BrowserTab) {
+  tab.click("Fast")
+  click_on_tower(tab, 200.0, 700.0)
+  for _ in 0..4 { fling_and_wait(tab) }
+}
+
 // Plays the rest of a shift with the aim that it has, and waits for the verdict.
 pub fn play_to_verdict(tab: BrowserTab) {
   while tab.is_enabled(css("#fling")) { fling_and_wait(tab) }

@@ -12,7 +12,7 @@ pub view JobBoard() {
 }
 
 pub view JobButton(job: Job) {
-  live best = game.records.value.best_at(job)
+  live best = game.scores.best_at(job)
 
   <button aria-pressed={job.is_like(game.shift.job)} on.click={take_job(job)}>
     <span class="job-title">{job.brief().title}</span>
@@ -82,7 +82,7 @@ pub view Verdict() {
         " is {@percent}% clean, with "
         "{game.shift.lit_panes().size.with_noun("window", "windows")} lit. "
         if @job is :shared(sent) and sent.best > 0 { "{contest(@percent, sent.best)} " }
-        if 0 < game.earlier_best < game.shift.fair_score() { "That's a new best. " }
+        if game.scores.is_new_best(game.shift) { "That's a new best. " }
         if @job.brief().goals.first_where(goal => goal > @percent) is some(goal) {
           "The next star is at {goal}%."
         }

@@ -17,7 +17,7 @@ var outgoing: Outgoing? = none
 pub action share(tower: Custom) {
   restart if running
 
-  challenge = Challenge { tower, best: game.records.value.best_at(:own(tower)) }
+  challenge = Challenge { tower, best: game.scores.best_at(:own(tower)) }
   address = "{window.origin}/#{link.write(challenge)}"
   @outgoing = Outgoing { challenge, address }
   is_copied = await Clipboard.write(address)

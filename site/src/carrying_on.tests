@@ -1,7 +1,7 @@
 // Carrying on with a shift after an edit of its tower.
 import json
 import test_tabs { BrowserTab, css, wait }
-import ./design { Draft, Flings }
+import ./design { Custom, Draft, Flings }
 import ./drafts { home }
 import ./helpers {
   aim_shown, choose_job, click_on_tower, edit_field, fling_and_wait, marked_job, my_towers_in,
@@ -9,6 +9,8 @@ import ./helpers {
   wait_for_landing,
 }
 import ./saves { store_save, stored_save }
+import ./grip { Percent }
+import ./records { Records }
 
 with test_tabs
 
