@@ -3,7 +3,7 @@ import icons { Icon }
 import random
 import router
 import widgets/dialog
-import ./design { Bay, Custom, Design, Draft }
+import ./design { Custom, Design, Draft }
 import ./game
 import ./job_board
 import ./jobs { Job }
@@ -11,6 +11,7 @@ import ./my_towers
 import ./plot { Plot }
 import ./shelf
 import ./surprise
+import ./tower { Bay }
 
 // What the builder was opened with. `replaces` is the one of My towers that's being edited.
 data Original { name: Text, draft: Draft, replaces: Design? = none }

@@ -1,5 +1,6 @@
 import random
 import test_tabs { BrowserTab, css, wait }
+import ./drafts { plan_of }
 import ./helpers {
   build_home, choose_job, fling_and_wait, is_on_screen, my_towers_in, open_game, paint_bay, pause,
   plan_in_builder, specks_on_feet, text_of, wait_for_landing,
@@ -17,12 +18,12 @@ test "Build opens a copy of the tower on show" {
   set_time_limit(2m)
   tab = open_game()
   for landmark in Landmark.all {
-    brief = landmark.brief
-    choose_job(tab, brief.title)
+    (title, draft) = (landmark.brief.title, landmark.brief.draft)
+    choose_job(tab, title)
     specks = text_of(tab, "#specks")
     tab.click("Build")
-    expect plan_in_builder(tab) == brief.plan and tab.count(css(".floating")) == 0
-    expect settings(tab) == [brief.title, "{brief.frame}", "{brief.flings}", "{brief.rinses}"]
+    expect plan_in_builder(tab) == plan_of(draft.bays) and tab.count(css(".floating")) == 0
+    expect settings(tab) == [title, "{draft.frame}", "{draft.flings}", "{draft.rinses}"]
     expect "0 of {text_of(tab, "#speck-count")}" == specks
     tab.click("Close")
     pause()

@@ -2,31 +2,10 @@
 import codec
 import json { Json }
 import unicode
-import ./tower { Tower, columns, floors }
+import ./tower { Bay, Bays, Tower, bay_count, columns }
 
-pub const bay_count = columns * floors
 pub const specks_per_filth = 8
 
-// `mark` is what stands for the bay in a plan. Links and scores know a bay by its place in this
-// table, so a new one has to go at the end.
-pub table Bay | mark: Str | filth: Size | label: Str {
-  glass0      | "0"       | 0           | "Clean glass"
-  glass1      | "1"       | 1           | "Filth 1"
-  glass2      | "2"       | 2           | "Filth 2"
-  glass3      | "3"       | 3           | "Filth 3"
-  glass4      | "4"       | 4           | "Filth 4"
-  glass5      | "5"       | 5           | "Filth 5"
-  glass6      | "6"       | 6           | "Filth 6"
-  glass7      | "7"       | 7           | "Filth 7"
-  glass8      | "8"       | 8           | "Filth 8"
-  glass9      | "9"       | 9           | "Filth 9"
-  sky         | "."       | 0           | "Sky"
-  wall        | "#"       | 0           | "Wall"
-  water       | "~"       | 0           | "Running water"
-}
-
-// The bays go from left to right along each floor, from the top floor down.
-pub type Bays = [Bay; bay_count]
 pub type Place = Int where 0 <= it < bay_count
 
 pub type Frame = Int where 4 <= it <= 13
@@ -45,7 +24,6 @@ pub type Name = Text where unicode.trim(it) == it and 1 <= it.char_count() <= lo
 // A tower that a player has built.
 pub data Custom { name: Name, design: Design }
 
-pub Bay is Json
 pub Draft is Json
 pub Custom is Json
 
@@ -151,24 +129,7 @@ fn next_to_join(bays: Bays, turns: Turns) -> Place? {
   none
 }
 
-// The plan that Tower.new reads.
-pub fn Draft.plan(self) -> List<Text> {
-  List.filled_by(floors, floor => {
-    @bays[floor * columns..(floor + 1) * columns].map(bay => bay.mark).join("")
-  })
-}
-
-pub fn Draft.tower(self) -> Tower { Tower(@plan(), @frame) }
-
-pub fn bays_of(plan: [Text]) -> Bays {
-  var bays: Bays = [:sky; bay_count]
-  for place, edit bay in bays {
-    mark = plan[place / columns][place % columns]
-    bay = Bay.all.first_where(it => it.mark[0] == mark) else panic("a plan has an unknown mark")
-  }
-
-  bays
-}
+pub fn Draft.tower(self) -> Tower { Tower(@bays, @frame) }
 
 pub const code_size = bay_count + 3
 

@@ -7,10 +7,6 @@ test "a draft counts eight specks for each step of filth" {
   expect bunker(:water).speck_count() == 0
 }
 
-test "a draft's plan reads back as the same bays" (draft: Draft) {
-  expect bays_of(draft.plan()) == draft.bays
-}
-
 test "a tower needs a speck" {
   expect Custom("Bunker", bunker(each(Bay.water, Bay.glass0))) fails Flaw.no_speck
   expect Custom("Bunker", bunker(:glass1)).design == bunker(:glass1)
@@ -37,12 +33,12 @@ test "a path can go up, down and sideways, but not round the edge of the grid" {
   winding: List<Text> = [
     "#~#1##", "#....#", "#.##.#", "#.#..#", "#.#.##", "#.###.", "#.....", "#.....",
   ]
-  expect floating(bays_of(winding)).is_empty()
+  expect floating(tower.bays_of(winding)).is_empty()
 
   wrapped: List<Text> = [
     "......", "......", "......", "......", "......", "1....#", ".....1", "#.....",
   ]
-  expect floating(bays_of(wrapped)) == [30, 35, 41]
+  expect floating(tower.bays_of(wrapped)) == [30, 35, 41]
 }
 
 // Searches from the bay itself, by floor and column.
@@ -69,7 +65,7 @@ test "the floating bays are those from which a plain search finds no path" (seed
     }
   }
 
-  expect floating(bays_of(plan)) == expected
+  expect floating(tower.bays_of(plan)) == expected
 }
 
 test "a saved tower that breaks a rule can't be read" {

@@ -78,7 +78,7 @@ test "on every tower, each fling of a shift begins as forecast and lands within 
   set_time_limit(2m)
   for landmark in Landmark.all {
     var shift = Shift(:landmark(landmark))
-    for turn in turns[..landmark.brief.flings] {
+    for turn in turns[..landmark.brief.draft.flings] {
       if turn.rinses_first { _ = shift.rinse() }
       expect_as_forecast(edit shift, turn.throw)
     }

@@ -1,12 +1,12 @@
 // Steps and readings for the page tests to share.
 import json
 import test_tabs { BoundingBox, BrowserTab, css, open_blank_tab, wait }
-import ./design { Bay, Custom, Draft }
+import ./design { Custom, Draft }
 import ./drafts
 import ./shelf { Kept }
 import ./camera { Camera }
 import ./plane { Vector }
-import ./tower
+import ./tower { Bay }
 
 // The game takes up to a quarter of a second from each frame, so this loses no time.
 pub fn load(tab: BrowserTab, address: Str = "/") {

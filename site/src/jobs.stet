@@ -1,17 +1,14 @@
-// The towers that the toy has been hired to clean. Tower.new says how to read a plan.
+// The towers that the toy has been hired to clean.
 import random
 import ./design { Custom, Design, Draft, specks_per_filth }
 import ./dirt { Speck }
 import ./link { Challenge }
-import ./tower { Area, Pane, Spot, Tower }
+import ./tower { Area, Pane, Spot, Tower, bays_of }
 
 pub data Brief {
   title: Text,
   note: Text,
-  plan: List<Text>,
-  frame: Int,
-  flings: Size,
-  rinses: Size,
+  draft: Draft,
 
   // The percentages of the dirt that earn one, two and three stars.
   goals: [Int; 3],
@@ -32,114 +29,126 @@ pub type Job = landmark(Landmark) | own(Custom) | shared(Challenge)
 const dewdrop_house = Brief {
   title: "Dewdrop House",
   note: "An easy first morning. Aim high, and rinse when the feet turn brown.",
-  plan: [
-    "......",
-    ".2332.",
-    ".3443.",
-    ".2552.",
-    ".3443.",
-    ".4334.",
-    ".3223.",
-    ".2332.",
-  ],
-  frame: 4,
-  flings: 5,
-  rinses: 3,
+  draft: Draft {
+    bays: bays_of([
+      "......",
+      ".2332.",
+      ".3443.",
+      ".2552.",
+      ".3443.",
+      ".4334.",
+      ".3223.",
+      ".2332.",
+    ]),
+    frame: 4,
+    flings: 5,
+    rinses: 3,
+  },
   goals: [45, 62, 75],
 }
 
 const pigeon_plaza = Brief {
   title: "Pigeon Plaza",
   note: "The pigeons fly slantwise. Use spin to follow their trails.",
-  plan: [
-    "#6006#",
-    "060060",
-    "017710",
-    "007700",
-    "016610",
-    "060060",
-    "161161",
-    "600006",
-  ],
-  frame: 4,
-  flings: 4,
-  rinses: 2,
+  draft: Draft {
+    bays: bays_of([
+      "#6006#",
+      "060060",
+      "017710",
+      "007700",
+      "016610",
+      "060060",
+      "161161",
+      "600006",
+    ]),
+    frame: 4,
+    flings: 4,
+    rinses: 2,
+  },
   goals: [35, 52, 64],
 }
 
 const leaky_arms = Brief {
   title: "The Leaky Arms",
   note: "The bucket is empty today. Steer through the running water to rinse on the way down.",
-  plan: [
-    "343343",
-    "454454",
-    "~~44~~",
-    "45~~54",
-    "554455",
-    "~~55~~",
-    "45~~54",
-    "343343",
-  ],
-  frame: 5,
-  flings: 6,
-  rinses: 0,
+  draft: Draft {
+    bays: bays_of([
+      "343343",
+      "454454",
+      "~~44~~",
+      "45~~54",
+      "554455",
+      "~~55~~",
+      "45~~54",
+      "343343",
+    ]),
+    frame: 5,
+    flings: 6,
+    rinses: 0,
+  },
   goals: [40, 56, 68],
 }
 
 const ledger_and_ledge = Brief {
   title: "Ledger & Ledge",
   note: "The bank is mostly frame. Bend the limbs until each stride lands on glass.",
-  plan: [
-    ".3333.",
-    "343343",
-    "434434",
-    "3#44#3",
-    "444444",
-    "34##43",
-    "433334",
-    "344443",
-  ],
-  frame: 13,
-  flings: 6,
-  rinses: 3,
+  draft: Draft {
+    bays: bays_of([
+      ".3333.",
+      "343343",
+      "434434",
+      "3#44#3",
+      "444444",
+      "34##43",
+      "433334",
+      "344443",
+    ]),
+    frame: 13,
+    flings: 6,
+    rinses: 3,
+  },
   goals: [35, 50, 63],
 }
 
 const zigzag_studios = Brief {
   title: "Zigzag Studios",
   note: "The architect leaned on the ruler. A straight route soon runs out of building.",
-  plan: [
-    "...454",
-    "..4554",
-    ".4554.",
-    "4554..",
-    "4~54..",
-    ".4554.",
-    "..4554",
-    "###454",
-  ],
-  frame: 5,
-  flings: 6,
-  rinses: 3,
+  draft: Draft {
+    bays: bays_of([
+      "...454",
+      "..4554",
+      ".4554.",
+      "4554..",
+      "4~54..",
+      ".4554.",
+      "..4554",
+      "###454",
+    ]),
+    frame: 5,
+    flings: 6,
+    rinses: 3,
+  },
   goals: [42, 58, 70],
 }
 
 const soot_spire = Brief {
   title: "Soot Spire",
   note: "A century of chimney smoke. Choose your dirt, because it's a long way down.",
-  plan: [
-    "..77..",
-    "..88..",
-    ".7997.",
-    ".6~86.",
-    "578875",
-    "6~78~6",
-    "579975",
-    "466664",
-  ],
-  frame: 7,
-  flings: 7,
-  rinses: 2,
+  draft: Draft {
+    bays: bays_of([
+      "..77..",
+      "..88..",
+      ".7997.",
+      ".6~86.",
+      "578875",
+      "6~78~6",
+      "579975",
+      "466664",
+    ]),
+    frame: 7,
+    flings: 7,
+    rinses: 2,
+  },
   goals: [52, 66, 78],
 }
 
@@ -153,15 +162,7 @@ pub fn Job.brief(self) -> Brief {
 }
 
 fn brief_for(custom: Custom, note: Str) -> Brief {
-  Brief {
-    title: custom.name,
-    note,
-    plan: custom.design.plan(),
-    frame: custom.design.frame,
-    flings: custom.design.flings,
-    rinses: custom.design.rinses,
-    goals: [40, 55, 70],
-  }
+  Brief { title: custom.name, note, draft: custom.design, goals: [40, 55, 70] }
 }
 
 // None for a landmark.
@@ -178,14 +179,10 @@ pub fn Job.is_like(self, other: Job) -> Bool {
   if @design() is none { self == other } else { @design() == other.design() }
 }
 
-// A copy of the job's tower, to build on.
-pub fn Job.draft(self) -> Draft {
-  brief = @brief()
-  bays = design.bays_of(brief.plan)
-  Draft { bays, frame: brief.frame, flings: brief.flings, rinses: brief.rinses }
-}
+// The job's bays, frame, flings and rinses.
+pub fn Job.draft(self) -> Draft { @brief().draft }
 
-pub fn Job.tower(self) -> Tower { Tower(@brief().plan, @brief().frame) }
+pub fn Job.tower(self) -> Tower { @draft().tower() }
 
 // A job's dirt is the same every time, so that scores can be compared.
 pub fn Job.specks(self) -> List<Speck> {

@@ -1,13 +1,6 @@
-import ./design { Bay, Draft }
+import ./design { Draft }
 import ./drafts { filled_with, home }
-
-test "every plan fills the grid, with marks that mean something" (landmark: Landmark) {
-  expect landmark.brief.plan.size == tower.floors
-  for row in landmark.brief.plan {
-    expect row.size == tower.columns
-    expect row.bytes.all(mark => mark is '0'..='9' | '~' | '#' | '.')
-  }
-}
+import ./tower { Bay }
 
 test "every speck lies on the glass of its own pane" (landmark: Landmark) {
   job = Job.landmark(landmark)
@@ -34,7 +27,7 @@ expect Job.own(home()).next() is none
 
 test "a player's tower has its design's flings and rinses, and stars at 40%, 55% and 70%" {
   job = Job.own(Custom("Flat", Draft { ..home().design, flings: 9, rinses: 0 }))
-  expect (job.brief().title, job.brief().flings, job.brief().rinses) == ("Flat", 9, 0)
+  expect (job.brief().title, job.draft().flings, job.draft().rinses) == ("Flat", 9, 0)
   expect [39, 40, 54, 55, 69, 70].map(percent => job.stars_for(percent)) == [0, 1, 1, 2, 2, 3]
 }
 

@@ -1,11 +1,12 @@
 import json
 import test_tabs { BrowserTab, css, wait }
-import ./design { Bay, Draft }
+import ./design { Draft }
 import ./drafts { bunker, home }
 import ./helpers {
   build_home, choose_job, fling_and_wait, marked_job, my_towers_in, open_game, paint_bay,
   paint_home, pause, plan_in_builder, store_tower, store_towers, text_of, wait_for_landing,
 }
+import ./tower { Bay }
 
 with test_tabs
 

@@ -2,7 +2,7 @@
 import browser
 import page
 import extra/data_table/cells { Cell }
-import ./design { Bay, Draft, Place }
+import ./design { Draft, Place }
 import ./facade
 import ./grime { Grime }
 import ./jobs
@@ -10,7 +10,7 @@ import ./paint
 import ./plane { Vector, at }
 import ./scenery
 import ./theme { custom_theme }
-import ./tower { columns, floors }
+import ./tower { Bay, columns, floors }
 import ./washer { Washer }
 
 pub view Plot(name: Str, edit draft: Draft, edit brush: Bay) {

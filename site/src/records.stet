@@ -54,11 +54,7 @@ fn score_in(value: json.Node) -> Percent? {
 }
 
 fn key_of(job: Job) -> Text {
-  match job {
-    :landmark(landmark) => landmark.name
-    :own(custom) => custom.design.key()
-    :shared(sent) => sent.tower.design.key()
-  }
+  if job is :landmark(landmark) { landmark.name } else { job.draft().key() }
 }
 
 pub fn Records.best_at(self, job: Job) -> Percent { @best.get(key_of(job)) else 0 }

@@ -37,8 +37,8 @@ pub type Shift {
   claim (@phase is :tumbling(trip) and trip.stage == :climbing) or @washer.is_loose()
   claim is_clean_underfoot(@washer)
   claim if @phase is :tumbling(trip) { trip.stage != :landed }
-  claim @flings_left == max(0, @job.brief().flings - @used.flings)
-  claim @rinses_left == max(0, @job.brief().rinses - @used.rinses)
+  claim @flings_left == max(0, @job.draft().flings - @used.flings)
+  claim @rinses_left == max(0, @job.draft().rinses - @used.rinses)
   claim @used_for_score.flings <= @used.flings and @used_for_score.rinses <= @used.rinses
   // Whatever the page calls, it can't swap the tower, take back a fling or a rinse that was used,
   // or undo any cleaning.
@@ -72,11 +72,11 @@ pub type Shift {
 
 pub fn Shift.new(job: Job) -> Shift {
   claim result.job == job and result.phase is :in_hand and result.washer.dirt.cleaned() == 0
-  claim result.flings_left == job.brief().flings and result.rinses_left == job.brief().rinses
+  claim result.flings_left == job.draft().flings and result.rinses_left == job.draft().rinses
   claim result.used == Usage { flings: 0, rinses: 0 }
 
   washer = Washer(job.tower(), job.specks())
-  Shift { job, washer, flings_left: job.brief().flings, rinses_left: job.brief().rinses }
+  Shift { job, washer, flings_left: job.draft().flings, rinses_left: job.draft().rinses }
 }
 
 pub fn Shift.is_over(self) -> Bool {
@@ -86,9 +86,9 @@ pub fn Shift.is_over(self) -> Bool {
 // Whether starting afresh would throw any work away.
 pub fn Shift.is_half_done(self) -> Bool {
   spec can_go_on = @phase is not :in_hand or (@flings_left > 0 and @washer.dirt.on_glass.size > 0)
-  claim result == (@flings_left < @job.brief().flings and can_go_on)
+  claim result == (@flings_left < @job.draft().flings and can_go_on)
 
-  @flings_left < @job.brief().flings and not @is_over()
+  @flings_left < @job.draft().flings and not @is_over()
 }
 
 pub fn Shift.can_fling(self) -> Bool { @phase is :in_hand and not @is_over() }
@@ -114,17 +114,17 @@ pub fn Shift.percent_clean(self) -> Int {
 // Whether an edit has left the job with fewer flings or rinses than the score took.
 pub fn Shift.is_overspent(self) -> Bool {
   // A shift that has kept within its job's numbers never is.
-  claim not result or @used.flings > @job.brief().flings or @used.rinses > @job.brief().rinses
+  claim not result or @used.flings > @job.draft().flings or @used.rinses > @job.draft().rinses
 
-  brief = @job.brief()
-  @used_for_score.flings > brief.flings or @used_for_score.rinses > brief.rinses
+  allowed = @job.draft()
+  @used_for_score.flings > allowed.flings or @used_for_score.rinses > allowed.rinses
 }
 
 // The score that counts toward the job's best, where 0 is none. A best is never lowered and is sent
 // to friends to beat, so it has to be one that the job's own flings and rinses could earn.
 pub fn Shift.fair_score(self) -> Int {
   spec is_allowed =
-    @used_for_score.flings <= @job.brief().flings and @used_for_score.rinses <= @job.brief().rinses
+    @used_for_score.flings <= @job.draft().flings and @used_for_score.rinses <= @job.draft().rinses
   claim result == if is_allowed { @percent_clean() } else { 0 }
 
   if @is_overspent() { 0 } else { @percent_clean() }

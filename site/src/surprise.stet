@@ -1,7 +1,7 @@
 // Random towers, for "Surprise me".
 import random
-import ./design { Bay, Design, Draft, bay_count }
-import ./tower { columns, floors }
+import ./design { Design, Draft }
+import ./tower { Bay, Bays, bay_count, columns, floors }
 
 const fewest_dirty_panes = 20
 
@@ -26,7 +26,7 @@ fn sketch(edit rng: random.Rng) -> Draft {
 
   (filthiest_floor, most_filth) = (rng.below(floors), 4 + rng.below(6))
   is_mirrored = rng.chance(0.7)
-  var bays: design.Bays = [:sky; bay_count]
+  var bays: Bays = [:sky; bay_count]
   for place in 0..bay_count {
     (floor, column) = (place / columns, place % columns)
     if is_mirrored and column >= columns / 2 {

@@ -1,4 +1,6 @@
-fn sample() -> Tower { Tower(["3~.", "#09"], 5) }
+import ./drafts { corner_of_tower, plan_of }
+
+fn sample() -> Tower { corner_of_tower(["3~.", "#09"], 5) }
 
 test "a plan gives each bay its place, and each pane its filth" {
   tower = sample()
@@ -27,3 +29,5 @@ test "only a wet pane has water, and its frame has none" {
   expect not sample().has_water_at(Spot { x: 83, y: 40 })
   expect not sample().has_water_at(Spot { x: 40, y: 40 })
 }
+
+test "a plan reads back as the same bays" (bays: Bays) { expect bays_of(plan_of(bays)) == bays }

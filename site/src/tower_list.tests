@@ -1,6 +1,6 @@
 import test_tabs { css, wait }
 import ./design { Draft }
-import ./drafts { home }
+import ./drafts { home, plan_of }
 import ./helpers {
   build_home, choose_job, edit_field, fling_and_wait, my_towers_in, open_game, open_home, paint_bay,
   pause, percent_shown, plan_in_builder, play_to_verdict, store_tower, store_towers, text_of,
@@ -94,7 +94,7 @@ test "Edit saves with twenty towers, keeps the tower's place, and can't copy ano
   store_towers(tab, 18)
   edit_field(tab, "Home", "Frame", "5")
   expect text_of(tab, ".refusal") == "My towers already has this design, as “Away”."
-  expect plan_in_builder(tab) == home().design.plan()
+  expect plan_in_builder(tab) == plan_of(home().design.bays)
   tab.type("Frame", "6")
   tab.type("Name", "Flat")
   tab.click("Save")

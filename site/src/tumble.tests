@@ -4,7 +4,7 @@ import ./pose { Preset }
 import ./throws
 import ./tower { Spot, Tower }
 
-fn glass_tower(frame: Int = 4) -> Tower { Tower(List.filled(8, "000000"), frame) }
+fn glass_tower(frame: Int = 4) -> Tower { Tower([:glass0; tower.bay_count], frame) }
 
 // A speck every `spacing` units, all over the tower.
 fn dust(spacing: Int) -> List<Speck> {
@@ -61,7 +61,7 @@ test "a filthy route ends in a long fall" {
 }
 
 test "a toy that hits nothing but wall never sticks" {
-  var washer = Washer(Tower(List.filled(8, "######"), 4), [])
+  var washer = Washer(Tower([:wall; tower.bay_count], 4), [])
   tumble = ride(edit washer, from_the_top())
   expect strides(tumble) == 0 and tumble.floors_fallen() == 7
 }

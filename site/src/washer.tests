@@ -1,10 +1,12 @@
+import ./drafts { corner_of_tower }
+
 const on_glass = Spot { x: 40, y: 40 }
 const on_frame = Spot { x: 80, y: 40 }
 const in_water = Spot { x: 120, y: 40 }
 
 // A dry pane with fifty specks in one place, beside a wet pane.
 fn sample() -> Washer {
-  Washer(Tower(["1~"], 5), List.filled(50, Speck { spot: on_glass, pane: 0 }))
+  Washer(corner_of_tower(["1~"], 5), List.filled(50, Speck { spot: on_glass, pane: 0 }))
 }
 
 test "a foot holds on to glass, but not to a frame" {
@@ -57,8 +59,10 @@ test "running water rinses only the foot that's in it" {
 
 test "a full foot in running water takes all that it covers, and comes away clean" {
   next_pane = [68, 70, 72].map(x => Speck { spot: Spot { x: i16(x), y: 40 }, pane: 0 })
-  var washer =
-    Washer(Tower(["1~"], 5), List.filled(100, Speck { spot: on_glass, pane: 0 }) + next_pane)
+  var washer = Washer(
+    corner_of_tower(["1~"], 5),
+    List.filled(100, Speck { spot: on_glass, pane: 0 }) + next_pane,
+  )
   washer.touch(0, Pad { center: on_glass, radius: 9 })
   washer.touch(0, Pad { center: on_frame, radius: 20 })
   expect washer.dirt.is_full(0) and washer.dirt.on_glass.size == 3
