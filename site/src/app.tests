@@ -1,12 +1,12 @@
 import test_tabs { BrowserTab, css, open_blank_tab, wait }
 import ./design { Custom }
 import ./drafts
+import ./landmarks { Landmark }
 import ./link { Challenge }
 import ./helpers {
   choose_job, click_on_tower, edit_field, fling_and_wait, is_on_screen, load, open_game,
   pixel_on_stage, specks_on_feet, store_towers, text_of, tower_box, wait_for_landing,
 }
-import ./jobs { Landmark }
 import ./saves { store_bests }
 import ./throws { after_opening_fling }
 

@@ -5,7 +5,7 @@ import ./helpers {
   build_home, choose_job, fling_and_wait, is_on_screen, my_towers_in, open_game, paint_bay, pause,
   plan_in_builder, specks_on_feet, text_of, wait_for_landing,
 }
-import ./jobs { Landmark }
+import ./landmarks { Landmark }
 import ./throws { after_opening_fling }
 
 with test_tabs

@@ -2,7 +2,7 @@ import random
 import ./design { Custom }
 import ./drafts
 import ./fling { Force, Spin }
-import ./jobs { Landmark }
+import ./landmarks { Landmark }
 import ./shift { Shift }
 import ./throws { Throw, ticks_in_a_minute }
 

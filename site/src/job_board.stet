@@ -2,7 +2,8 @@
 import router
 import widgets/dialog
 import ./game
-import ./jobs { Job, Landmark }
+import ./jobs { Job }
+import ./landmarks { Landmark }
 import ./sharing { KeepButton }
 
 pub view JobBoard() {

@@ -1,6 +1,4 @@
-import ./design { Draft }
-import ./drafts { filled_with, home }
-import ./tower { Bay }
+import ./drafts { home }
 
 test "every speck lies on the glass of its own pane" (landmark: Landmark) {
   job = Job.landmark(landmark)
@@ -29,20 +27,6 @@ test "a player's tower has its design's flings and rinses, and stars at 40%, 55%
   job = Job.own(Custom("Flat", Draft { ..home().design, flings: 9, rinses: 0 }))
   expect (job.brief().title, job.draft().flings, job.draft().rinses) == ("Flat", 9, 0)
   expect [39, 40, 54, 55, 69, 70].map(percent => job.stars_for(percent)) == [0, 1, 1, 2, 2, 3]
-}
-
-// A pane's dirt depends only on its place, its filth and its frame, so this tries every pane.
-test "on any design, each pane has eight specks for each step of filth, all on its glass" {
-  (bay, frame) = (Bay.all[each(0..10)], each(4..14))
-  building = Draft { ..filled_with(bay), frame }.tower()
-  specks = specks_on(building)
-  for index in 0..48 {
-    expect specks.count(speck => speck.pane == index) == Int(bay) * 8
-  }
-
-  for speck in specks {
-    expect building.panes[speck.pane].glass.surrounds(speck.spot)
-  }
 }
 
 test "a tower's name, flings and rinses don't move its specks" (

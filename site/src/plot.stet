@@ -5,10 +5,10 @@ import extra/data_table/cells { Cell }
 import ./design { Draft, Place }
 import ./facade
 import ./grime { Grime }
-import ./jobs
 import ./paint
 import ./plane { Vector, at }
 import ./scenery
+import ./soiling
 import ./theme { custom_theme }
 import ./tower { Bay, columns, floors }
 import ./washer { Washer }
@@ -128,7 +128,9 @@ fn places_along(from: Vector, to: Vector) -> List<Place> {
   places
 }
 
-fn washer_on(draft: Draft) -> Washer { Washer(draft.tower(), jobs.specks_on(draft.tower())) }
+fn washer_on(draft: Draft) -> Washer {
+  Washer(draft.tower(), soiling.specks_on(draft.tower(), :by_pane))
+}
 
 // The style sheet places the grid, and the picture is drawn to fit under it.
 fn draw(canvas: HTMLCanvasElement, name: Str, washer: Washer, edit grime: Grime, time: F64) {

@@ -1,6 +1,6 @@
 import test_tabs { BrowserTab, TestColor, css, wait }
 import ./helpers { open_game, open_on_phone, paint_bay, pause, plan_in_builder, text_of }
-import ./jobs { Landmark }
+import ./landmarks { Landmark }
 
 with test_tabs
 
@@ -114,9 +114,9 @@ test "the picture shows each speck under its own bay, and none once it's painted
   set_time_limit(2m)
   tab = open_builder()
   tab.resize(1600, 1400)
-  var draft = jobs.Job.landmark(Landmark.dewdrop).draft()
+  var draft = copy Landmark.dewdrop.brief.draft
   draft.bays[6] = :glass1
-  points = jobs.specks_on(draft.tower())[..8].map(speck => plane.point_of(speck.spot))
+  points = soiling.specks_on(draft.tower(), :by_pane)[..8].map(speck => plane.point_of(speck.spot))
 
   for bay in [Bay.glass1, Bay.sky] {
     paint_bay(tab, 6, bay)

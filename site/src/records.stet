@@ -1,7 +1,8 @@
 // The best that the player has done at each job.
 import json { Json }
 import ./grip { Percent }
-import ./jobs { Job, Landmark }
+import ./jobs { Job }
+import ./landmarks { Landmark }
 
 // Landmarks are saved by name, so that adding one doesn't move the others' scores. A player's tower
 // is saved by its design, so its score outlasts a new name, an edit and Delete.

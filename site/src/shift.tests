@@ -2,7 +2,7 @@ import random
 import ./design { Draft, Flings, Rinses }
 import ./drafts { home }
 import ./fling { Force, Spin }
-import ./jobs { Landmark }
+import ./landmarks { Landmark }
 import ./plane
 import ./pose { Preset }
 import ./throws { at_opening_fling, land, opening_fling, play }

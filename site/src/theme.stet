@@ -1,5 +1,6 @@
 // Each job is done at its own time of day, on a tower of its own colors.
-import ./jobs { Job, Landmark }
+import ./jobs { Job }
+import ./landmarks { Landmark }
 
 // A pair of colors is for the top and the bottom of a blend.
 pub data Theme {
