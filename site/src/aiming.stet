@@ -4,6 +4,7 @@ import ./camera { Camera }
 import ./figure
 import ./fling { Fling }
 import ./game
+import ./modals
 import ./plane { Vector, at }
 import ./slingshot
 
@@ -86,7 +87,7 @@ task give_up_on_blur {
 task give_up_behind_dialog {
   run while @drag is not none
 
-  await Window.wait_for_match("dialog[open]")
+  await modals.wait_until_one_is_open()
   give_up()
 }
 

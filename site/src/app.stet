@@ -14,7 +14,7 @@ import ./help { Help }
 import ./job_board { JobBoard, Verdict }
 import ./my_towers
 import ./poses { Poses }
-import ./presses
+import ./presses { DoublePressGuard }
 import ./records { Records }
 import ./scoreboard { Scoreboard }
 import ./sharing { ShareDialog }
@@ -76,6 +76,7 @@ claim before surprise.new_design(_, _) {
 
 view Page() {
   <main class="game light" on.keydown={help.press_key(event)}>
+    <DoublePressGuard/>
     <Stage/>
     <div class="side-panels">
       <Scoreboard/>

@@ -4,6 +4,7 @@ import widgets/dialog
 import ./game
 import ./jobs { Job }
 import ./landmarks { Landmark }
+import ./modals
 import ./sharing { KeepButton }
 
 pub view JobBoard() {
@@ -66,10 +67,7 @@ pub view Verdict() {
 
   task open_soon {
     await sleep(1200ms)
-    while not Window.find("dialog[open]", "open").is_empty() {
-      await Window.wait_for_match("dialog[open]")
-    }
-
+    await modals.wait_until_all_are_closed()
     Window.scroll_into_view("stage")
     @is_open = true
   }

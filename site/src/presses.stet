@@ -1,6 +1,11 @@
 // Keeps the second half of a double press, its echo, off whatever the first half brought up or
 // uncovered. This hears each press before any element does, so no dialog or control has to know.
+//
+// Only a press that opens or closes a dialog has an echo, and there's no telling beforehand which
+// will. So each press that's let through goes on trial: the open dialogs are noted, the page
+// reacts, and if they've changed, the press is remembered as an opener.
 import browser
+import ./modals
 import ./plane { Vector }
 
 const echo_milliseconds = 400.0
@@ -20,27 +25,31 @@ fn Press.is_echo_of(self, first: Press) -> Bool {
   }
 }
 
-// The recent presses that opened or closed a dialog. The builder is one too.
+data Trial { press: Press, dialogs_before: List<Text> }
+
+var trial: Trial? = none
+
+// The recent presses that opened or closed a dialog.
 var openers = List<Press>()
 
-// The latest press that was let through.
+// The latest press that was let through, which is the one that a click comes from.
 var latest: Press? = none
-
-// The dialogs that were open before that press, until it has had its effect.
-var dialogs_before: List<Text>? = none
 
 // An echo is ignored for as long as it's held.
 var ignored_key: Text? = none
 var ignored_pointer: Int? = none
 
-task listen {
-  window.on_keydown(event => key_down(event), capture: true)
-  window.on_keyup(event => key_up(event), capture: true)
-  window.on_pointerdown(event => pointer_down(event), capture: true)
-  window.on_pointerup(event => pointer_up(event), capture: true)
-  window.on_click(event => click(event), capture: true)
-  window.on_touchstart(event => touch_start(event), capture: true, passive: false)
-  await until false
+// This shows nothing. The page draws it once, to turn the guard on.
+pub view DoublePressGuard() {
+  task listen {
+    window.on_keydown(event => key_down(event), capture: true)
+    window.on_keyup(event => key_up(event), capture: true)
+    window.on_pointerdown(event => pointer_down(event), capture: true)
+    window.on_pointerup(event => pointer_up(event), capture: true)
+    window.on_click(event => click(event), capture: true)
+    window.on_touchstart(event => touch_start(event), capture: true, passive: false)
+    await until false
+  }
 }
 
 fn key_down(event: KeyboardEvent) {
@@ -66,10 +75,11 @@ fn pointer_up(event: browser.PointerEvent) {
   if @ignored_pointer == event.pointer_id { ignore(event) } else { let_through(point_of(event)) }
 }
 
-// A click can come a moment after its key or its finger. A key's has no count.
+// A click can come after the trial of its key or its finger has ended, so that press gets another.
+// `detail` counts a pointer's clicks, and is 0 for a key's.
 fn click(event: browser.PointerEvent) {
   if event.detail > 0 and @ignored_pointer is not none { return ignore(event) }
-  if @latest is some(press) { watch(press) }
+  if @latest is some(press) { begin_trial(press) }
 }
 
 // A finger moves a slider by its touch events, whatever becomes of its pointer's.
@@ -84,35 +94,43 @@ fn ignore(event: Event) {
 
 fn is_echo(event: Event, source: Source) -> Bool {
   // While a slow phone draws a dialog, the next press waits, and may be heard before any timer.
-  settle()
-  waited = Event("now").time_stamp - event.time_stamp
-  press = Press { source, time: window.performance.now() - waited }
+  end_trial()
+  press = Press { source, time: time_of(event) }
   @openers.any(first => press.is_echo_of(first))
 }
 
-fn open_dialogs() -> List<Text> { Window.find("dialog[open]", "class").map(found => found.0) }
-
-fn let_through(source: Source) { watch(Press { source, time: window.performance.now() }) }
-
-// Sees whether a press opens or closes anything.
-fn watch(press: Press) {
-  settle()
-  @latest = press
-  @dialogs_before = open_dialogs()
-  settle_soon()
+// When a press went down, which on a busy page is well before it's heard. In a browser that's just
+// its time stamp, but a page test simulates `performance.now` and leaves the stamps on the real
+// clock. A new event is stamped with the present, so the gap between the two is right for both.
+fn time_of(event: Event) -> F64 {
+  waited = Event("now").time_stamp - event.time_stamp
+  window.performance.now() - waited
 }
 
-// A dialog that opens any later, as the verdict does, isn't the press's doing.
-action settle_soon() {
+fn let_through(source: Source) {
+  press = Press { source, time: window.performance.now() }
+  @latest = press
+  begin_trial(press)
+}
+
+fn begin_trial(press: Press) {
+  end_trial()
+  @trial = Trial { press, dialogs_before: modals.open_now() }
+  end_trial_soon()
+}
+
+// By then the page has reacted. A dialog that opens any later, as the verdict does, isn't the
+// press's doing.
+action end_trial_soon() {
   restart if running
 
   await sleep(1ms)
-  settle()
+  end_trial()
 }
 
-fn settle() {
-  (some(press), some(before)) = (@latest, @dialogs_before.take()) else return
-  if open_dialogs() == before { return }
+fn end_trial() {
+  Trial { press, dialogs_before } = @trial.take() else return
+  if modals.open_now() == dialogs_before { return }
   @openers.retain(earlier => press.time - earlier.time <= echo_milliseconds)
   @openers.push(press)
 }
