@@ -1,6 +1,7 @@
 // A game in which the player flings a sticky toy at a glass tower, to clean it on the way down.
 import widgets/dialog
 import widgets/toasts
+import ./hiring
 import ./my_pose
 import ./my_scores
 import ./toolbar { Toolbar }
@@ -11,7 +12,7 @@ import ./dirt { Dirt }
 import ./game
 import ./gauges { Gauges }
 import ./help { Help }
-import ./job_board { JobBoard, Verdict }
+import ./job_board { JobBoard }
 import ./my_towers
 import ./poses { Poses }
 import ./presses { DoublePressGuard }
@@ -24,6 +25,7 @@ import ./stage { Stage }
 import ./surprise
 import ./tower_list { TowerList }
 import ./tumble { Tumble }
+import ./verdict { Verdict }
 import ./washer { Washer }
 
 // In a splat, a stride or a catch, a foot only takes hold by being pressed onto the dirt there.
@@ -41,7 +43,7 @@ claim never uses Washer.bear except [Tumble.advance]
 claim never uses Shift.advance except [game.tick]
 
 // A shift is only replaced by taking a job.
-claim never uses game.start except [job_board.take_job]
+claim never uses game.start except [hiring.take_job]
 claim never uses Shift.new except [game.start, game.opening_shift]
 
 // Only the builder's Save makes a shift carry on at another job.

@@ -5,7 +5,7 @@ import router
 import widgets/dialog
 import ./design { Custom, Design, Draft }
 import ./game
-import ./job_board
+import ./hiring
 import ./jobs { Job }
 import ./my_towers
 import ./plot { Plot }
@@ -42,7 +42,7 @@ fn save(name: Str, draft: Draft, replaces: Design?) -> Text? {
     // The Edit button may be gone, so the focus can't go back there.
     Window.focus("stage")
   } else {
-    job_board.take_job(:own(tower))
+    hiring.take_job(:own(tower))
   }
 
   none

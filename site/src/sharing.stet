@@ -3,14 +3,15 @@ import browser
 import router
 import widgets/dialog
 import widgets/toasts
+import ./address
 import ./design { Custom }
 import ./game
-import ./job_board
+import ./hiring
 import ./link { Challenge }
 import ./my_towers
 
 // `is_copied` is none until the browser has answered.
-data Outgoing { challenge: Challenge, address: Text, is_copied: Bool? = none }
+data Outgoing { challenge: Challenge, url: Text, is_copied: Bool? = none }
 
 var outgoing: Outgoing? = none
 
@@ -18,9 +19,9 @@ pub action share(tower: Custom) {
   restart if running
 
   challenge = Challenge { tower, best: game.scores.best_at(:own(tower)) }
-  address = "{window.origin}/#{link.write(challenge)}"
-  @outgoing = Outgoing { challenge, address }
-  is_copied = await Clipboard.write(address)
+  url = "{window.origin}/#{link.write(challenge)}"
+  @outgoing = Outgoing { challenge, url }
+  is_copied = await Clipboard.write(url)
   if edit @outgoing is some(shown) { shown.is_copied = is_copied }
 }
 
@@ -45,7 +46,7 @@ pub view ShareDialog() {
         aria-label="Link"
         readonly
         autofocus
-        value={shown.address}
+        value={shown.url}
         on.focus={document.element("input#link").select()}
       />
       <footer><button class="primary" on.click={@outgoing = none}>"Done"</button></footer>
@@ -58,22 +59,10 @@ task open_link {
   restart on router.fragment()
 
   sent = router.fragment()
-  if sent.is_empty() or sent == link_on_show() { return }
-  if link.read(sent) is some(challenge) { return job_board.take_job(:shared(challenge)) }
+  if sent.is_empty() or sent == address.link_on_show() { return }
+  if link.read(sent) is some(challenge) { return hiring.take_job(:shared(challenge)) }
   toasts.show("That link is damaged. Ask for it again.", kind: :error, duration: 15s)
-  update_address()
-}
-
-fn link_on_show() -> Text {
-  if game.shift.job is :shared(challenge) { link.write(challenge) } else { "" }
-}
-
-// The address holds a link only while its tower is on show. So a reload comes back to that tower,
-// and a link that was turned down can be opened again.
-pub fn update_address() {
-  shown = link_on_show()
-  if router.fragment() == shown { return }
-  if shown.is_empty() { router.replace("/") } else { router.replace("/#{shown}") }
+  address.update()
 }
 
 // This is only drawn for a friend's tower.

@@ -2,12 +2,12 @@
 import icons { Icon }
 import ./game
 import ./help
-import ./job_board
+import ./hiring
 import ./sound
 
 pub view Toolbar() {
   <div class="toolbar">
-    <button class="ghost" on.click={job_board.take_job(game.shift.job)}>
+    <button class="ghost" on.click={hiring.take_job(game.shift.job)}>
       <Icon name={icons.rotate_ccw}/>
       "Restart"
     </button>
