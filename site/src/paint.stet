@@ -36,6 +36,10 @@ pub fn fill_area(pen: Pen, area: Area) {
   pen.fill_rect(area.left, area.top, area.right - area.left, area.bottom - area.top)
 }
 
+pub fn clear_area(pen: Pen, area: Area) {
+  pen.clear_rect(area.left, area.top, area.right - area.left, area.bottom - area.top)
+}
+
 pub fn clip_to(pen: Pen, area: Area) {
   pen.begin_path()
   pen.rect(area.left, area.top, area.right - area.left, area.bottom - area.top)

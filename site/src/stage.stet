@@ -42,7 +42,7 @@ fn describe_aim(target: Vector) -> Text {
 
 fn run(canvas: HTMLCanvasElement) {
   pen = canvas.get_context("2d") else return
-  var grime = Grime(), grime_shift = game.shift_number
+  var grime = Grime()
   var last_frame = await Window.next_frame()
   loop {
     now = await Window.next_frame()
@@ -54,7 +54,6 @@ fn run(canvas: HTMLCanvasElement) {
     @camera.size = paint.fit(canvas)
     @camera.clear_width = clear_width()
     @camera.follow(subject(), seconds)
-    if replace(edit grime_shift, game.shift_number) != game.shift_number { grime = Grime() }
 
     // The builder covers the whole window.
     if not builder.is_open { draw(pen, edit grime, now / 1000.0) }
@@ -87,7 +86,7 @@ fn draw(pen: Pen, edit grime: Grime, time: F64) {
     residents.draw_room(pen, glass, pane, min(1.0, seconds * 2.0), time)
   }
 
-  grime.draw(pen, game.shift.washer)
+  grime.draw(pen, game.shift.washer, shift_number: game.shift_number)
   game.marks.draw_streaks(pen)
   if game.forecast is some(forecast) { sights.draw(pen, forecast, time) }
   toy.draw(pen, carried_toy() else game.toy_figure())

@@ -83,6 +83,8 @@ fn colors_at_specks(tab: BrowserTab, job: Job) -> List<TestColor> {
   job.specks().chunks(8).map(specks => color_at(tab, plane.point_of(specks[0].spot)))
 }
 
+fn shows_dirt_of(tab: BrowserTab, job: Job) -> Bool { colors_at_specks(tab, job).all(is_dirt) }
+
 test "a job shows its own specks after its copy, which has as many on each pane" {
   set_time_limit(2m)
   dewdrop = Job.landmark(:dewdrop)
@@ -91,16 +93,16 @@ test "a job shows its own specks after its copy, which has as many on each pane"
   tab.click("Build")
   tab.click("Save")
   clear_the_view(tab)
-  with_copy = colors_at_specks(tab, dewdrop) + colors_at_specks(tab, its_copy)
+  expect shows_dirt_of(tab, its_copy) and not shows_dirt_of(tab, dewdrop)
 
   tab.click(css("nav .job-title", text: "Dewdrop House"))
   clear_the_view(tab)
+  expect shows_dirt_of(tab, dewdrop) and not shows_dirt_of(tab, its_copy)
   after_copy = colors_at_specks(tab, dewdrop) + colors_at_specks(tab, its_copy)
 
   tab.reload()
   clear_the_view(tab)
-  after_reload = colors_at_specks(tab, dewdrop) + colors_at_specks(tab, its_copy)
-  expect after_copy == after_reload and with_copy != after_reload
+  expect after_copy == colors_at_specks(tab, dewdrop) + colors_at_specks(tab, its_copy)
 }
 
 // Whether there's lettering near the left end of the lobby's sign, which only a long name reaches.
