@@ -1,5 +1,5 @@
-// The page's address holds a link only while that link's tower is on show. So a reload comes back to
-// that tower, and a link that was turned down can be opened again.
+// The page's address holds a link only while that link's tower is on show. So a reload comes back
+// to that tower, and a link that was turned down can be opened again.
 import router
 import ./game
 import ./link

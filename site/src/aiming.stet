@@ -1,5 +1,6 @@
 // Aiming with a pointer or the keys. A press on the tower picks the spot, and a pull from there
 // flings. The toy can also be dragged up from the street and let go.
+import ./blur { on_each_blur }
 import ./camera { Camera }
 import ./figure
 import ./fling { Fling }
@@ -75,13 +76,7 @@ task drop_stale_drag {
   @drag = none
 }
 
-// A button that's let go in another window is never reported.
-task give_up_on_blur {
-  loop {
-    await Window.wait_for(["blur"])
-    give_up()
-  }
-}
+task give_up_on_blur { await on_each_blur(() => give_up()) }
 
 // A dialog doesn't take the pointer from the canvas, so letting go would fling from behind it.
 task give_up_behind_dialog {

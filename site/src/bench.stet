@@ -1,5 +1,6 @@
 // The workbench, where the player bends the toy's limbs.
 import browser
+import ./blur { on_each_blur }
 import ./dirt { Foot }
 import ./figure
 import ./game
@@ -105,12 +106,8 @@ fn bend(event: PointerEvent) {
 
 fn drop(event: PointerEvent) { _ = @grabbed.swap_remove(event.id) }
 
-// A button that's let go in another window is never reported.
 task drop_on_blur {
-  loop {
-    await Window.wait_for(["blur"])
-    @grabbed = Map()
-  }
+  await on_each_blur(() => { @grabbed = Map() })
 }
 
 fn keep_drawn(canvas: HTMLCanvasElement) {

@@ -4,6 +4,7 @@ import random
 import router
 import widgets/dialog
 import ./design { Custom, Design, Draft }
+import ./dial { Dial }
 import ./game
 import ./hiring
 import ./jobs { Job }
@@ -48,6 +49,24 @@ fn save(name: Str, draft: Draft, replaces: Design?) -> Text? {
   none
 }
 
+fn agrees_to_lose_work(question: Str, detail: Str, accept: Str) -> Bool {
+  await dialog.confirm(
+    question,
+    detail: detail,
+    accept: accept,
+    decline: "Keep building",
+    is_destructive: true,
+  )
+}
+
+// A design that's neither `draft` nor one of My towers.
+fn surprise_after(draft: Draft) -> Design {
+  var rng = random.new(Random.bytes(8).load_le64(0))
+  var known: List<Draft> = [draft]
+  for tower in my_towers.all { known.push(tower.design) }
+  surprise.new_design(edit rng, known)
+}
+
 pub view Builder() {
   if @original is some(start) { <Editor start={start}/> }
 }
@@ -67,20 +86,11 @@ view Editor(start: Original) {
     skip if running
 
     if not start.is_ready_made(@draft, @latest_surprise) {
-      is_sure = await dialog.confirm(
-        "Replace this design?",
-        detail: "A surprise will take the place of its bays, frame, flings and rinses.",
-        accept: "Replace",
-        decline: "Keep building",
-        is_destructive: true,
-      )
-      if not is_sure { return }
+      detail = "A surprise will take the place of its bays, frame, flings and rinses."
+      if not await agrees_to_lose_work("Replace this design?", detail, "Replace") { return }
     }
 
-    var rng = random.new(Random.bytes(8).load_le64(0))
-    var known: List<Draft> = [@draft]
-    for tower in my_towers.all { known.push(tower.design) }
-    @draft = surprise.new_design(edit rng, known)
+    @draft = surprise_after(@draft)
     @latest_surprise = @draft
   }
 
@@ -94,14 +104,8 @@ view Editor(start: Original) {
     skip if running
 
     if @has_changes {
-      is_sure = await dialog.confirm(
-        "Close without saving?",
-        detail: "Your changes to this tower will be lost.",
-        accept: "Discard",
-        decline: "Keep building",
-        is_destructive: true,
-      )
-      if not is_sure { return }
+      detail = "Your changes to this tower will be lost."
+      if not await agrees_to_lose_work("Close without saving?", detail, "Discard") { return }
     }
 
     @original = none
@@ -119,33 +123,7 @@ view Editor(start: Original) {
     aria-label="The builder"
     on.close={close()}
   >
-    <section class="panel particulars">
-      <header>
-        <h2 tabindex="-1" autofocus>
-          if start.replaces is none { "Build a tower" } else { "Edit a tower" }
-        </h2>
-        <output id="speck-count">"{@draft.speck_count().with_commas()} specks"</output>
-      </header>
-      if start.replaces is none and my_towers.all.size >= shelf.most_towers {
-        <p class="hint">"My towers is full. Delete one before you build another."</p>
-      }
-      <label class="dial name">"Name" <input autocomplete="off" value={edit @name}/></label>
-      <label class="dial">
-        "Frame"
-        <input type="range" aria-label="Frame" min="4" max="13" value={edit @draft.frame}/>
-        <span>"{@draft.frame}"</span>
-      </label>
-      <label class="dial">
-        "Flings"
-        <input type="range" aria-label="Flings" min="1" max="9" value={edit @draft.flings}/>
-        <span>"{@draft.flings}"</span>
-      </label>
-      <label class="dial">
-        "Rinses"
-        <input type="range" aria-label="Rinses" min="0" max="9" value={edit @draft.rinses}/>
-        <span>"{@draft.rinses}"</span>
-      </label>
-    </section>
+    <Particulars is_new={start.replaces is none} name={edit @name} draft={edit @draft}/>
     <Plot name={@name} draft={edit @draft} brush={edit @brush}/>
     <section class="panel paintbox">
       <Brushes brush={edit @brush}/>
@@ -163,6 +141,43 @@ view Editor(start: Original) {
       </footer>
     </section>
   </dialog.AlertDialog>
+}
+
+// Everything about a tower but its bays.
+view Particulars(is_new: Bool, edit name: Text, edit draft: Draft) {
+  <section class="panel particulars">
+    <header>
+      <h2 tabindex="-1" autofocus>
+        if is_new { "Build a tower" } else { "Edit a tower" }
+      </h2>
+      <output id="speck-count">"{@draft.speck_count().with_commas()} specks"</output>
+    </header>
+    if is_new and my_towers.all.size >= shelf.most_towers {
+      <p class="hint">"My towers is full. Delete one before you build another."</p>
+    }
+    <label class="dial name">"Name" <input autocomplete="off" value={edit @name}/></label>
+    <Dial
+      label="Frame"
+      setting={@draft.frame}
+      least={design.thinnest_frame}
+      most={design.thickest_frame}
+      on.input={@draft.frame = value}
+    />
+    <Dial
+      label="Flings"
+      setting={@draft.flings}
+      least={design.fewest_flings}
+      most={design.most_flings}
+      on.input={@draft.flings = value}
+    />
+    <Dial
+      label="Rinses"
+      setting={@draft.rinses}
+      least={design.fewest_rinses}
+      most={design.most_rinses}
+      on.input={@draft.rinses = value}
+    />
+  </section>
 }
 
 view Brushes(edit brush: Bay) {

@@ -1,36 +1,31 @@
 // The controls for throwing the toy, and for rinsing it.
 import icons { Icon }
+import ./dial { Dial }
 import ./fling { Fling, Force, Spin }
 import ./game
 
 pub view Controls() {
   <section class="panel controls" aria-label="Throw">
-    <label class="dial">
-      "Force"
-      <input
-        type="range"
-        aria-label="Force"
-        min="0"
-        max="100"
-        step="5"
-        value={game.aim.force}
-        on.input={game.set_aim(Fling { ..game.aim, force: value })}
-      />
-      <span id="force">{describe_force(game.aim.force)}</span>
-    </label>
-    <label class="dial">
-      "Spin"
-      <input
-        type="range"
-        aria-label="Spin"
-        min="-100"
-        max="100"
-        step="5"
-        value={game.aim.spin}
-        on.input={game.set_aim(Fling { ..game.aim, spin: value })}
-      />
-      <span id="spin">{describe_spin(game.aim.spin)}</span>
-    </label>
+    <Dial
+      id="force"
+      label="Force"
+      setting={game.aim.force}
+      least={0}
+      most={fling.most_force}
+      step={5}
+      words={describe_force(game.aim.force)}
+      on.input={game.set_aim(Fling { ..game.aim, force: value })}
+    />
+    <Dial
+      id="spin"
+      label="Spin"
+      setting={game.aim.spin}
+      least={-fling.most_spin}
+      most={fling.most_spin}
+      step={5}
+      words={describe_spin(game.aim.spin)}
+      on.input={game.set_aim(Fling { ..game.aim, spin: value })}
+    />
     <div class="actions">
       <button
         id="fling"

@@ -8,9 +8,17 @@ pub const specks_per_filth = 8
 
 pub type Place = Int where 0 <= it < bay_count
 
-pub type Frame = Int where 4 <= it <= 13
-pub type Flings = Int where 1 <= it <= 9
-pub type Rinses = Int where 0 <= it <= 9
+pub const thinnest_frame = 4
+pub const thickest_frame = 13
+pub type Frame = Int where thinnest_frame <= it <= thickest_frame
+
+pub const fewest_flings = 1
+pub const most_flings = 9
+pub type Flings = Int where fewest_flings <= it <= most_flings
+
+pub const fewest_rinses = 0
+pub const most_rinses = 9
+pub type Rinses = Int where fewest_rinses <= it <= most_rinses
 
 // Whatever is in the builder, whether or not it can be played.
 pub data Draft { bays: Bays, frame: Frame, flings: Flings, rinses: Rinses }

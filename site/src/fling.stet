@@ -2,10 +2,13 @@
 import ./plane { Vector }
 import ./tower
 
-pub type Force = Int where 0 <= it <= 100
+pub const most_force = 100
+pub type Force = Int where 0 <= it <= most_force
+
+pub const most_spin = 100
 
 // A negative spin curves the toy's route to the left, and a positive one to the right.
-pub type Spin = Int where -100 <= it <= 100
+pub type Spin = Int where -most_spin <= it <= most_spin
 
 pub data Fling { target: Vector, force: Force = 40, spin: Spin = 0 }
 

@@ -5,6 +5,7 @@ import ./aiming
 import ./design
 import ./dirt
 import ./game
+import ./jobs { custom_goals }
 import ./shelf
 import ./sound
 
@@ -87,8 +88,9 @@ pub view Help() {
         <li>
           <strong>"My towers "</strong>
           "holds up to {shelf.most_towers} different designs in this browser, each with Edit, Share "
-          "and Delete. Their stars come at 40%, 55% and 70%. A best score belongs to a design, so it "
-          "outlasts a new name, and comes back with the design after an edit or Delete."
+          "and Delete. Their stars come at {custom_goals[0]}%, {custom_goals[1]}% and "
+          "{custom_goals[2]}%. A best score belongs to a design, so it outlasts a new name, and comes "
+          "back with the design after an edit or Delete."
         </li>
         <li>
           <strong>"Carry on. "</strong>

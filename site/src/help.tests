@@ -32,7 +32,12 @@ test "the help explains a full foot" {
 test "the help explains building and sharing" {
   tab = open_game()
   tab.click("Help")
-  for words in ["a path to the lowest floor", "up to 20 different designs", "if you press Keep"] {
+  for words in [
+    "a path to the lowest floor",
+    "up to 20 different designs",
+    "stars come at 40%, 55% and 70%.",
+    "if you press Keep",
+  ] {
     expect tab.has_text(css(".help"), words)
   }
 }

@@ -9,6 +9,9 @@ import ./tower { Tower }
 
 pub type Job = landmark(Landmark) | own(Custom) | shared(Challenge)
 
+// The stars of every tower that a player has built.
+pub const custom_goals: [Int; 3] = [40, 55, 70]
+
 pub fn Job.brief(self) -> Brief {
   match self {
     :landmark(landmark) => landmark.brief
@@ -19,7 +22,7 @@ pub fn Job.brief(self) -> Brief {
 }
 
 fn brief_for(custom: Custom, note: Str) -> Brief {
-  Brief { title: custom.name, note, draft: custom.design, goals: [40, 55, 70] }
+  Brief { title: custom.name, note, draft: custom.design, goals: custom_goals }
 }
 
 // None for a landmark.

@@ -2,6 +2,7 @@
 import browser
 import page
 import extra/data_table/cells { Cell }
+import ./blur { on_each_blur }
 import ./design { Draft, Place }
 import ./facade
 import ./grime { Grime }
@@ -48,12 +49,8 @@ pub view Plot(name: Str, edit draft: Draft, edit brush: Bay) {
     event.prevent_default()
   }
 
-  // A button that's let go in another window is never reported.
   task lift_on_blur {
-    loop {
-      await Window.wait_for(["blur"])
-      @strokes = Map()
-    }
+    await on_each_blur(() => { @strokes = Map() })
   }
 
   fn keep_drawn(canvas: HTMLCanvasElement) {
