@@ -10,6 +10,14 @@
   --ink: #2b2140;
   --groove: #e9e0d0;
   --gold: #f0a500;
+
+  /* The look of a panel that floats over the city, in the game or in the builder. */
+  --floating-radius: 18px;
+  --floating-shadow: 0 3px 10px #1b234033;
+}
+
+@media (max-height: 567.9px) {
+  :root { --floating-radius: 12px }
 }
 
 body { background: var(--paper); color: var(--ink) }
@@ -55,51 +63,6 @@ body { background: var(--paper); color: var(--ink) }
 @media (max-width: 23rem) {
   .game { --panels-height: 14.5rem }
   .game:has(.keep) { --panels-height: 15.25rem }
-}
-
-/* On a wide screen, or a phone on its side, the city fills the window and the panels float on
-   either side. */
-@media (min-width: 1000px) and (min-aspect-ratio: 5 / 4),
-  (min-width: 560px) and (max-height: 567.9px) and (min-aspect-ratio: 3 / 2) {
-  .game {
-    --side-width: 21rem;
-    --side-padding: 0.75rem;
-    --game-width: calc(2 * var(--side-width) + 2rem + 80vh);
-
-    flex-direction: row;
-    max-width: var(--game-width);
-    height: 100dvh;
-  }
-
-  #stage { position: fixed; inset: 0; height: 100% }
-  .toasts { --toasts-inset: 0.3rem 0 auto; max-width: 60vh }
-
-  /* The camera keeps the tower within this, which has to be wide enough for all of it. */
-  #clearing { display: block; flex: 1 0 50vh }
-
-  .side-panels {
-    position: relative;
-    display: flex;
-    flex: 0 1 var(--side-width);
-    flex-direction: column;
-    gap: var(--side-padding);
-    min-width: 0;
-    max-height: 100%;
-    margin-block: auto;
-    padding: var(--side-padding);
-    overflow-y: auto;
-  }
-
-  /* These give way in a low window, so that the score and the controls never scroll out of view. */
-  .office, .workshop { min-height: 4rem; overflow-y: auto }
-
-  .panel {
-    order: 0;
-    padding: 1rem;
-    border-radius: 18px;
-    background: var(--paper);
-    box-shadow: 0 3px 10px #1b234033;
-  }
 }
 
 /* The scoreboard. */
@@ -244,7 +207,7 @@ h2 { font-size: 1.05rem; font-weight: 800 }
 .filthy { color: var(--destructive); font-weight: 700 }
 .hint { color: var(--muted-foreground); font-size: 0.75rem; line-height: 1.3 }
 
-/* The jobs, and the verdict. */
+/* The jobs, and My towers. */
 .jobs { display: grid; gap: 0.3rem }
 .job-title { flex: 1; font-weight: 700; line-height: 1; text-align: start; white-space: normal }
 .jobs small { color: inherit }
@@ -264,39 +227,7 @@ h2 { font-size: 1.05rem; font-weight: 800 }
 /* A name can be one long word. */
 .job-title, .job-brief h2, #summary, .refusal, .confirm, .share, .toast { overflow-wrap: anywhere }
 
-.share input { width: 100%; margin-top: 0.6rem }
-
-dialog { background: var(--paper) }
-.verdict { text-align: center }
-.verdict h2 { margin-block: 0.2rem 0.6rem; font-size: 1.5rem }
-.verdict footer { justify-content: center }
-.verdict .stars { display: block; font-size: 3.6rem; line-height: 1.1 }
-
-/* Where there's room, the verdict stands beside the tower, and dims nothing. */
-@media (min-width: 1280px) {
-  .verdict { inset-inline: calc(50% + 22.75rem) auto; width: min(19.5rem, 50vw - 23.5rem) }
-  .verdict::backdrop { background: none; backdrop-filter: none }
-}
-
-/* If the panels float, it takes the place of the right-hand ones. */
-@media (min-width: 1000px) and (min-aspect-ratio: 5 / 4),
-  (min-width: 560px) and (max-height: 567.9px) and (min-aspect-ratio: 3 / 2) {
-  .verdict {
-    inset-inline: auto calc(max(0px, 50vw - var(--game-width) / 2) + var(--side-padding));
-    width: calc(min(var(--side-width), 50vw - 25vh) - 2 * var(--side-padding));
-  }
-
-  .verdict::backdrop { background: none; backdrop-filter: none }
-  .game:has(.verdict) :is(.workshop, .controls) { opacity: 0 }
-}
-
-/* The toolbar stays in view below a long list of My towers, if there's room. */
-@media (min-width: 1000px) and (min-aspect-ratio: 5 / 4) and (min-height: 700px) {
-  .office { padding-bottom: 0; scroll-padding-bottom: 4.5rem }
-  .toolbar { position: sticky; bottom: 0; padding-block: 0.3rem 0.7rem; background: var(--paper) }
-}
-
-/* The toolbar, and the help. */
+/* The toolbar. */
 .toolbar { display: grid; grid-auto-columns: 1fr; grid-auto-flow: column; gap: 0.25rem }
 
 .toolbar button {
@@ -309,11 +240,30 @@ dialog { background: var(--paper) }
 
 .toolbar [aria-pressed="true"] { background: #f3eadb; color: var(--primary-text) }
 
+/* The dialogs. The builder has its own part below, and floating panels move the verdict. */
+dialog { background: var(--paper) }
+.share input { width: 100%; margin-top: 0.6rem }
+
 .help { width: min(38rem, 100vw - 2rem) }
 .help h2 { outline: none }
 .help ul { display: grid; gap: 0.4rem; padding: 0; list-style: none }
 .help strong { color: var(--primary-text) }
 .help .shortcuts { margin-top: 1rem }
+
+@media (max-width: 30rem) {
+  .help .shortcuts { display: none }
+}
+
+.verdict { text-align: center }
+.verdict h2 { margin-block: 0.2rem 0.6rem; font-size: 1.5rem }
+.verdict footer { justify-content: center }
+.verdict .stars { display: block; font-size: 3.6rem; line-height: 1.1 }
+
+/* Where there's room, the verdict stands beside the tower, and dims nothing. */
+@media (min-width: 1280px) {
+  .verdict { inset-inline: calc(50% + 22.75rem) auto; width: min(19.5rem, 50vw - 23.5rem) }
+  .verdict::backdrop { background: none; backdrop-filter: none }
+}
 
 /* When the panels are stacked or the window is low, the score takes as little room as it can. */
 @media (max-width: 999.9px), (max-aspect-ratio: 1.2499), (max-height: 567.9px) {
@@ -328,37 +278,101 @@ dialog { background: var(--paper) }
   #stage { scroll-margin-top: var(--panels-height) }
 }
 
-/* On a phone on its side, the floating panels are narrower and tighter. */
-@media (min-width: 560px) and (max-height: 567.9px) and (min-aspect-ratio: 3 / 2) {
-  .game { --side-width: 17rem; --side-padding: 0.4rem }
-  .panel { gap: 0.3rem; padding: 0.5rem 0.6rem; border-radius: 12px }
-  h1, .workshop h2 { font-size: 0.75rem }
-  .job-brief { font-size: 0.7rem }
-  .job-brief :is(h2, p) { font-size: inherit }
-  .tally strong { font-size: 1rem }
-  .tally { flex-wrap: wrap; column-gap: 0.4rem }
-  .goal { font-size: 0.6rem }
-  #specks, .news, .dial, .jobs :is(button, small), .presets button { font-size: 0.75rem }
-  .toolbar { grid-template-columns: 1fr 1fr; grid-auto-flow: row }
-  .dial { grid-template-columns: 2.4rem minmax(0, 1fr) 3.4rem }
-  .actions { order: 0 }
-  .actions button { flex-direction: column; gap: 0; line-height: 1.1 }
-  .actions svg { display: none }
-  .bench { grid-template-columns: minmax(0, 11rem) 3.4rem; gap: 0.3rem }
-  .presets { gap: 0.2rem }
-  :is(.presets, .jobs) button { gap: 0.2rem; height: 1.9rem; min-height: 0; padding: 0 0.4rem }
-  .my-towers header :is(h2, button) { font-size: 0.75rem }
-  .my-towers header button { height: 1.9rem; min-height: 0 }
-  .jobs .tower-tools svg { display: none }
-  .verdict { padding: 0.6rem; font-size: 0.75rem }
-  .verdict .stars { font-size: 2rem }
-  .verdict h2 { font-size: 1rem }
-  .verdict footer { margin-top: 0.5rem; gap: 0.3rem }
-  .verdict button { min-height: 0; height: 1.9rem; font-size: 0.75rem }
-}
+/* On a wide screen, or a phone on its side, the city fills the window and the panels float on
+   either side. */
+@media (min-width: 1000px) and (min-aspect-ratio: 5 / 4),
+  (min-width: 560px) and (max-height: 567.9px) and (min-aspect-ratio: 3 / 2) {
+  .game {
+    --side-width: 21rem;
+    --side-padding: 0.75rem;
+    --game-width: calc(2 * var(--side-width) + 2rem + 80vh);
 
-@media (max-width: 30rem) {
-  .help .shortcuts { display: none }
+    flex-direction: row;
+    max-width: var(--game-width);
+    height: 100dvh;
+  }
+
+  #stage { position: fixed; inset: 0; height: 100% }
+  .toasts { --toasts-inset: 0.3rem 0 auto; max-width: 60vh }
+
+  /* The camera keeps the tower within this, which has to be wide enough for all of it. */
+  #clearing { display: block; flex: 1 0 50vh }
+
+  .side-panels {
+    position: relative;
+    display: flex;
+    flex: 0 1 var(--side-width);
+    flex-direction: column;
+    gap: var(--side-padding);
+    min-width: 0;
+    max-height: 100%;
+    margin-block: auto;
+    padding: var(--side-padding);
+    overflow-y: auto;
+  }
+
+  /* These give way in a low window, so that the score and the controls never scroll out of view. */
+  .office, .workshop { min-height: 4rem; overflow-y: auto }
+
+  .panel {
+    order: 0;
+    padding: 1rem;
+    border-radius: var(--floating-radius);
+    background: var(--paper);
+    box-shadow: var(--floating-shadow);
+  }
+
+  /* The verdict takes the place of the right-hand panels. */
+  .verdict {
+    inset-inline: auto calc(max(0px, 50vw - var(--game-width) / 2) + var(--side-padding));
+    width: calc(min(var(--side-width), 50vw - 25vh) - 2 * var(--side-padding));
+  }
+
+  .verdict::backdrop { background: none; backdrop-filter: none }
+  .game:has(.verdict) :is(.workshop, .controls) { opacity: 0 }
+
+  /* The toolbar stays in view below a long list of My towers, if there's room. */
+  @media (min-height: 700px) {
+    .office { padding-bottom: 0; scroll-padding-bottom: 4.5rem }
+    .toolbar { position: sticky; bottom: 0; padding-block: 0.3rem 0.7rem; background: var(--paper) }
+  }
+
+  /* Of the windows above, only a phone on its side is this low. Its panels are narrower and
+     tighter. */
+  @media (max-height: 567.9px) {
+    .game { --side-width: 17rem; --side-padding: 0.4rem }
+    .panel { gap: 0.3rem; padding: 0.5rem 0.6rem }
+    h1, .workshop h2 { font-size: 0.75rem }
+    .job-brief { font-size: 0.7rem }
+    .job-brief :is(h2, p) { font-size: inherit }
+    .tally strong { font-size: 1rem }
+    .tally { flex-wrap: wrap; column-gap: 0.4rem }
+    .goal { font-size: 0.6rem }
+    #specks, .news, .dial, .jobs :is(button, small), .presets button { font-size: 0.75rem }
+    .toolbar { grid-template-columns: 1fr 1fr; grid-auto-flow: row }
+    .dial { grid-template-columns: 2.4rem minmax(0, 1fr) 3.4rem }
+    .actions { order: 0 }
+    .actions button { flex-direction: column; gap: 0; line-height: 1.1 }
+    .actions svg { display: none }
+    .bench { grid-template-columns: minmax(0, 11rem) 3.4rem; gap: 0.3rem }
+    .presets { gap: 0.2rem }
+    :is(.presets, .jobs) button { gap: 0.2rem; height: 1.9rem; min-height: 0; padding: 0 0.4rem }
+    .my-towers header :is(h2, button) { font-size: 0.75rem }
+    .my-towers header button { height: 1.9rem; min-height: 0 }
+    .jobs .tower-tools svg { display: none }
+
+    .verdict { padding: 0.6rem; font-size: 0.75rem }
+    .verdict .stars { font-size: 2rem }
+    .verdict h2 { font-size: 1rem }
+    .verdict footer { margin-top: 0.5rem; gap: 0.3rem }
+    .verdict button { min-height: 0; height: 1.9rem; font-size: 0.75rem }
+
+    /* A gauge has its name in forced colors, and there's no room for the two side by side. */
+    @media (forced-colors: active) {
+      .workshop .gauges li { grid-template-columns: 1fr auto; gap: 0.15rem; padding-bottom: 0.3rem }
+      .gauge { grid-area: 2 / span 2 }
+    }
+  }
 }
 
 /* The builder fills the window. In an upright one, its panels are above and below the tower. */
@@ -492,9 +506,9 @@ dialog { background: var(--paper) }
     margin: auto 0;
     padding: 1rem;
     overflow-y: auto;
-    border-radius: 18px;
+    border-radius: var(--floating-radius);
     background: var(--paper);
-    box-shadow: 0 3px 10px #1b234033;
+    box-shadow: var(--floating-shadow);
   }
 
   .builder :is(header, footer) { flex-wrap: wrap }
@@ -503,7 +517,7 @@ dialog { background: var(--paper) }
   .brushes button { grid-column: span 6; height: 2.7rem }
 
   @media (max-height: 567.9px) {
-    .builder .panel { gap: 0.4rem; padding: 0.6rem; border-radius: 12px }
+    .builder .panel { gap: 0.4rem; padding: 0.6rem }
     .builder :is(.paintbox h2, button, .dial) { font-size: 0.75rem }
     .paintbox > .hint { display: none }
     .brushes button { height: 2.2rem }
@@ -540,10 +554,4 @@ dialog { background: var(--paper) }
   .load { outline: 2px solid #fff; background: #000 }
   .gauges li { grid-template-columns: 3.8em 1fr 6em; gap: 0.3rem; font-size: 0.8rem }
   .foot-name { display: block }
-
-  /* A narrow panel has no room for a gauge beside its name. */
-  @media (min-width: 560px) and (max-height: 567.9px) and (min-aspect-ratio: 3 / 2) {
-    .gauges li { grid-template-columns: 1fr auto; gap: 0.15rem; padding-bottom: 0.3rem }
-    .gauge { grid-area: 2 / span 2 }
-  }
 }
