@@ -77,20 +77,24 @@ test "a new best has beaten every score that came before it, from any tab" {
   expect tab.has_text(css("#summary"), "new best") == (rival < 3)
 }
 
-test "a save that makes no sense is ignored" {
-  tab = open_game()
-  store_bests(tab, [("dewdrop", 7500)])
-  tab.reload()
-  expect text_of(tab, ".job-brief h2") == "Dewdrop House" and tab.count(css(".jobs .earned")) == 0
-}
-
 test "a saved score that makes no sense counts as none, and costs no other" {
   set_time_limit(2m)
-  (saved, shown) = each(("250", ""), ("101", ""), ("-1", ""), (`"x"`, ""), ("100", "100%"))
+  (job, saved, shown) = each(
+    ("dewdrop", "7500", ""),
+    ("pigeon", "250", ""),
+    ("pigeon", "101", ""),
+    ("pigeon", "-1", ""),
+    ("pigeon", `"x"`, ""),
+    ("pigeon", "100", "100%"),
+  )
   tab = open_game()
-  store_save(tab, raw_save_of([("soot", "70"), ("pigeon", saved)]))
+  store_save(tab, raw_save_of([("soot", "70"), (job, saved)]))
   tab.reload()
   expect tab.texts(css(".jobs small")) == ["", shown, "", "", "", "70%"]
+
+  // It earns no star, so the page doesn't pass over its job. Soot Spire's 70% has two.
+  expect text_of(tab, ".job-brief h2") == "Dewdrop House"
+  expect tab.count(css(".jobs .earned")) == if shown.is_empty() { 2 } else { 5 }
   tab.click("Fast")
   fling_and_wait(tab)
   tab.reload()

@@ -210,13 +210,10 @@ pub fn Shift.advance(edit self) -> List<Happening> {
   claim @washer.dirt.on_glass.size <= old @washer.dirt.on_glass.size
   claim @washer.dirt.total == old @washer.dirt.total
 
-  // A fling never uses the bucket, and on a dry tower nothing in it takes dirt off a foot.
+  // A fling never uses the bucket.
   claim Washer.dunk never called
-  claim if every pane in old @washer.tower.panes { not pane.is_wet } {
-    every foot: Foot { @washer.dirt.on_feet[foot] >= old @washer.dirt.on_feet[foot] }
-  }
 
-  // On any tower, a foot only loses dirt if this tick's splat or swing put that very foot in water.
+  // A foot only loses dirt if this tick's splat or swing put that very foot in water.
   claim every foot: Foot {
     @washer.dirt.on_feet[foot] >= old @washer.dirt.on_feet[foot]
       or (any tumble.splat returned trip { @washer.tower.has_water_at(trip.spot_of(foot)) })

@@ -99,11 +99,6 @@ pub fn Tower.has_glass_at(self, spot: Spot) -> Bool {
 }
 
 pub fn Tower.has_water_at(self, spot: Spot) -> Bool {
-  // Water only runs on glass, and only on a tower that has a wet pane.
-  claim if result {
-    @has_glass_at(spot) and any pane in @panes { pane.is_wet }
-  }
-
   claim result == any pane in @panes {
     pane.is_wet
       and pane.glass.left < Int(spot.x) < pane.glass.right

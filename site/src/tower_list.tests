@@ -51,7 +51,7 @@ test "a best follows its design through a new name, edits and Delete" {
   expect text_of(tab, "#specks") == specks
 }
 
-test "a shift goes on through an edit of its tower, and scores only for the old design" {
+test "after a repaint, declining to leave keeps the shift at the old design, and its score too" {
   set_time_limit(2m)
   tab = open_home()
   fling_and_wait(tab)

@@ -11,6 +11,15 @@ import ./throws { after_opening_fling, opening_fling, play }
 
 with test_tabs
 
+fn expect_verdict_beside_tower(tab: BrowserTab, width: Int, height: Int) {
+  (verdict, tower) = (tab.bounding_box(css(".verdict")), tower_box(tab))
+  expect is_on_screen(tower, width, height) and not verdict.overlaps(tower)
+  expect not tab.overflows_horizontally(css(".verdict"))
+  for box in tab.bounding_boxes(css(".verdict, .verdict button")) {
+    expect is_on_screen(box, width, height)
+  }
+}
+
 test "a shift ends with a verdict, and can be tried again" {
   set_time_limit(2m)
   var model = after_opening_fling()
@@ -25,6 +34,7 @@ test "a shift ends with a verdict, and can be tried again" {
   expect text_of(tab, "#summary")
     == "Dewdrop House is {percent}% clean, with {model.lit_panes().size} windows lit. "
       + "That's a new best. The next star is at 45%."
+  expect_verdict_beside_tower(tab, 1280, 800)
 
   tab.click("Try again")
   expect text_of(tab, "#percent, #fling small") == "0% clean | 5 left"
@@ -64,24 +74,6 @@ test "a spotless tower ends the shift early, with three stars and no word of a n
   expect text_of(tab, ".verdict h2, #summary")
     == "Employee of the month | Dot is 100% clean, with 1 window lit."
   expect text_of(tab, ".verdict button") == "Look at it | Keep | Try again"
-}
-
-test "at 1280 by 800, the verdict is clear of the tower" {
-  set_time_limit(2m)
-  tab = open_game()
-  play_to_last_fling(tab)
-  fling_and_wait(tab)
-  wait(2s)
-  expect not tab.bounding_box(css(".verdict")).overlaps(tower_box(tab))
-}
-
-fn expect_verdict_beside_tower(tab: BrowserTab, width: Int, height: Int) {
-  (verdict, tower) = (tab.bounding_box(css(".verdict")), tower_box(tab))
-  expect is_on_screen(tower, width, height) and not verdict.overlaps(tower)
-  expect not tab.overflows_horizontally(css(".verdict"))
-  for box in tab.bounding_boxes(css(".verdict, .verdict button")) {
-    expect is_on_screen(box, width, height)
-  }
 }
 
 test "in every window with room for both, the whole tower shows beside the verdict" {
