@@ -1,10 +1,6 @@
 // A game in which the player flings a sticky toy at a glass tower, to clean it on the way down.
 import widgets/dialog
 import widgets/toasts
-import ./hiring
-import ./my_pose
-import ./my_scores
-import ./toolbar { Toolbar }
 import ./bench { Bench }
 import ./builder { Builder }
 import ./controls { Controls }
@@ -12,7 +8,10 @@ import ./dirt { Dirt }
 import ./game
 import ./gauges { Gauges }
 import ./help { Help }
+import ./hiring
 import ./job_board { JobBoard }
+import ./my_pose
+import ./my_scores
 import ./my_towers
 import ./poses { Poses }
 import ./presses { DoublePressGuard }
@@ -23,6 +22,7 @@ import ./shift { Shift }
 import ./sound
 import ./stage { Stage }
 import ./surprise
+import ./toolbar { Toolbar }
 import ./tower_list { TowerList }
 import ./tumble { Tumble }
 import ./verdict { Verdict }
